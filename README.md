@@ -1,0 +1,3 @@
+# Classroom Pen Plotter
+
+A simulated pen plotter that students reach over TCP, for a trial run before they use the real one.

@@ -1,0 +1,11 @@
+// Why a command was refused. The client is sent the name, which is for its program, and the advice,
+// which is for the student.
+pub table Refusal | advice: Str {
+  unknown_command | "that isn't a command"
+  bad_arguments   | "an argument is missing, extra or out of range"
+  no_sheet        | "open a sheet first"
+  no_such_sheet   | "no sheet has that id"
+  too_many_sheets | "there's no room for another sheet, so try later"
+}
+
+pub fn Refusal.reply(self) -> Text { "error {@name} {@advice}\n" }
