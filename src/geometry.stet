@@ -1,0 +1,58 @@
+// Straight lines on the grid of cells, and how they're clipped. Every shape is made of these.
+
+// How far from the paper's corner a point may be. It's a thousand kilometers, and about the most
+// for which a line's arithmetic is exact in an Int.
+pub const reach = 1_000_000_000
+
+pub type Coordinate = Int where -reach <= it <= reach
+
+pub data Cell { x: Coordinate, y: Coordinate }
+pub data Segment { from: Cell, to: Cell }
+
+// A rectangle of cells, which includes its edges.
+pub data Window { left: Coordinate, bottom: Coordinate, right: Coordinate, top: Coordinate }
+  where left <= right, bottom <= top
+
+pub fn Window.has(self, cell: Cell) -> Bool {
+  @left <= cell.x <= @right and @bottom <= cell.y <= @top
+}
+
+// Returns the cells of the segments that are in the window. The time that it takes depends on the
+// window's size, and not on the segments' lengths.
+pub fn clip(segments: [Segment], window: Window) -> Set<Cell> {
+  var cells = Set<Cell>()
+  for segment in segments { add_clipped(edit cells, segment, window) }
+  cells
+}
+
+// A shallow segment has a cell in each column, and a steep one has a cell in each row. Each cell is
+// worked out from the segment's real ends. Moving the ends to the window's edge would round them,
+// and so shift the part that's visible.
+fn add_clipped(edit cells: Set<Cell>, segment: Segment, window: Window) {
+  Segment { from, to } = segment
+  if (to.x - from.x).abs() >= (to.y - from.y).abs() {
+    for x in max(min(from.x, to.x), window.left)..=min(max(from.x, to.x), window.right) {
+      y = interpolate(from.x, from.y, to.x, to.y, x)
+      if window.bottom <= y <= window.top { cells.add(Cell { x, y }) }
+    }
+  } else {
+    for y in max(min(from.y, to.y), window.bottom)..=min(max(from.y, to.y), window.top) {
+      x = interpolate(from.y, from.x, to.y, to.x, y)
+      if window.left <= x <= window.right { cells.add(Cell { x, y }) }
+    }
+  }
+}
+
+// Returns v where the line from (u0, v0) to (u1, v1) reaches u, to the nearest whole number. A half
+// is rounded up, whichever way the line runs.
+fn interpolate(
+  u0: Coordinate,
+  v0: Coordinate,
+  u1: Coordinate,
+  v1: Coordinate,
+  u: Coordinate,
+) -> Int {
+  if u0 == u1 { return v0 }
+  run = (u1 - u0).abs()
+  v0 + (2 * (u - u0).abs() * (v1 - v0) + run).floor_div(2 * run)
+}
