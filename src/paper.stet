@@ -1,5 +1,6 @@
 // A sheet of paper, as a grid of colors. A cell is a millimeter square, and as on a graph, (0, 0)
 // is at the bottom left.
+import ./geometry { Cell, Window }
 
 pub const max_side = 500
 
@@ -24,6 +25,15 @@ pub fn Paper.new(width: Side, height: Side) -> Paper {
   Paper { width, height, rows: List.filled(height, blank_row) }
 }
 
+pub fn Paper.bounds(self) -> Window {
+  Window { left: 0, bottom: 0, right: @width - 1, top: @height - 1 }
+}
+
+// The cells have to be on the paper.
+pub fn Paper.paint(edit self, cells: Set<Cell>, color: Color) {
+  for cell in cells { @rows[cell.y][cell.x] = color }
+}
+
 // Returns a line of letters for each row, from the top down. A dot is a blank cell.
 pub fn Paper.grid(self) -> Text {
   var grid = ""
@@ -35,4 +45,9 @@ pub fn Paper.grid(self) -> Text {
   grid
 }
 
-expect Paper.new(3, 2).grid() == "...\n...\n"
+test "the grid is printed from the top down, and later ink covers earlier ink" {
+  var sheet = Paper.new(3, 2)
+  sheet.paint(Set.of([Cell { x: 0, y: 0 }, Cell { x: 2, y: 1 }]), :red)
+  sheet.paint(Set.of([Cell { x: 0, y: 0 }]), :black)
+  expect sheet.grid() == "..r\nk..\n"
+}

@@ -1,0 +1,89 @@
+// The simulated machine. It has no clock of its own: `advance` tells it how long it has been
+// switched on, and it catches up. So what it does doesn't depend on how often anyone looks.
+import ./paper { Color, Paper }
+import ./stroke { Stroke }
+
+pub const buffer_size = 16
+
+const pen_change_time = 1s
+const stroke_setup_time = 10ms
+const cell_time = 4ms
+
+// A stroke that has left the buffer, and when it's drawn.
+data Pass { stroke: Stroke, pen_ready: Duration, start: Duration, end: Duration }
+
+pub type Plotter {
+  pub readonly paper: Paper,  // It has all of a stroke's ink once that leaves the buffer.
+  buffer: List<Stroke> = [],  // in the order that they were accepted
+  latest: Pass? = none,
+  pen: Color? = none,
+  pub readonly now: Duration = 0s,
+  free_at: Duration = 0s,  // when the next stroke can leave the buffer
+  accepted: Size = 0,
+  started: Size = 0,
+  pen_changes: Size = 0,
+}
+
+pub type Activity = changing_pen | drawing | idle
+
+pub data Progress { activity: Activity, accepted: Int, buffered: Int, drawn: Int, pen_changes: Int }
+
+pub fn Plotter.new(take paper: Paper) -> Plotter { Plotter { paper } }
+
+// Returns false if the buffer is full.
+pub fn Plotter.accept(edit self, stroke: Stroke) -> Bool {
+  if @buffer.size >= buffer_size { return false }
+  @buffer.push(stroke)
+  @accepted += 1
+  @advance(@now)
+  true
+}
+
+pub fn Plotter.advance(edit self, now: Duration) {
+  require now >= @now
+
+  while not @buffer.is_empty() and @free_at <= now { @start_stroke(0) }
+
+  @now = now
+  @free_at = max(@free_at, now)
+}
+
+fn Plotter.start_stroke(edit self, at: Size) {
+  stroke = @buffer.remove(at)
+  var pen_ready = @free_at
+  if needs_pen_change(@pen, stroke) {
+    @pen = stroke.pen
+    @pen_changes += 1
+    pen_ready += pen_change_time
+  }
+
+  start = pen_ready
+  end = start + stroke_setup_time + cell_time * stroke.cells.size
+  @paper.paint(stroke.cells, stroke.pen)
+  @latest = Pass { stroke, pen_ready, start, end }
+  @started += 1
+  @free_at = end
+}
+
+// A stroke that was clipped away entirely isn't worth a pen change.
+fn needs_pen_change(held: Color?, stroke: Stroke) -> Bool {
+  held != stroke.pen and not stroke.cells.is_empty()
+}
+
+// Returns how long it is until the buffer has more room or the activity is :idle.
+pub fn Plotter.time_to_next_step(self) -> Duration { @free_at - @now }
+
+pub fn Plotter.activity(self) -> Activity {
+  pass = @latest else return :idle
+  if @now < pass.pen_ready { :changing_pen } else if @now < pass.end { :drawing } else { :idle }
+}
+
+pub fn Plotter.progress(self) -> Progress {
+  Progress {
+    activity: @activity(),
+    accepted: @accepted,
+    buffered: @buffer.size,
+    drawn: if @now < @free_at { @started - 1 } else { @started },
+    pen_changes: @pen_changes,
+  }
+}

@@ -1,0 +1,116 @@
+import ./geometry { Cell, Segment }
+import ./helpers { window_of }
+
+const side = 8
+
+fn new_plotter() -> Plotter { Plotter.new(Paper.new(side, side)) }
+
+fn line(pen: Color, x0: Int, y0: Int, x1: Int, y1: Int) -> Stroke {
+  segment = Segment { from: Cell { x: x0, y: y0 }, to: Cell { x: x1, y: y1 } }
+  Stroke.new(pen, [segment], window_of(side, side))
+}
+
+fn row(pen: Color, y: Int) -> Stroke { line(pen, 0, y, side - 1, y) }
+
+test "a stroke takes a pen change, and then time for each cell" {
+  var plotter = new_plotter()
+  expect plotter.activity() == :idle
+  plotter.advance(5s)
+  expect plotter.accept(row(:red, 0))
+
+  plotter.advance(5999ms)
+  expect plotter.activity() == :changing_pen
+  plotter.advance(6041ms)
+  expect plotter.activity() == :drawing and plotter.progress().drawn == 0
+  plotter.advance(6042ms)
+  expect plotter.progress().drawn == 1 and plotter.progress().pen_changes == 1
+  expect plotter.paper.grid().ends_with("........\nrrrrrrrr\n")
+}
+
+test "a full buffer refuses strokes until one has been drawn" {
+  var plotter = new_plotter()
+  for _ in 0..=buffer_size { expect plotter.accept(row(:red, 0)) }  // The first is being drawn.
+
+  expect not plotter.accept(row(:blue, 1))
+  expect plotter.progress().accepted == 17 and plotter.progress().buffered == 16
+
+  plotter.advance(plotter.time_to_next_step())
+  expect plotter.accept(row(:blue, 1))
+  expect not plotter.accept(row(:blue, 2))
+}
+
+test "a stroke that's clipped away is counted, and needs no pen" {
+  var plotter = new_plotter()
+  expect plotter.accept(row(:red, 99))
+  plotter.advance(10ms)
+  expect plotter.progress().drawn == 1 and plotter.progress().pen_changes == 0
+}
+
+// The paper is small and there are three pens, so that strokes often cross. Some run off the edge.
+type Spot = Int where -2 <= it <= 9
+type Pen = red | green | blue
+type Step = draw(pen: Pen, x0: Spot, y0: Spot, x1: Spot, y1: Spot) | wait(tenths: Tenths)
+
+type Tenths = Int where 0 <= it <= 40
+
+// Runs the steps as a client would, pausing while the buffer is full, and returns what was sent.
+// `look` is called whenever time has passed.
+fn play(edit plotter: Plotter, steps: [Step], tick: Duration, look: fn(Plotter)) -> List<Stroke> {
+  var sent = List<Stroke>()
+  for step in steps {
+    match step {
+      :draw(pen, x0, y0, x1, y1) => {
+        stroke = line(Color.from_name(pen.name) else panic("a pen is a color"), x0, y0, x1, y1)
+        while not plotter.accept(stroke) {
+          pass_time(edit plotter, plotter.time_to_next_step(), tick, look)
+        }
+
+        look(plotter)
+        sent.push(stroke)
+      }
+      :wait(tenths) => pass_time(edit plotter, 100ms * tenths, tick, look)
+    }
+  }
+
+  while plotter.activity() != :idle {
+    pass_time(edit plotter, plotter.time_to_next_step(), tick, look)
+  }
+
+  sent
+}
+
+fn pass_time(edit plotter: Plotter, time: Duration, tick: Duration, look: fn(Plotter)) {
+  until = plotter.now + time
+  while plotter.now < until {
+    plotter.advance(min(plotter.now + tick, until))
+    look(plotter)
+  }
+}
+
+// The sheet that a plotter with no buffer would draw.
+fn drawn_in_order(strokes: [Stroke]) -> Text {
+  var grid = ""
+  for y in reverse 0..side {
+    for x in 0..side {
+      grid.add(strokes.last_where(stroke => stroke.cells.has(Cell { x, y }))?.pen.letter else ".")
+    }
+
+    grid.add("\n")
+  }
+
+  grid
+}
+
+test "the sheet is as if the strokes were drawn in order" (steps: List<Step>) {
+  var plotter = new_plotter()
+  sent = play(edit plotter, steps + steps + steps, 1h, _ => {})
+  expect plotter.paper.grid() == drawn_in_order(sent)
+  expect plotter.progress().accepted == sent.size and plotter.progress().drawn == sent.size
+}
+
+test "looking often changes nothing" (steps: List<Step>) {
+  var watched = new_plotter(), left_alone = new_plotter()
+  _ = play(edit watched, steps, 130ms, _ => {})
+  _ = play(edit left_alone, steps, 1h, _ => {})
+  expect watched.progress() == left_alone.progress() and watched.now == left_alone.now
+}
