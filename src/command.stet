@@ -1,9 +1,16 @@
 // Parses one line of the protocol.
-import ./paper { Side }
+import ./paper { Color, Side }
 import ./refusal { Refusal }
+import ./view { Point, Shape }
 
 // Where an id is left out, the command is about the connection's own sheet.
-pub type Command = open(width: Side, height: Side) | fetch(id: Text?)
+pub type Command =
+  | open(width: Side, height: Side)
+  | pen(Color)
+  | draw(Shape)
+  | finish
+  | status(id: Text?)
+  | fetch(id: Text?)
 
 // Returns none for a blank line or a comment.
 pub fn parse(line: Str) -> Command? {
@@ -14,6 +21,10 @@ pub fn parse(line: Str) -> Command? {
   arguments = words[1..]
   command: Command? = match verb {
     "open" => parse_open(arguments)
+    "pen" => parse_pen(arguments)
+    "line" => parse_line(arguments)
+    "finish" => if arguments.is_empty() { :finish } else { none }
+    "status" => if arguments.size <= 1 { :status(arguments.first()) } else { none }
     "fetch" => if arguments.size <= 1 { :fetch(arguments.first()) } else { none }
     else => fail Refusal.unknown_command
   }
@@ -26,3 +37,15 @@ fn parse_open(arguments: [Str]) -> Command? {
   [width, height] = arguments else return none
   :open(try Side.of(try width.to_int()), try Side.of(try height.to_int()))
 }
+
+fn parse_pen(arguments: [Str]) -> Command? {
+  [name] = arguments else return none
+  :pen(try Color.from_name(name))
+}
+
+fn parse_line(arguments: [Str]) -> Command? {
+  [x0, y0, x1, y1] = arguments else return none
+  :draw(:line(try parse_point(x0, y0), try parse_point(x1, y1)))
+}
+
+fn parse_point(x: Str, y: Str) -> Point? { Point { x: try x.to_float(), y: try y.to_float() } }

@@ -9,5 +9,11 @@ test "a sheet is from 1 to 500 cells on a side" {
   ) fails :bad_arguments
 }
 
-expect parse("fetch a b") fails :bad_arguments
+test "a line has four finite numbers" {
+  expect parse("line -1 .5 2e3 +4")
+    == Command.draw(:line(Point { x: -1.0, y: 0.5 }, Point { x: 2000.0, y: 4.0 }))
+  expect parse("line 0 0 1 {each("", "1 1", "nan", "inf", "1e999", "x")}") fails :bad_arguments
+}
+
+expect parse(each("fetch a b", "status a b", "finish now", "pen", "pen plaid")) fails :bad_arguments
 expect parse("erase") fails :unknown_command

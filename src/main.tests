@@ -1,6 +1,7 @@
 // These tests run the real main on a simulated network and clock, so a wait takes no time and a
 // race can be repeated.
-import server/scenarios { checkpoint, send_sigterm, write_bytes }
+import tasks
+import server/scenarios { checkpoint, close, send_sigterm, wait, write_bytes, write_bytes_until }
 
 fn with_server(scenario: fn()) {
   scenarios.run(main, settings: ["--listen", "127.0.0.1:8090"], scenario)
@@ -17,13 +18,95 @@ fn open(connection: Str, width: Int, height: Int) -> Text {
   reply.trim().strip_prefix("ok ") else panic("the sheet wasn't opened: {reply}")
 }
 
-test "a sheet can be fetched by whoever knows its id" with scenarios {
+// Sends the commands, finishes the sheet, and returns every reply, followed by the grid.
+fn plot(connection: Str, commands: Str) -> Text {
+  reply = write_bytes_until(connection, "{commands}finish\nfetch\nstatus\n", 10m, so_far => {
+    so_far.bytes().contains("ok finished")
+  })
+
+  reply.bytes().utf8_lossy().cut_text("ok finished").0
+}
+
+test "a sheet is drawn, polled and fetched" with scenarios {
   with_server(() => {
-    id = open("ann", 3, 2)
-    expect send("ann", "fetch\n") == "ok 3 2\n...\n...\n"
-    expect send("teacher", "fetch {id}\n") == "ok 3 2\n...\n...\n"
-    expect send("teacher", "fetch\n").starts_with("error no_sheet ")
-    expect send("teacher", "fetch 1234\n").starts_with("error no_such_sheet ")
+    id = open("ann", 4, 3)
+    expect send("ann", "line -5 0 9 0\npen red\nline 0.4 -0.4 2 2\n") == "ok\nok\nok\n"
+    expect send("teacher", "status {id}\n")
+      == "ok changing_pen accepted=2 buffered=1 drawn=0 pen_changes=1\n"
+
+    wait(10s)
+    expect send("ann", "status\n") == "ok idle accepted=2 buffered=0 drawn=2 pen_changes=2\n"
+    expect send("teacher", "fetch {id}\n").starts_with("error not_finished ")
+    expect send("ann", "finish\n") == "ok\n"
+    expect send("teacher", "fetch {id}\n") == "ok 4 3\n..r.\n.r..\nrkkk\n"
+  })
+}
+
+test "only the client that opened a sheet can draw on it, and only until it's finished"
+    with scenarios {
+  with_server(() => {
+    id = open("ann", 2, 1)
+    expect send("bob", "status {id}\n").starts_with("ok idle ")
+    for command in ["line 0 0 1 0", "pen red", "finish", "status", "fetch"] {
+      expect send("bob", "{command}\n").starts_with("error no_sheet ")
+    }
+
+    expect send("bob", "fetch 1234\n").starts_with("error no_such_sheet ")
+    expect send("ann", "open 2 1\n").starts_with("error sheet_is_open ")
+    expect send("ann", "line 0 0 1e10 0\n").starts_with("error too_far ")
+    expect send("ann", "finish\nline 0 0 1 0\n").starts_with("ok\nerror no_sheet ")
+    expect send("ann", "fetch\n") == "ok 2 1\n..\n"
+    expect open("ann", 2, 1) != id
+  })
+}
+
+// One dot in each of the first `count` cells of the bottom row.
+fn dots(count: Int) -> Text { List.filled_by(count, x => "line {x} 0 {x} 0\n").join("") }
+
+test "a client that fills the buffer is paused, and loses nothing" with scenarios {
+  with_server(() => {
+    _ = open("ann", 40, 1)
+    expect send("ann", dots(40)) == "ok\n".repeat(17) + "pause\n"
+    replies = plot("ann", "")
+    expect replies.replace("pause\n", "") == "ok\n".repeat(23 + 1) + "ok 40 1\n{"k".repeat(40)}\n"
+  })
+}
+
+test "what was accepted is drawn after the client hangs up" with scenarios {
+  with_server(() => {
+    id = open("ann", 6, 1)
+    expect send("ann", dots(4) + "line 5 0 5 0") == "ok\n".repeat(4)
+    close("ann")
+    wait(10s)
+    expect send("teacher", "fetch {id}\n") == "ok 6 1\nkkkk..\n"
+  })
+}
+
+test "students who draw at once get their own sheets, while a teacher polls them" with scenarios {
+  with_server(() => {
+    pens = ["red", "green", "blue"]
+    ids = pens.map(pen => open(pen, 20, 1))
+    replies = simulate(only: [], () => tasks.map_index(6, i => {
+      if i < 3 {
+        plot(pens[i], "pen {pens[i]}\n{dots(20)}")
+      } else {
+        send("teacher-{i}", "status {ids[i - 3]}\n")
+      }
+    }))
+
+    for i, pen in pens {
+      expect replies[i].ends_with("ok 20 1\n{pen[..1].repeat(20)}\n")
+      expect replies[i + 3].starts_with("ok ")
+      expect send("teacher", "status {ids[i]}\n")
+        .starts_with("ok finished accepted=20 buffered=0 drawn=20 pen_changes=1")
+    }
+  })
+}
+
+test "--speed runs the plotter faster" with scenarios {
+  scenarios.run(main, settings: ["--listen", "127.0.0.1:8090", "--speed", "1000"], () => {
+    _ = open("ann", 2, 1)
+    expect send("ann", "line 0 0 1 0\nfinish\nfetch\n") == "ok\nok\nok 2 1\nkk\n"
   })
 }
 
@@ -52,5 +135,16 @@ test "a shutdown doesn't wait for an idle client" with scenarios {
     send_sigterm()
     expect since.exit_codes() == [0]
     expect checkpoint().at - since.at < 1000
+  })
+}
+
+test "a shutdown doesn't wait for a slow plot" with scenarios {
+  with_server(() => {
+    _ = open("ann", 500, 1)
+    _ = send("ann", "line 0 0 499 0\n".repeat(30))
+    since = checkpoint()
+    send_sigterm()
+    expect since.exit_codes() == [0]
+    expect checkpoint().at - since.at <= 4000
   })
 }

@@ -4,6 +4,9 @@ pub table Refusal | advice: Str {
   unknown_command | "that isn't a command"
   bad_arguments   | "an argument is missing, extra or out of range"
   no_sheet        | "open a sheet first"
+  sheet_is_open   | "finish this sheet first"
+  too_far         | "that point is too far from the paper"
+  not_finished    | "the sheet isn't finished yet"
   no_such_sheet   | "no sheet has that id"
   too_many_sheets | "there's no room for another sheet, so try later"
 }

@@ -1,22 +1,79 @@
-// The sheets that all connections share. A change runs on a draft, so if it fails or panics, the
-// state stays as it was and the other connections carry on.
+// The sheets that all connections share, each in a plotter of its own. A change runs on a draft, so
+// if it fails or panics, the state stays as it was and the other connections carry on.
 import shared_state { SharedState, Table, Visitor }
 import ./paper { Paper }
+import ./plotter { Plotter, Progress }
 import ./refusal { Refusal }
+import ./stroke { Stroke }
 
 const max_sheets = 2_000
 
+// How many times faster than the clock the plotters run.
+pub type Speed = Int where 1 <= it <= 1000
+
 pub shared port Shared = SharedState<State>
 
-pub type State { sheets: Table<Text, Paper> = Table() }
+type Sheet {
+  plotter: Plotter,
+  opened_at: MonotonicTime,
+  ended_at: MonotonicTime? = none,  // when its client said that no more strokes are coming
+}
+
+fn Sheet.is_finished(self) -> Bool { @ended_at is not none and @plotter.activity() is :idle }
+
+pub type State { speed: Speed, sheets: Table<Text, Sheet> = Table() }
 
 fn State.visit_tables(edit self, edit visitor: Visitor) { @sheets.visit(edit visitor) }
 
-pub fn new() -> SharedState<State> { shared_state.new(State {}, State.visit_tables) }
-
-pub fn State.open(edit self, id: Str, take paper: Paper) {
-  if @sheets.size() >= max_sheets { fail Refusal.too_many_sheets }
-  @sheets.put(id, paper)
+pub fn new(speed: Speed) -> SharedState<State> {
+  shared_state.new(State { speed }, State.visit_tables)
 }
 
-pub fn State.paper(self, id: Str) -> Paper { @sheets.get(id) else fail Refusal.no_such_sheet }
+// Either the request is done, or it's worth making again after this long.
+pub type Attempt = done | wait(Duration)
+
+pub data Status { progress: Progress, is_finished: Bool }
+
+pub fn State.open(edit self, id: Str, take paper: Paper, now: MonotonicTime) {
+  if @sheets.size() >= max_sheets { fail Refusal.too_many_sheets }
+  @sheets.put(id, Sheet { plotter: Plotter.new(paper), opened_at: now })
+}
+
+// Finds a sheet, and lets its plotter catch up with the clock.
+fn State.sheet(edit self, id: Str, now: MonotonicTime) -> edit Sheet fails Refusal {
+  speed = @speed
+  edit sheet = @sheets.get_to_edit(id) else fail Refusal.no_such_sheet
+  sheet.plotter.advance((now - sheet.opened_at) * speed)
+  sheet
+}
+
+pub fn State.draw(edit self, id: Str, stroke: Stroke, now: MonotonicTime) -> Attempt {
+  speed = @speed
+  edit sheet = @sheet(id, now)
+  if sheet.plotter.accept(stroke) { :done } else { wait_for_next_step(sheet.plotter, speed) }
+}
+
+// Says that no more strokes are coming. Those in the buffer are still drawn.
+pub fn State.end(edit self, id: Str, now: MonotonicTime) { @sheets.at_to_edit(id).ended_at = now }
+
+pub fn State.check_finished(edit self, id: Str, now: MonotonicTime) -> Attempt {
+  speed = @speed
+  edit sheet = @sheet(id, now)
+  if sheet.is_finished() { :done } else { wait_for_next_step(sheet.plotter, speed) }
+}
+
+// The extra microsecond makes up for rounding down.
+fn wait_for_next_step(machine: Plotter, speed: Speed) -> Attempt {
+  :wait(machine.time_to_next_step() / speed + 1us)
+}
+
+pub fn State.status(edit self, id: Str, now: MonotonicTime) -> Status {
+  edit sheet = @sheet(id, now)
+  Status { progress: sheet.plotter.progress(), is_finished: sheet.is_finished() }
+}
+
+pub fn State.finished_paper(edit self, id: Str, now: MonotonicTime) -> Paper {
+  edit sheet = @sheet(id, now)
+  if not sheet.is_finished() { fail Refusal.not_finished }
+  sheet.plotter.paper
+}
