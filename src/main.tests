@@ -32,13 +32,31 @@ test "a sheet is drawn, polled and fetched" with scenarios {
     id = open("ann", 4, 3)
     expect send("ann", "line -5 0 9 0\npen red\nline 0.4 -0.4 2 2\n") == "ok\nok\nok\n"
     expect send("teacher", "status {id}\n")
-      == "ok changing_pen accepted=2 buffered=1 drawn=0 pen_changes=1\n"
+      == "ok changing_pen accepted=2 buffered=1 drawn=0 pen_changes=1 wet=0\n"
 
     wait(10s)
-    expect send("ann", "status\n") == "ok idle accepted=2 buffered=0 drawn=2 pen_changes=2\n"
+    expect send("ann", "status\n") == "ok idle accepted=2 buffered=0 drawn=2 pen_changes=2 wet=0\n"
     expect send("teacher", "fetch {id}\n").starts_with("error not_finished ")
     expect send("ann", "finish\n") == "ok\n"
     expect send("teacher", "fetch {id}\n") == "ok 4 3\n..r.\n.r..\nrkkk\n"
+  })
+}
+
+test "the plotter waits for wet ink, and a sheet isn't finished until it's dry" with scenarios {
+  with_server(() => {
+    id = open("ann", 2, 2)
+    _ = send("ann", "line 0 0 1 1\npen red\nline 0 1 1 0\n")
+    close("ann")
+    wait(3s)
+    expect send("teacher", "status {id}\n")
+      == "ok waiting_for_ink accepted=2 buffered=0 drawn=1 pen_changes=2 wet=2\n"
+
+    wait(3s)
+    expect send("teacher", "status {id}\n").starts_with("ok drying ")
+    expect send("teacher", "fetch {id}\n").starts_with("error not_finished ")
+
+    wait(1s)
+    expect send("teacher", "fetch {id}\n") == "ok 2 2\nrk\nkr\n"
   })
 }
 

@@ -1,5 +1,6 @@
 // The simulated machine. It has no clock of its own: `advance` tells it how long it has been
 // switched on, and it catches up. So what it does doesn't depend on how often anyone looks.
+import ./geometry { Cell }
 import ./paper { Color, Paper }
 import ./stroke { Stroke }
 
@@ -8,14 +9,17 @@ pub const buffer_size = 16
 const pen_change_time = 1s
 const stroke_setup_time = 10ms
 const cell_time = 4ms
+const drying_time = 3s  // from the end of a stroke
 
 // A stroke that has left the buffer, and when it's drawn.
 data Pass { stroke: Stroke, pen_ready: Duration, start: Duration, end: Duration }
 
+fn Pass.dry_at(self) -> Duration { @end + drying_time }
+
 pub type Plotter {
   pub readonly paper: Paper,  // It has all of a stroke's ink once that leaves the buffer.
   buffer: List<Stroke> = [],  // in the order that they were accepted
-  latest: Pass? = none,
+  recent: List<Pass> = [],    // all whose ink may be wet, oldest first
   pen: Color? = none,
   pub readonly now: Duration = 0s,
   free_at: Duration = 0s,  // when the next stroke can leave the buffer
@@ -24,9 +28,16 @@ pub type Plotter {
   pen_changes: Size = 0,
 }
 
-pub type Activity = changing_pen | drawing | idle
+pub type Activity = changing_pen | waiting_for_ink | drawing | drying | idle
 
-pub data Progress { activity: Activity, accepted: Int, buffered: Int, drawn: Int, pen_changes: Int }
+pub data Progress {
+  activity: Activity,
+  accepted: Int,
+  buffered: Int,
+  drawn: Int,
+  pen_changes: Int,
+  wet_cells: Int,
+}
 
 pub fn Plotter.new(take paper: Paper) -> Plotter { Plotter { paper } }
 
@@ -57,12 +68,19 @@ fn Plotter.start_stroke(edit self, at: Size) {
     pen_ready += pen_change_time
   }
 
-  start = pen_ready
+  start = max(pen_ready, safe_at(@recent, stroke))
   end = start + stroke_setup_time + cell_time * stroke.cells.size
   @paper.paint(stroke.cells, stroke.pen)
-  @latest = Pass { stroke, pen_ready, start, end }
+  free_at = @free_at
+  @recent.retain(pass => pass.dry_at() > free_at)
+  @recent.push(Pass { stroke, pen_ready, start, end })
   @started += 1
   @free_at = end
+}
+
+// Returns when the last ink that the stroke would smear is dry.
+fn safe_at(recent: [Pass], stroke: Stroke) -> Duration {
+  recent.last_where(pass => stroke.smears(pass.stroke))?.dry_at() else 0s
 }
 
 // A stroke that was clipped away entirely isn't worth a pen change.
@@ -70,12 +88,19 @@ fn needs_pen_change(held: Color?, stroke: Stroke) -> Bool {
   held != stroke.pen and not stroke.cells.is_empty()
 }
 
-// Returns how long it is until the buffer has more room or the activity is :idle.
-pub fn Plotter.time_to_next_step(self) -> Duration { @free_at - @now }
+// Returns how long it is until the current stroke ends, or if there's none, until the ink is dry.
+pub fn Plotter.time_to_next_step(self) -> Duration {
+  if @now < @free_at { return @free_at - @now }
+  latest = @recent.last() else return 0s
+  max(latest.dry_at() - @now, 0s)
+}
 
 pub fn Plotter.activity(self) -> Activity {
-  pass = @latest else return :idle
-  if @now < pass.pen_ready { :changing_pen } else if @now < pass.end { :drawing } else { :idle }
+  latest = @recent.last() else return :idle
+  if @now < latest.pen_ready { return :changing_pen }
+  if @now < latest.start { return :waiting_for_ink }
+  if @now < latest.end { return :drawing }
+  if @now < latest.dry_at() { :drying } else { :idle }
 }
 
 pub fn Plotter.progress(self) -> Progress {
@@ -85,5 +110,15 @@ pub fn Plotter.progress(self) -> Progress {
     buffered: @buffer.size,
     drawn: if @now < @free_at { @started - 1 } else { @started },
     pen_changes: @pen_changes,
+    wet_cells: @wet_cells().size,
   }
+}
+
+fn Plotter.wet_cells(self) -> Set<Cell> {
+  var cells = Set<Cell>()
+  for pass in @recent {
+    if pass.start <= @now < pass.dry_at() { cells.add_all(pass.stroke.cells) }
+  }
+
+  cells
 }

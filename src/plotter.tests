@@ -46,6 +46,36 @@ test "a stroke that's clipped away is counted, and needs no pen" {
   expect plotter.progress().drawn == 1 and plotter.progress().pen_changes == 0
 }
 
+// Returns when the second stroke starts, if both are sent at once.
+fn second_start(first: Stroke, second: Stroke) -> Duration {
+  var plotter = new_plotter()
+  expect plotter.accept(first) and plotter.accept(second)
+  plotter.advance(1m)
+  plotter.recent[plotter.recent.size - 1].start
+}
+
+// The first stroke ends at 1042ms, the pen is changed by 2042ms, and the ink is dry at 4042ms.
+test "only another color's wet ink, on or beside the stroke, holds it up" {
+  expect second_start(row(:red, 0), row(:red, 0)) == 1042ms
+  expect second_start(row(:red, 0), row(:blue, 2)) == 2042ms
+  expect second_start(row(:red, 0), row(:blue, each(0, 1))) == 4042ms
+
+  // These cross, though they share no cell.
+  expect second_start(line(:red, 0, 0, 7, 7), line(:blue, 0, 7, 7, 0)) == 4042ms
+}
+
+test "ink is still wet after other strokes have been drawn" {
+  var plotter = new_plotter()
+  for stroke in [row(:red, 0), row(:blue, 7), row(:blue, 7), row(:blue, 0)] {
+    expect plotter.accept(stroke)
+  }
+
+  plotter.advance(4041ms)
+  expect plotter.activity() == :waiting_for_ink and plotter.progress().wet_cells == 16
+  plotter.advance(4042ms)
+  expect plotter.activity() == :drawing
+}
+
 // The paper is small and there are three pens, so that strokes often cross. Some run off the edge.
 type Spot = Int where -2 <= it <= 9
 type Pen = red | green | blue
@@ -113,4 +143,37 @@ test "looking often changes nothing" (steps: List<Step>) {
   _ = play(edit watched, steps, 130ms, _ => {})
   _ = play(edit left_alone, steps, 1h, _ => {})
   expect watched.progress() == left_alone.progress() and watched.now == left_alone.now
+}
+
+// Returns what was sent, and what was drawn. A pass stays in `recent` while its ink is wet, so a
+// look each second misses none.
+fn passes_of(steps: [Step]) -> (List<Stroke>, List<Pass>) {
+  var plotter = new_plotter(), passes = List<Pass>()
+  sent = play(edit plotter, steps, 1s, seen => {
+    for pass in seen.recent {
+      if passes.all(earlier => earlier.start < pass.start) { passes.push(pass) }
+    }
+  })
+
+  (sent, passes)
+}
+
+test "each stroke is drawn once, and never on or beside another color's wet ink" (
+  steps: List<Step>,
+) {
+  (sent, passes) = passes_of(steps + steps)
+  expect passes.size == sent.size
+  for stroke in sent {
+    expect passes.count(pass => pass.stroke == stroke) == sent.count(other => other == stroke)
+  }
+
+  for i, later in passes {
+    for earlier in passes[..i] {
+      expect later.start >= earlier.end
+      if later.stroke.pen == earlier.stroke.pen or later.start >= earlier.end + 3s { continue }
+      for a in earlier.stroke.cells {
+        expect later.stroke.cells.all(b => (a.x - b.x).abs() > 1 or (a.y - b.y).abs() > 1)
+      }
+    }
+  }
 }

@@ -1,9 +1,25 @@
 // One line, arc or label as the plotter sees it: a pen, and the cells that are left after clipping.
-import ./geometry { Cell, Segment, Window }
+import ./geometry { Cell, Segment, Window, reach }
 import ./paper { Color }
 
 pub type Stroke { pub readonly pen: Color, pub readonly cells: Frozen<Set<Cell>> }
 
 pub fn Stroke.new(pen: Color, segments: [Segment], window: Window) -> Stroke {
   Stroke { pen, cells: Frozen.of(geometry.clip(segments, window)) }
+}
+
+// Returns whether drawing this stroke would drag the other's ink, if that were wet. Neighboring
+// cells count, because two diagonal lines can cross without sharing a cell.
+pub fn Stroke.smears(self, other: Stroke) -> Bool {
+  @pen != other.pen and other.cells.any(cell => has_cell_near(@cells, cell))
+}
+
+fn has_cell_near(cells: Set<Cell>, center: Cell) -> Bool {
+  for x in max(center.x - 1, -reach)..=min(center.x + 1, reach) {
+    for y in max(center.y - 1, -reach)..=min(center.y + 1, reach) {
+      if cells.has(Cell { x, y }) { return true }
+    }
+  }
+
+  false
 }

@@ -113,7 +113,7 @@ fn status(id: Str) -> Text {
   progress = report.progress
   activity = if report.is_finished { "finished" } else { progress.activity.name }
   "ok {activity} accepted={progress.accepted} buffered={progress.buffered} drawn={progress.drawn}"
-    + " pen_changes={progress.pen_changes}\n"
+    + " pen_changes={progress.pen_changes} wet={progress.wet_cells}\n"
 }
 
 fn fetch(id: Str) -> Text {
