@@ -60,6 +60,16 @@ test "the plotter waits for wet ink, and a sheet isn't finished until it's dry" 
   })
 }
 
+test "strokes that alternate between two pens take one turn with each" with scenarios {
+  with_server(() => {
+    _ = open("ann", 8, 1)
+    commands = List.filled_by(8, x => "pen {["red", "blue"][x % 2]}\nline {x} 0 {x} 0\n").join("")
+    expect plot("ann", commands).ends_with("ok 8 1\nrbrbrbrb\n")
+    expect send("ann", "status\n")
+      == "ok finished accepted=8 buffered=0 drawn=8 pen_changes=2 wet=0\n"
+  })
+}
+
 test "only the client that opened a sheet can draw on it, and only until it's finished"
     with scenarios {
   with_server(() => {

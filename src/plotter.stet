@@ -53,10 +53,38 @@ pub fn Plotter.accept(edit self, stroke: Stroke) -> Bool {
 pub fn Plotter.advance(edit self, now: Duration) {
   require now >= @now
 
-  while not @buffer.is_empty() and @free_at <= now { @start_stroke(0) }
+  while not @buffer.is_empty() and @free_at <= now { @start_stroke(@choose_stroke()) }
 
   @now = now
   @free_at = max(@free_at, now)
+}
+
+// Returns the position in the buffer of the stroke to draw next. The pen is kept for as long as it
+// has a stroke that can go first, and is then changed for that of the oldest stroke, which always
+// can. Among a pen's strokes, one that needn't wait for wet ink comes first.
+fn Plotter.choose_stroke(self) -> Size {
+  if @soonest_with(@pen) is some(at) { return at }
+  @soonest_with(@buffer[0].pen) else panic("the oldest stroke can go first")
+}
+
+fn Plotter.soonest_with(self, pen: Color?) -> Size? {
+  var soonest: Size? = none, soonest_start = forever
+  for at, stroke in @buffer {
+    if needs_pen_change(pen, stroke) or not can_go_first(@buffer, at) { continue }
+    start = max(@free_at, safe_at(@recent, stroke))
+    if start == @free_at { return at }
+    if soonest is none or start < soonest_start {
+      soonest = at
+      soonest_start = start
+    }
+  }
+
+  soonest
+}
+
+// A stroke may overtake older ones, unless that would change which color lies on top.
+fn can_go_first(buffer: [Stroke], at: Size) -> Bool {
+  not buffer[..at].any(older => older.clashes_with(buffer[at]))
 }
 
 fn Plotter.start_stroke(edit self, at: Size) {

@@ -76,6 +76,34 @@ test "ink is still wet after other strokes have been drawn" {
   expect plotter.activity() == :drawing
 }
 
+// Sends the strokes at once, and returns the order that they're drawn in, by their positions.
+fn drawing_order(strokes: [Stroke]) -> List<Int> {
+  var plotter = new_plotter(), order = List<Int>()
+  for stroke in strokes { expect plotter.accept(stroke) }
+
+  for _ in strokes {
+    latest = plotter.recent[plotter.recent.size - 1]
+    order.push(strokes.find(latest.stroke) else panic("that stroke wasn't sent"))
+    plotter.advance(latest.end)
+  }
+
+  order
+}
+
+test "strokes are grouped by pen" {
+  expect drawing_order([row(:red, 0), row(:blue, 2), row(:green, 3), row(:red, 4), row(:blue, 6)])
+    == [0, 3, 1, 4, 2]
+}
+
+test "a stroke doesn't overtake one of another color that it crosses" {
+  column = line(:blue, 3, 0, 3, 4)
+  expect drawing_order([row(:red, 0), column, row(:red, 4), row(:red, 5)]) == [0, 3, 1, 2]
+}
+
+test "a pen draws elsewhere while the ink dries" {
+  expect drawing_order([row(:red, 0), row(:blue, 1), row(:blue, 5)]) == [0, 2, 1]
+}
+
 // The paper is small and there are three pens, so that strokes often cross. Some run off the edge.
 type Spot = Int where -2 <= it <= 9
 type Pen = red | green | blue
@@ -176,4 +204,12 @@ test "each stroke is drawn once, and never on or beside another color's wet ink"
       }
     }
   }
+}
+
+test "reordering never takes more pen changes than drawing in order" (steps: List<Step>) {
+  var plotter = new_plotter()
+  sent = play(edit plotter, steps + steps + steps, 1h, _ => {})
+  var pens = sent.filter(stroke => not stroke.cells.is_empty()).map(stroke => stroke.pen)
+  pens.dedup()
+  expect plotter.progress().pen_changes <= pens.size
 }

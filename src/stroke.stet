@@ -8,6 +8,11 @@ pub fn Stroke.new(pen: Color, segments: [Segment], window: Window) -> Stroke {
   Stroke { pen, cells: Frozen.of(geometry.clip(segments, window)) }
 }
 
+// Returns whether it matters which of the two is drawn last.
+pub fn Stroke.clashes_with(self, other: Stroke) -> Bool {
+  @pen != other.pen and @cells.has_any(other.cells)
+}
+
 // Returns whether drawing this stroke would drag the other's ink, if that were wet. Neighboring
 // cells count, because two diagonal lines can cross without sharing a cell.
 pub fn Stroke.smears(self, other: Stroke) -> Bool {
