@@ -1,11 +1,14 @@
 // Parses one line of the protocol.
+import ./geometry { Coordinate, Window }
 import ./paper { Color, Side }
 import ./refusal { Refusal }
-import ./view { Point, Shape }
+import ./view { Point, Scale, Shape }
 
 // Where an id is left out, the command is about the connection's own sheet.
 pub type Command =
   | open(width: Side, height: Side)
+  | window(Window)
+  | scale(Scale)
   | pen(Color)
   | draw(Shape)
   | finish
@@ -21,6 +24,8 @@ pub fn parse(line: Str) -> Command? {
   arguments = words[1..]
   command: Command? = match verb {
     "open" => parse_open(arguments)
+    "window" => parse_window(arguments)
+    "scale" => parse_scale(arguments)
     "pen" => parse_pen(arguments)
     "line" => parse_line(arguments)
     "finish" => if arguments.is_empty() { :finish } else { none }
@@ -36,6 +41,20 @@ pub fn parse(line: Str) -> Command? {
 fn parse_open(arguments: [Str]) -> Command? {
   [width, height] = arguments else return none
   :open(try Side.of(try width.to_int()), try Side.of(try height.to_int()))
+}
+
+fn parse_window(arguments: [Str]) -> Command? {
+  var edges = List<Coordinate>()
+  for word in arguments { edges.push(try Coordinate.of(try word.to_int())) }
+
+  [left, bottom, right, top] = edges else return none
+  if left > right or bottom > top { return none }
+  :window(Window { left, bottom, right, top })
+}
+
+fn parse_scale(arguments: [Str]) -> Command? {
+  [x0, y0, x1, y1] = arguments else return none
+  :scale(try Scale.between(try parse_point(x0, y0), try parse_point(x1, y1)))
 }
 
 fn parse_pen(arguments: [Str]) -> Command? {

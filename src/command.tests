@@ -9,6 +9,15 @@ test "a sheet is from 1 to 500 cells on a side" {
   ) fails :bad_arguments
 }
 
+test "a window has four whole numbers, in order" {
+  expect parse("window 1 2 3 4") == Command.window(Window { left: 1, bottom: 2, right: 3, top: 4 })
+  expect parse(
+    "window {each("3 2 1 4", "1 4 3 2", "1 2 3", "1 2 3 4 x", "1 2 3 4.5")}"
+  ) fails :bad_arguments
+}
+
+expect parse(each("scale 0 0 0 1", "scale 0 0 1")) fails :bad_arguments
+
 test "a line has four finite numbers" {
   expect parse("line -1 .5 2e3 +4")
     == Command.draw(:line(Point { x: -1.0, y: 0.5 }, Point { x: 2000.0, y: 4.0 }))

@@ -17,6 +17,10 @@ pub fn Window.has(self, cell: Cell) -> Bool {
   @left <= cell.x <= @right and @bottom <= cell.y <= @top
 }
 
+pub fn Window.encloses(self, inner: Window) -> Bool {
+  @left <= inner.left and inner.right <= @right and @bottom <= inner.bottom and inner.top <= @top
+}
+
 // Returns the cells of the segments that are in the window. The time that it takes depends on the
 // window's size, and not on the segments' lengths.
 pub fn clip(segments: [Segment], window: Window) -> Set<Cell> {

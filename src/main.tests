@@ -70,6 +70,24 @@ test "strokes that alternate between two pens take one turn with each" with scen
   })
 }
 
+test "a buffered stroke keeps the window and scale that it was sent with" with scenarios {
+  with_server(() => {
+    _ = open("ann", 7, 3)
+    expect send("ann", "window 0 0 7 2\n").starts_with("error off_paper ")
+    commands = """
+      scale -1 -1 1 1
+      window 0 0 2 2
+      line -5 0 5 0
+      line 0 -5 0 5
+      window 4 0 6 2
+      pen red
+      line -5 -5 5 5
+
+      """
+    expect plot("ann", commands).ends_with("ok 7 3\n.k....r\nkkk..r.\n.k..r..\n")
+  })
+}
+
 test "only the client that opened a sheet can draw on it, and only until it's finished"
     with scenarios {
   with_server(() => {

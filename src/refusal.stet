@@ -5,6 +5,7 @@ pub table Refusal | advice: Str {
   bad_arguments   | "an argument is missing, extra or out of range"
   no_sheet        | "open a sheet first"
   sheet_is_open   | "finish this sheet first"
+  off_paper       | "the window has to be on the paper"
   too_far         | "that point is too far from the paper"
   not_finished    | "the sheet isn't finished yet"
   no_such_sheet   | "no sheet has that id"

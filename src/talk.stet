@@ -51,6 +51,8 @@ fn Session.run(edit self, edit connection: listener.Connection, request: Command
     :open(width, height) => return @open(width, height)
     :status(id) => return status(@id_or_latest(id))
     :fetch(id) => return fetch(@id_or_latest(id))
+    :window(window) => @open_sheet().view.set_window(window)
+    :scale(scale) => @open_sheet().view.scale = scale
     :pen(color) => @open_sheet().pen = color
     :draw(shape) => @open_sheet().draw(edit connection, shape)
     :finish => @finish(edit connection)

@@ -8,9 +8,26 @@ pub data Point { x: F64, y: F64 }
 
 pub type Shape = line(from: Point, to: Point)
 
-pub type View { window: Window }
+// The client's coordinates for the window's bottom left and top right cells. Either axis may run
+// backward, which mirrors the drawing.
+pub type Scale { origin: Point, width: F64, height: F64 }
 
-pub fn View.new(paper_bounds: Window) -> View { View { window: paper_bounds } }
+pub fn Scale.between(bottom_left: Point, top_right: Point) -> Scale? {
+  width = top_right.x - bottom_left.x
+  height = top_right.y - bottom_left.y
+  if [width, height].any(span => span == 0.0 or not span.is_finite()) { return none }
+  Scale { origin: bottom_left, width, height }
+}
+
+// Until there's a scale, a client's coordinates are the paper's.
+pub type View { paper_bounds: Window, pub readonly window: Window, pub scale: Scale? = none }
+
+pub fn View.new(paper_bounds: Window) -> View { View { paper_bounds, window: paper_bounds } }
+
+pub fn View.set_window(edit self, window: Window) {
+  if not @paper_bounds.encloses(window) { fail Refusal.off_paper }
+  @window = window
+}
 
 pub fn View.stroke(self, pen: Color, shape: Shape) -> Stroke {
   Stroke.new(pen, @outline(shape), @window)
@@ -18,7 +35,24 @@ pub fn View.stroke(self, pen: Color, shape: Shape) -> Stroke {
 
 fn View.outline(self, shape: Shape) -> List<Segment> {
   match shape {
-    :line(from, to) => [Segment { from: nearest_cell(from), to: nearest_cell(to) }]
+    :line(from, to) => [Segment { from: @cell_at(from), to: @cell_at(to) }]
+  }
+}
+
+fn View.cell_at(self, point: Point) -> Cell { nearest_cell(@on_paper(point)) }
+
+fn View.on_paper(self, point: Point) -> Point {
+  scale = @scale else return point
+  offset = @stretch(Point { x: point.x - scale.origin.x, y: point.y - scale.origin.y })
+  Point { x: F64(@window.left) + offset.x, y: F64(@window.bottom) + offset.y }
+}
+
+// Converts a distance along each of the client's axes to cells.
+fn View.stretch(self, distance: Point) -> Point {
+  scale = @scale else return distance
+  Point {
+    x: distance.x / scale.width * F64(@window.right - @window.left),
+    y: distance.y / scale.height * F64(@window.top - @window.bottom),
   }
 }
 
