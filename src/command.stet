@@ -1,8 +1,9 @@
 // Parses one line of the protocol.
-import ./geometry { Coordinate, Window }
+import ./arc { Angle }
+import ./geometry { Coordinate, Point, Window }
 import ./paper { Color, Side }
 import ./refusal { Refusal }
-import ./view { Point, Scale, Shape }
+import ./view { Scale, Shape }
 
 // Where an id is left out, the command is about the connection's own sheet.
 pub type Command =
@@ -28,6 +29,7 @@ pub fn parse(line: Str) -> Command? {
     "scale" => parse_scale(arguments)
     "pen" => parse_pen(arguments)
     "line" => parse_line(arguments)
+    "arc" => parse_arc(arguments)
     "finish" => if arguments.is_empty() { :finish } else { none }
     "status" => if arguments.size <= 1 { :status(arguments.first()) } else { none }
     "fetch" => if arguments.size <= 1 { :fetch(arguments.first()) } else { none }
@@ -66,5 +68,14 @@ fn parse_line(arguments: [Str]) -> Command? {
   [x0, y0, x1, y1] = arguments else return none
   :draw(:line(try parse_point(x0, y0), try parse_point(x1, y1)))
 }
+
+fn parse_arc(arguments: [Str]) -> Command? {
+  [x, y, radius_word, start, sweep] = arguments else return none
+  radius = try radius_word.to_float()
+  if radius < 0.0 { return none }
+  :draw(:arc(try parse_point(x, y), radius, try parse_angle(start), try parse_angle(sweep)))
+}
+
+fn parse_angle(word: Str) -> Angle? { Angle.of(try word.to_float()) }
 
 fn parse_point(x: Str, y: Str) -> Point? { Point { x: try x.to_float(), y: try y.to_float() } }

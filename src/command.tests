@@ -18,6 +18,12 @@ test "a window has four whole numbers, in order" {
 
 expect parse(each("scale 0 0 0 1", "scale 0 0 1")) fails :bad_arguments
 
+test "an arc has a radius that isn't negative, and angles of at most a full turn" {
+  expect parse("arc 1 2 3 -360 45.5")
+    == Command.draw(:arc(Point { x: 1.0, y: 2.0 }, 3.0, -360.0, 45.5))
+  expect parse("arc 0 0 {each("-1 0 90", "1 361 90", "1 0 -361", "1 0")}") fails :bad_arguments
+}
+
 test "a line has four finite numbers" {
   expect parse("line -1 .5 2e3 +4")
     == Command.draw(:line(Point { x: -1.0, y: 0.5 }, Point { x: 2000.0, y: 4.0 }))

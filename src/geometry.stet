@@ -1,4 +1,5 @@
 // Straight lines on the grid of cells, and how they're clipped. Every shape is made of these.
+import ./refusal { Refusal }
 
 // How far from the paper's corner a point may be. It's a thousand kilometers, and about the most
 // for which a line's arithmetic is exact in an Int.
@@ -8,6 +9,21 @@ pub type Coordinate = Int where -reach <= it <= reach
 
 pub data Cell { x: Coordinate, y: Coordinate }
 pub data Segment { from: Cell, to: Cell }
+
+pub data Point { x: F64, y: F64 }
+
+pub fn Point.nearest_cell(self) -> Cell { Cell { x: nearest(@x), y: nearest(@y) } }
+
+pub fn nearest(position: F64) -> Coordinate {
+  (position + 0.5).floor().to_int(-reach, reach) else fail Refusal.too_far
+}
+
+// Returns the segments from each cell to the next.
+pub fn join(cells: [Cell]) -> List<Segment> {
+  var segments = List<Segment>()
+  for i in 1..cells.size { segments.push(Segment { from: cells[i - 1], to: cells[i] }) }
+  segments
+}
 
 // A rectangle of cells, which includes its edges.
 pub data Window { left: Coordinate, bottom: Coordinate, right: Coordinate, top: Coordinate }

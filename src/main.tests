@@ -88,6 +88,24 @@ test "a buffered stroke keeps the window and scale that it was sent with" with s
   })
 }
 
+test "a circle that leaves the window four times comes back in the right places" with scenarios {
+  with_server(() => {
+    _ = open("ann", 9, 9)
+    expect plot("ann", "window 1 1 7 7\nscale -6 -6 6 6\narc 0 0 8 0 360\n").ends_with("""
+      .........
+      .kk...kk.
+      .k.....k.
+      .........
+      .........
+      .........
+      .k.....k.
+      .kk...kk.
+      .........
+
+      """)
+  })
+}
+
 test "only the client that opened a sheet can draw on it, and only until it's finished"
     with scenarios {
   with_server(() => {

@@ -1,12 +1,13 @@
 // Turns shapes in a client's coordinates into strokes on the paper.
-import ./geometry { Cell, Coordinate, Segment, Window, reach }
+import ./arc { Angle, Ellipse }
+import ./geometry { Cell, Point, Segment, Window }
 import ./paper { Color }
 import ./refusal { Refusal }
 import ./stroke { Stroke }
 
-pub data Point { x: F64, y: F64 }
-
-pub type Shape = line(from: Point, to: Point)
+pub type Shape =
+  | line(from: Point, to: Point)
+  | arc(center: Point, radius: F64, start: Angle, sweep: Angle)
 
 // The client's coordinates for the window's bottom left and top right cells. Either axis may run
 // backward, which mirrors the drawing.
@@ -36,10 +37,18 @@ pub fn View.stroke(self, pen: Color, shape: Shape) -> Stroke {
 fn View.outline(self, shape: Shape) -> List<Segment> {
   match shape {
     :line(from, to) => [Segment { from: @cell_at(from), to: @cell_at(to) }]
+    :arc(center, radius, start, sweep) => {
+      ellipse = Ellipse {
+        center: @on_paper(center),
+        radius: @stretch(Point { x: radius, y: radius }),
+      }
+
+      arc.outline(ellipse, start, sweep, @paper_bounds)
+    }
   }
 }
 
-fn View.cell_at(self, point: Point) -> Cell { nearest_cell(@on_paper(point)) }
+fn View.cell_at(self, point: Point) -> Cell { @on_paper(point).nearest_cell() }
 
 fn View.on_paper(self, point: Point) -> Point {
   scale = @scale else return point
@@ -54,10 +63,4 @@ fn View.stretch(self, distance: Point) -> Point {
     x: distance.x / scale.width * F64(@window.right - @window.left),
     y: distance.y / scale.height * F64(@window.top - @window.bottom),
   }
-}
-
-fn nearest_cell(point: Point) -> Cell { Cell { x: nearest(point.x), y: nearest(point.y) } }
-
-fn nearest(position: F64) -> Coordinate {
-  (position + 0.5).floor().to_int(-reach, reach) else fail Refusal.too_far
 }
