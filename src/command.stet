@@ -1,5 +1,6 @@
 // Parses one line of the protocol.
 import ./arc { Angle }
+import ./font { LetterSize }
 import ./geometry { Coordinate, Point, Window }
 import ./paper { Color, Side }
 import ./refusal { Refusal }
@@ -30,6 +31,7 @@ pub fn parse(line: Str) -> Command? {
     "pen" => parse_pen(arguments)
     "line" => parse_line(arguments)
     "arc" => parse_arc(arguments)
+    "label" => parse_label(line, arguments)
     "finish" => if arguments.is_empty() { :finish } else { none }
     "status" => if arguments.size <= 1 { :status(arguments.first()) } else { none }
     "fetch" => if arguments.size <= 1 { :fetch(arguments.first()) } else { none }
@@ -77,5 +79,14 @@ fn parse_arc(arguments: [Str]) -> Command? {
 }
 
 fn parse_angle(word: Str) -> Angle? { Angle.of(try word.to_float()) }
+
+// The text is the rest of the line, with the spaces inside it kept.
+fn parse_label(line: Str, arguments: [Str]) -> Command? {
+  [x, y, size, _, ..] = arguments else return none
+  var text = line.trim()
+  for word in ["label", x, y, size] { text = text[word.size..].trim_start() }
+
+  :draw(:label(try parse_point(x, y), try LetterSize.of(try size.to_int()), text))
+}
 
 fn parse_point(x: Str, y: Str) -> Point? { Point { x: try x.to_float(), y: try y.to_float() } }

@@ -24,6 +24,17 @@ test "an arc has a radius that isn't negative, and angles of at most a full turn
   expect parse("arc 0 0 {each("-1 0 90", "1 361 90", "1 0 -361", "1 0")}") fails :bad_arguments
 }
 
+test "a label's text is the rest of the line" {
+  expect parse(" label  1\t2 3  y =  x² # 1 ")
+    == Command.draw(:label(Point { x: 1.0, y: 2.0 }, 3, "y =  x² # 1"))
+  expect parse("label 0 0 {each("1", "0 a", "51 a", "a")}") fails :bad_arguments
+}
+
+test "no line makes the parser panic" (words: List<Text>, space: Char) {
+  verb = each("open", "window", "scale", "pen", "line", "arc", "label", "label 1 2 3", "status")
+  _ = parse("{space}{verb} {words.join("{space}")}") catch _ { none }
+}
+
 test "a line has four finite numbers" {
   expect parse("line -1 .5 2e3 +4")
     == Command.draw(:line(Point { x: -1.0, y: 0.5 }, Point { x: 2000.0, y: 4.0 }))

@@ -106,6 +106,15 @@ test "a circle that leaves the window four times comes back in the right places"
   })
 }
 
+test "a label is placed by the scale, and clipped like anything else" with scenarios {
+  with_server(() => {
+    _ = open("ann", 7, 4)
+    expect send("ann", "label 0 0 1 é\n").starts_with("error unknown_letter ")
+    expect plot("ann", "window 0 0 4 2\nscale -4 -1 4 1\npen green\nlabel -2 0 1 L\n")
+      .ends_with("ok 7 4\n.......\n.g.....\n.gggg..\n.......\n")
+  })
+}
+
 test "only the client that opened a sheet can draw on it, and only until it's finished"
     with scenarios {
   with_server(() => {

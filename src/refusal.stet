@@ -6,6 +6,7 @@ pub table Refusal | advice: Str {
   no_sheet        | "open a sheet first"
   sheet_is_open   | "finish this sheet first"
   off_paper       | "the window has to be on the paper"
+  unknown_letter  | "the plotter can't write one of those letters"
   too_far         | "that point is too far from the paper"
   not_finished    | "the sheet isn't finished yet"
   no_such_sheet   | "no sheet has that id"

@@ -1,5 +1,6 @@
 // Turns shapes in a client's coordinates into strokes on the paper.
 import ./arc { Angle, Ellipse }
+import ./font { LetterSize }
 import ./geometry { Cell, Point, Segment, Window }
 import ./paper { Color }
 import ./refusal { Refusal }
@@ -8,6 +9,7 @@ import ./stroke { Stroke }
 pub type Shape =
   | line(from: Point, to: Point)
   | arc(center: Point, radius: F64, start: Angle, sweep: Angle)
+  | label(anchor: Point, size: LetterSize, text: Text)
 
 // The client's coordinates for the window's bottom left and top right cells. Either axis may run
 // backward, which mirrors the drawing.
@@ -45,6 +47,7 @@ fn View.outline(self, shape: Shape) -> List<Segment> {
 
       arc.outline(ellipse, start, sweep, @paper_bounds)
     }
+    :label(anchor, size, text) => font.outline(text, @cell_at(anchor), size)
   }
 }
 
