@@ -176,6 +176,22 @@ test "students who draw at once get their own sheets, while a teacher polls them
   })
 }
 
+test "a sheet is kept for as long as it's open, and then for an hour" with scenarios {
+  with_server(() => {
+    id = open("ann", 1, 1)
+    for _ in 0..8 {
+      wait(9m)
+      expect send("ann", "status\n").starts_with("ok idle ")
+    }
+
+    wait(10m)  // The server hangs up on a silent client, which ends its sheet.
+    wait(59m)
+    expect send("teacher", "fetch {id}\n") == "ok 1 1\n.\n"
+    wait(3m)
+    expect send("teacher", "fetch {id}\n").starts_with("error no_such_sheet ")
+  })
+}
+
 test "--speed runs the plotter faster" with scenarios {
   scenarios.run(main, settings: ["--listen", "127.0.0.1:8090", "--speed", "1000"], () => {
     _ = open("ann", 2, 1)

@@ -1,12 +1,15 @@
 // The sheets that all connections share, each in a plotter of its own. A change runs on a draft, so
 // if it fails or panics, the state stays as it was and the other connections carry on.
 import shared_state { SharedState, Table, Visitor }
+import tasks
 import ./paper { Paper }
 import ./plotter { Plotter, Progress }
 import ./refusal { Refusal }
 import ./stroke { Stroke }
 
 const max_sheets = 2_000
+const max_sheets_per_source = 1_000  // A whole school may share one address.
+const time_kept = 1h  // after a sheet is ended. A full buffer only takes minutes to draw.
 
 // How many times faster than the clock the plotters run.
 pub type Speed = Int where 1 <= it <= 1000
@@ -15,6 +18,7 @@ pub shared port Shared = SharedState<State>
 
 type Sheet {
   plotter: Plotter,
+  source: u64,  // stands for the address that opened it
   opened_at: MonotonicTime,
   ended_at: MonotonicTime? = none,  // when its client said that no more strokes are coming
 }
@@ -34,9 +38,16 @@ pub type Attempt = done | wait(Duration)
 
 pub data Status { progress: Progress, is_finished: Bool }
 
-pub fn State.open(edit self, id: Str, take paper: Paper, now: MonotonicTime) {
-  if @sheets.size() >= max_sheets { fail Refusal.too_many_sheets }
-  @sheets.put(id, Sheet { plotter: Plotter.new(paper), opened_at: now })
+pub fn State.open(edit self, id: Str, take paper: Paper, source: u64, now: MonotonicTime) {
+  held = @sheets.count((_, sheet) => sheet.source == source)
+  if @sheets.size() >= max_sheets or held >= max_sheets_per_source { fail Refusal.too_many_sheets }
+  @sheets.put(id, Sheet { plotter: Plotter.new(paper), source, opened_at: now })
+}
+
+pub fn State.discard_old_sheets(edit self, now: MonotonicTime) {
+  @sheets.retain(
+    (_, sheet) => not (sheet.ended_at is some(ended_at) and now - ended_at >= time_kept)
+  )
 }
 
 // Finds a sheet, and lets its plotter catch up with the clock.
@@ -76,4 +87,11 @@ pub fn State.finished_paper(edit self, id: Str, now: MonotonicTime) -> Paper {
   edit sheet = @sheet(id, now)
   if not sheet.is_finished() { fail Refusal.not_finished }
   sheet.plotter.paper
+}
+
+// Runs until the server stops.
+pub fn keep_tidy() {
+  while tasks.sleep(1m) is :woke {
+    shared_state.change(Shared, (state, _) => state.discard_old_sheets(Clock.monotonic()))
+  }
 }

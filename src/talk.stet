@@ -48,7 +48,7 @@ pub fn handle_connection(edit connection: listener.Connection) {
 
 fn Session.run(edit self, edit connection: listener.Connection, request: Command) -> Text {
   match request {
-    :open(width, height) => return @open(width, height)
+    :open(width, height) => return @open(width, height, connection.source())
     :status(id) => return status(@id_or_latest(id))
     :fetch(id) => return fetch(@id_or_latest(id))
     :window(window) => @open_sheet().view.set_window(window)
@@ -68,14 +68,14 @@ fn Session.open_sheet(edit self) -> edit OpenSheet fails Refusal {
 
 fn Session.id_or_latest(self, id: Text?) -> Text { id else @latest_id else fail Refusal.no_sheet }
 
-fn Session.open(edit self, width: Side, height: Side) -> Text {
+fn Session.open(edit self, width: Side, height: Side, source: u64) -> Text {
   if @sheet is not none { fail Refusal.sheet_is_open }
   if not config.has_memory_for_growth() { fail Refusal.too_many_sheets }
 
   // Whoever knows the id may look at the sheet, so it mustn't be guessable.
   id = codec.hex(Random.bytes(16))
   blank = Paper.new(width, height)
-  shared_state.change(Shared, (state, _) => state.open(id, blank, Clock.monotonic()))
+  shared_state.change(Shared, (state, _) => state.open(id, blank, source, Clock.monotonic()))
   @sheet = OpenSheet { id, view: View.new(blank.bounds()) }
   @latest_id = id
   "ok {id}\n"
