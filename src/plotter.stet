@@ -17,7 +17,9 @@ data Pass { stroke: Stroke, pen_ready: Duration, start: Duration, end: Duration 
 fn Pass.dry_at(self) -> Duration { @end + drying_time }
 
 pub type Plotter {
-  pub readonly paper: Paper,  // It has all of a stroke's ink once that leaves the buffer.
+  // It has all of a stroke's ink once that leaves the buffer. It's frozen so that a poll, which
+  // works on a draft of the plotter, needn't copy it.
+  pub readonly paper: Frozen<Paper>,
   buffer: List<Stroke> = [],  // in the order that they were accepted
   recent: List<Pass> = [],    // all whose ink may be wet, oldest first
   pen: Color? = none,
@@ -39,7 +41,7 @@ pub data Progress {
   wet_cells: Int,
 }
 
-pub fn Plotter.new(take paper: Paper) -> Plotter { Plotter { paper } }
+pub fn Plotter.new(take paper: Paper) -> Plotter { Plotter { paper: Frozen.of(paper) } }
 
 // Returns false if the buffer is full.
 pub fn Plotter.accept(edit self, stroke: Stroke) -> Bool {
@@ -98,7 +100,7 @@ fn Plotter.start_stroke(edit self, at: Size) {
 
   start = max(pen_ready, safe_at(@recent, stroke))
   end = start + stroke_setup_time + cell_time * stroke.cells.size
-  @paper.paint(stroke.cells, stroke.pen)
+  @paper.edit_value(sheet => sheet.paint(stroke.cells, stroke.pen))
   free_at = @free_at
   @recent.retain(pass => pass.dry_at() > free_at)
   @recent.push(Pass { stroke, pen_ready, start, end })

@@ -83,7 +83,7 @@ pub fn State.status(edit self, id: Str, now: MonotonicTime) -> Status {
   Status { progress: sheet.plotter.progress(), is_finished: sheet.is_finished() }
 }
 
-pub fn State.finished_paper(edit self, id: Str, now: MonotonicTime) -> Paper {
+pub fn State.finished_paper(edit self, id: Str, now: MonotonicTime) -> Frozen<Paper> {
   edit sheet = @sheet(id, now)
   if not sheet.is_finished() { fail Refusal.not_finished }
   sheet.plotter.paper

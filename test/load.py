@@ -1,0 +1,99 @@
+#!/usr/bin/env python3
+# Runs the built server with a class of students and the largest requests that it allows.
+import os
+import random
+import socket
+import subprocess
+import threading
+import time
+from concurrent.futures import ThreadPoolExecutor
+
+PORT = int(os.environ["PORT"])
+PENS = {"black": "k", "red": "r", "green": "g", "blue": "b"}
+
+
+def talk(commands):
+    """Streams the commands without waiting, and returns the lines that come back."""
+    with socket.create_connection(("127.0.0.1", PORT), timeout=120) as client:
+        def write():
+            client.sendall("".join(line + "\n" for line in commands).encode())
+            client.shutdown(socket.SHUT_WR)
+
+        writer = threading.Thread(target=write)
+        writer.start()
+        lines = client.makefile().read().splitlines()
+        writer.join()
+    return [line for line in lines if line != "pause"]
+
+
+def plot(commands, strokes):
+    replies = talk(["open 500 500", *commands, "finish", "status", "fetch"])
+    assert replies[1:-502] == ["ok"] * (len(commands) + 1), set(replies[1:-502])
+    done = f"ok finished accepted={strokes} buffered=0 drawn={strokes} "
+    assert replies[-502].startswith(done), replies[-502]
+    assert replies[-501] == "ok 500 500"
+    return replies[-500:]
+
+
+def student(seed):
+    """Draws rows and columns from far off the paper, and checks every cell of the sheet."""
+    rng = random.Random(seed)
+    expected = [["."] * 500 for _ in range(500)]
+    commands = ["window 10 20 489 479"]
+    for _ in range(200):
+        pen, at = rng.choice(list(PENS)), rng.randrange(500)
+        if rng.random() < 0.5:
+            line, cells = f"line -1e9 {at} 1e9 {at}", [(x, at) for x in range(500)]
+        else:
+            line, cells = f"line {at} 1e9 {at} -1e9", [(at, y) for y in range(500)]
+        commands += [f"pen {pen}", line]
+        for x, y in cells:
+            if 10 <= x <= 489 and 20 <= y <= 479:
+                expected[499 - y][x] = PENS[pen]
+    assert plot(commands, 200) == ["".join(row) for row in expected], f"seed {seed}"
+
+
+def example():
+    path = os.path.join(os.path.dirname(__file__), "..", "examples", "graph.txt")
+    with open(path, encoding="utf-8") as file:
+        replies = talk(file.read().splitlines())
+    assert not any(reply.startswith("error") for reply in replies)
+    assert replies[-143] == "ok finished accepted=24 buffered=0 drawn=24 pen_changes=3 wet=0"
+    assert set("".join(replies[-141:])) == set(".krb")
+
+
+def whole_class():
+    with ThreadPoolExecutor(30) as pool:
+        list(pool.map(student, range(30)))
+
+
+def largest_strokes():
+    """No two strokes cross, so the plotter has to compare every cell of every pair."""
+    commands = []
+    for i in range(50):
+        commands += [f"pen {list(PENS)[i % 4]}", f"label 0 {i * 10 + 2} 1 ".ljust(1024, "#")]
+    for i in range(50):
+        commands += [f"pen {list(PENS)[i % 4]}", f"arc 250 250 {249 - 3 * i} -360 360"]
+    commands += ["arc 250 -4e8 400000250 0 360", "label -3000 50 50 ".ljust(1024, "@")]
+    assert set("".join(plot(commands, 102))) == set(".krgb")
+
+
+def most_sheets():
+    """The tests above have used 32 of this address's 1000 sheets."""
+    commands = ["open 500 500"] + ["line 0 0 499 499"] * 16
+    replies = [talk(commands)[0].split()[:2] for _ in range(969)]
+    assert all(reply[0] == "ok" for reply in replies[:-1])
+    assert replies[-1] == ["error", "too_many_sheets"]
+
+
+command = [os.environ["PROGRAM"], "--listen", f"127.0.0.1:{PORT}", "--speed", "1000"]
+server = subprocess.Popen(command, stdout=subprocess.PIPE)
+try:
+    assert server.stdout.readline().startswith(b"listening on")
+    for check in [example, whole_class, largest_strokes, most_sheets]:
+        began = time.monotonic()
+        check()
+        print(f"{check.__name__}: {time.monotonic() - began:.1f} s")
+finally:
+    server.terminate()
+    assert server.wait(10) == 0
