@@ -37,11 +37,40 @@ pub fn Window.encloses(self, inner: Window) -> Bool {
   @left <= inner.left and inner.right <= @right and @bottom <= inner.bottom and inner.top <= @top
 }
 
+// What it means for a cell to be on a segment, with no window in sight. Along the segment's longer
+// axis the cell is between the ends, and along the other it's within half a cell of the true line.
+pub spec fn is_on(cell: Cell, segment: Segment) -> Bool {
+  Segment { from, to } = segment
+  if (to.x - from.x).abs() >= (to.y - from.y).abs() {
+    is_nearest(from.x, from.y, to.x, to.y, cell.x, cell.y)
+  } else {
+    is_nearest(from.y, from.x, to.y, to.x, cell.y, cell.x)
+  }
+}
+
+spec fn is_nearest(u0: Int, v0: Int, u1: Int, v1: Int, u: Int, v: Int) -> Bool {
+  run = (u1 - u0).abs()
+  error = (v - v0) * run - (u - u0).abs() * (v1 - v0)  // in cells, times `run`
+  min(u0, u1) <= u <= max(u0, u1) and if run == 0 { v == v0 } else { -run < 2 * error <= run }
+}
+
 // Returns the cells of the segments that are in the window. The time that it takes depends on the
 // window's size, and not on the segments' lengths.
 pub fn clip(segments: [Segment], window: Window) -> Set<Cell> {
+  // Nothing is marked outside the window, and nothing inside it is moved or left out.
+  claim every cell: Cell {
+    result.has(cell) == (window.has(cell) and any segment in segments { is_on(cell, segment) })
+  }
+
   var cells = Set<Cell>()
-  for segment in segments { add_clipped(edit cells, segment, window) }
+  for at, segment in segments {
+    invariant every cell: Cell {
+      cells.has(cell) == (window.has(cell) and any done in segments[..at] { is_on(cell, done) })
+    }
+
+    add_clipped(edit cells, segment, window)
+  }
+
   cells
 }
 
@@ -49,14 +78,28 @@ pub fn clip(segments: [Segment], window: Window) -> Set<Cell> {
 // worked out from the segment's real ends. Moving the ends to the window's edge would round them,
 // and so shift the part that's visible.
 fn add_clipped(edit cells: Set<Cell>, segment: Segment, window: Window) {
+  claim every cell: Cell {
+    cells.has(cell) == ((old cells).has(cell) or (window.has(cell) and is_on(cell, segment)))
+  }
+
   Segment { from, to } = segment
   if (to.x - from.x).abs() >= (to.y - from.y).abs() {
-    for x in max(min(from.x, to.x), window.left)..=min(max(from.x, to.x), window.right) {
+    for x in max(min(from.x, to.x), window.left)..min(max(from.x, to.x), window.right) + 1 {
+      invariant every cell: Cell {
+        cells.has(cell)
+          == ((old cells).has(cell) or (cell.x < x and window.has(cell) and is_on(cell, segment)))
+      }
+
       y = interpolate(from.x, from.y, to.x, to.y, x)
       if window.bottom <= y <= window.top { cells.add(Cell { x, y }) }
     }
   } else {
-    for y in max(min(from.y, to.y), window.bottom)..=min(max(from.y, to.y), window.top) {
+    for y in max(min(from.y, to.y), window.bottom)..min(max(from.y, to.y), window.top) + 1 {
+      invariant every cell: Cell {
+        cells.has(cell)
+          == ((old cells).has(cell) or (cell.y < y and window.has(cell) and is_on(cell, segment)))
+      }
+
       x = interpolate(from.y, from.x, to.y, to.x, y)
       if window.left <= x <= window.right { cells.add(Cell { x, y }) }
     }
@@ -72,6 +115,10 @@ fn interpolate(
   v1: Coordinate,
   u: Coordinate,
 ) -> Int {
+  require min(u0, u1) <= u <= max(u0, u1)
+  claim every v: Int { is_nearest(u0, v0, u1, v1, u, v) == (v == result) }
+  claim never panics
+
   if u0 == u1 { return v0 }
   run = (u1 - u0).abs()
   v0 + (2 * (u - u0).abs() * (v1 - v0) + run).floor_div(2 * run)

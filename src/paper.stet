@@ -20,7 +20,11 @@ pub table Color | letter: Str {
 
 pub type Paper { pub readonly width: Side, pub readonly height: Side, rows: List<List<Color?>> }
 
+pub spec fn Paper.color_at(self, cell: Cell) -> Color? { try (try @rows.get(cell.y)).get(cell.x) }
+
 pub fn Paper.new(width: Side, height: Side) -> Paper {
+  claim every cell: Cell { result.color_at(cell) is none }
+
   blank_row: List<Color?> = List.filled(width, none)
   Paper { width, height, rows: List.filled(height, blank_row) }
 }
@@ -31,6 +35,10 @@ pub fn Paper.bounds(self) -> Window {
 
 // The cells have to be on the paper.
 pub fn Paper.paint(edit self, cells: Set<Cell>, color: Color) {
+  claim every cell: Cell {
+    @color_at(cell) == if cells.has(cell) { some(color) } else { (old self).color_at(cell) }
+  }
+
   for cell in cells { @rows[cell.y][cell.x] = color }
 }
 

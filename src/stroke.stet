@@ -5,6 +5,12 @@ import ./paper { Color }
 pub type Stroke { pub readonly pen: Color, pub readonly cells: Frozen<Set<Cell>> }
 
 pub fn Stroke.new(pen: Color, segments: [Segment], window: Window) -> Stroke {
+  claim result.pen == pen
+  claim every cell: Cell {
+    result.cells.has(cell)
+      == (window.has(cell) and any segment in segments { geometry.is_on(cell, segment) })
+  }
+
   Stroke { pen, cells: Frozen.of(geometry.clip(segments, window)) }
 }
 

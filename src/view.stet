@@ -24,6 +24,7 @@ pub fn Scale.between(bottom_left: Point, top_right: Point) -> Scale? {
 
 // Until there's a scale, a client's coordinates are the paper's.
 pub type View { paper_bounds: Window, pub readonly window: Window, pub scale: Scale? = none }
+  claim @paper_bounds.encloses(@window)
 
 pub fn View.new(paper_bounds: Window) -> View { View { paper_bounds, window: paper_bounds } }
 
@@ -33,6 +34,22 @@ pub fn View.set_window(edit self, window: Window) {
 }
 
 pub fn View.stroke(self, pen: Color, shape: Shape) -> Stroke {
+  // Whatever the shape and the scale, the pen stays in the window.
+  claim if succeeds {
+    every cell in result.cells {
+      @window.left <= cell.x <= @window.right and @window.bottom <= cell.y <= @window.top
+    }
+  }
+
+  // Inside the window, the stroke is exactly the unclipped outline.
+  claim if succeeds {
+    every cell: Cell {
+      if @window.has(cell) {
+        result.cells.has(cell) == any segment in @outline(shape) { geometry.is_on(cell, segment) }
+      }
+    }
+  }
+
   Stroke.new(pen, @outline(shape), @window)
 }
 
