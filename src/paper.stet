@@ -29,8 +29,8 @@ pub fn Paper.new(width: Side, height: Side) -> Paper {
   Paper { width, height, rows: List.filled(height, blank_row) }
 }
 
-pub fn Paper.bounds(self) -> Window {
-  Window { left: 0, bottom: 0, right: @width - 1, top: @height - 1 }
+pub fn bounds(width: Side, height: Side) -> Window {
+  Window { left: 0, bottom: 0, right: width - 1, top: height - 1 }
 }
 
 // The cells have to be on the paper.

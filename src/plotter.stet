@@ -1,8 +1,8 @@
 // The simulated machine. It has no clock of its own: `advance` tells it how long it has been
 // switched on, and it catches up. So what it does doesn't depend on how often anyone looks.
 import ./geometry { Cell }
-import ./paper { Color, Paper }
-import ./stroke { Stroke }
+import ./paper { Color, Paper, Side }
+import ./stroke { Stroke, touches }
 
 pub const buffer_size = 16
 
@@ -28,6 +28,64 @@ pub type Plotter {
   accepted: Size = 0,
   started: Size = 0,
   pen_changes: Size = 0,
+  all_accepted: ProofOnly<List<Stroke>> = proof_only([]),
+  all_passes: ProofOnly<List<Pass>> = proof_only([]),
+}
+  claim @buffer.size <= buffer_size
+
+  // Reordering never changes which color lies on top.
+  claim every cell: Cell {
+    (top_color(@buffer, cell) else @paper.color_at(cell)) == top_color(@all_accepted, cell)
+  }
+
+  // The paper shows the passes, and nothing else.
+  claim every cell: Cell {
+    @paper.color_at(cell) == top_color(@all_passes.map(pass => pass.stroke), cell)
+  }
+
+  // Each stroke that was accepted is either in the buffer or has had one pass.
+  claim is_permutation(@all_accepted, @all_passes.map(pass => pass.stroke) + @buffer)
+  claim @accepted == @all_accepted.size and @started == @all_passes.size
+
+  // No stroke is drawn on or beside another color's wet ink.
+  claim every later in 0..@all_passes.size {
+    every earlier in 0..later { is_clean(@all_passes[earlier], @all_passes[later]) }
+  }
+
+  // No wet ink is forgotten.
+  claim every pass in @all_passes {
+    pass.end <= @free_at
+      and (pass.end + 3s <= @free_at or any kept in @recent { identical(kept, pass) })
+  }
+
+// The color that a cell would get if the strokes were drawn in this order.
+spec fn top_color(strokes: [Stroke], cell: Cell) -> Color? {
+  last = try strokes.last()
+  if last.cells.has(cell) { last.pen } else { top_color(strokes[..strokes.size - 1], cell) }
+}
+
+spec fn is_clean(earlier: Pass, later: Pass) -> Bool {
+  can_smear = later.stroke.pen != earlier.stroke.pen and touches(later.stroke, earlier.stroke)
+  later.start >= earlier.end + if can_smear { 3s } else { 0s }
+}
+
+// Taking a stroke out of the line and drawing it first leaves the same color on top.
+proof fn overtaking_is_safe(strokes: [Stroke], at: Int, cell: Cell) {
+  require 0 <= at < strokes.size
+  require every i in 0..at {
+    if strokes[i].cells.has(cell) and strokes[at].cells.has(cell) {
+      strokes[i].pen == strokes[at].pen
+    }
+  }
+
+  claim top_color(strokes, cell)
+    == (top_color(strokes[..at] + strokes[at + 1..], cell) else top_color([strokes[at]], cell))
+
+  if at < strokes.size - 1 {
+    overtaking_is_safe(strokes[..strokes.size - 1], at, cell)
+  } else if at > 0 {
+    overtaking_is_safe(strokes[..at - 1] + [strokes[at]], at - 1, cell)
+  }
 }
 
 pub type Activity = changing_pen | waiting_for_ink | drawing | drying | idle
@@ -41,19 +99,33 @@ pub data Progress {
   wet_cells: Int,
 }
 
-pub fn Plotter.new(take paper: Paper) -> Plotter { Plotter { paper: Frozen.of(paper) } }
+pub fn Plotter.new(width: Side, height: Side) -> Plotter {
+  Plotter { paper: Frozen.of(Paper.new(width, height)) }
+}
 
 // Returns false if the buffer is full.
 pub fn Plotter.accept(edit self, stroke: Stroke) -> Bool {
+  claim result == (old @buffer.size < buffer_size)
+  claim identical(
+    @all_accepted,
+    if result { old @all_accepted + [stroke] } else { old @all_accepted },
+  )
+
   if @buffer.size >= buffer_size { return false }
   @buffer.push(stroke)
   @accepted += 1
+  @all_accepted = proof_only(@all_accepted + [stroke])
   @advance(@now)
   true
 }
 
 pub fn Plotter.advance(edit self, now: Duration) {
   require now >= @now
+  claim identical(@all_accepted, old @all_accepted)
+
+  // The pen never stands idle while there's a stroke to draw.
+  claim @buffer.is_empty() or @free_at > now
+  claim terminates
 
   while not @buffer.is_empty() and @free_at <= now { @start_stroke(@choose_stroke()) }
 
@@ -65,11 +137,18 @@ pub fn Plotter.advance(edit self, now: Duration) {
 // has a stroke that can go first, and is then changed for that of the oldest stroke, which always
 // can. Among a pen's strokes, one that needn't wait for wet ink comes first.
 fn Plotter.choose_stroke(self) -> Size {
+  require not @buffer.is_empty()
+  claim result < @buffer.size and can_go_first(@buffer, result)
+  claim never panics
+
   if @soonest_with(@pen) is some(at) { return at }
   @soonest_with(@buffer[0].pen) else panic("the oldest stroke can go first")
 }
 
 fn Plotter.soonest_with(self, pen: Color?) -> Size? {
+  claim if result is some(at) { at < @buffer.size and can_go_first(@buffer, at) }
+  claim if @buffer.first()?.pen == pen and pen is not none { result is not none }
+
   var soonest: Size? = none, soonest_start = forever
   for at, stroke in @buffer {
     if needs_pen_change(pen, stroke) or not can_go_first(@buffer, at) { continue }
@@ -90,6 +169,17 @@ fn can_go_first(buffer: [Stroke], at: Size) -> Bool {
 }
 
 fn Plotter.start_stroke(edit self, at: Size) {
+  proved require at < @buffer.size and can_go_first(@buffer, at)
+  claim identical(@all_accepted, old @all_accepted)
+  claim @buffer.size == old @buffer.size - 1
+
+  prove every cell: Cell {
+    top_color(@buffer, cell)
+      == (top_color(@buffer[..at] + @buffer[at + 1..], cell) else top_color([@buffer[at]], cell))
+  } by {
+    overtaking_is_safe(@buffer, at, cell)
+  }
+
   stroke = @buffer.remove(at)
   var pen_ready = @free_at
   if needs_pen_change(@pen, stroke) {
@@ -102,15 +192,26 @@ fn Plotter.start_stroke(edit self, at: Size) {
   end = start + stroke_setup_time + cell_time * stroke.cells.size
   @paper.edit_value(sheet => sheet.paint(stroke.cells, stroke.pen))
   free_at = @free_at
-  @recent.retain(pass => pass.dry_at() > free_at)
-  @recent.push(Pass { stroke, pen_ready, start, end })
+  @recent.retain(earlier => earlier.dry_at() > free_at)
+  pass = Pass { stroke, pen_ready, start, end }
+  @all_passes = proof_only(@all_passes + [pass])
+  @recent.push(pass)
   @started += 1
   @free_at = end
 }
 
 // Returns when the last ink that the stroke would smear is dry.
 fn safe_at(recent: [Pass], stroke: Stroke) -> Duration {
-  recent.last_where(pass => stroke.smears(pass.stroke))?.dry_at() else 0s
+  claim every pass in recent {
+    if stroke.smears(pass.stroke) { result >= pass.dry_at() }
+  }
+
+  var safe = 0s
+  for pass in reverse recent {
+    if pass.dry_at() > safe and stroke.smears(pass.stroke) { safe = pass.dry_at() }
+  }
+
+  safe
 }
 
 // A stroke that was clipped away entirely isn't worth a pen change.
@@ -123,6 +224,19 @@ pub fn Plotter.time_to_next_step(self) -> Duration {
   if @now < @free_at { return @free_at - @now }
   latest = @recent.last() else return 0s
   max(latest.dry_at() - @now, 0s)
+}
+
+// Returns whether every stroke so far has been drawn, and is dry.
+pub fn Plotter.is_done(self) -> Bool {
+  claim if result {
+    is_permutation(@all_accepted, @all_passes.map(pass => pass.stroke))
+  }
+
+  claim if result {
+    every cell: Cell { @paper.color_at(cell) == top_color(@all_accepted, cell) }
+  }
+
+  @buffer.is_empty() and @activity() is :idle
 }
 
 pub fn Plotter.activity(self) -> Activity {

@@ -3,7 +3,7 @@ import ./helpers { window_of }
 
 const side = 8
 
-fn new_plotter() -> Plotter { Plotter.new(Paper.new(side, side)) }
+fn new_plotter() -> Plotter { Plotter.new(side, side) }
 
 fn line(pen: Color, x0: Int, y0: Int, x1: Int, y1: Int) -> Stroke {
   segment = Segment { from: Cell { x: x0, y: y0 }, to: Cell { x: x1, y: y1 } }

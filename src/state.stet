@@ -2,7 +2,7 @@
 // if it fails or panics, the state stays as it was and the other connections carry on.
 import shared_state { SharedState, Table, Visitor }
 import tasks
-import ./paper { Paper }
+import ./paper { Paper, Side }
 import ./plotter { Plotter, Progress }
 import ./refusal { Refusal }
 import ./stroke { Stroke }
@@ -23,7 +23,7 @@ type Sheet {
   ended_at: MonotonicTime? = none,  // when its client said that no more strokes are coming
 }
 
-fn Sheet.is_finished(self) -> Bool { @ended_at is not none and @plotter.activity() is :idle }
+fn Sheet.is_finished(self) -> Bool { @ended_at is not none and @plotter.is_done() }
 
 pub type State { speed: Speed, sheets: Table<Text, Sheet> = Table() }
 
@@ -38,10 +38,10 @@ pub type Attempt = done | wait(Duration)
 
 pub data Status { progress: Progress, is_finished: Bool }
 
-pub fn State.open(edit self, id: Str, take paper: Paper, source: u64, now: MonotonicTime) {
+pub fn State.open(edit self, id: Str, width: Side, height: Side, source: u64, now: MonotonicTime) {
   held = @sheets.count((_, sheet) => sheet.source == source)
   if @sheets.size() >= max_sheets or held >= max_sheets_per_source { fail Refusal.too_many_sheets }
-  @sheets.put(id, Sheet { plotter: Plotter.new(paper), source, opened_at: now })
+  @sheets.put(id, Sheet { plotter: Plotter.new(width, height), source, opened_at: now })
 }
 
 pub fn State.discard_old_sheets(edit self, now: MonotonicTime) {

@@ -22,12 +22,32 @@ pub fn Stroke.clashes_with(self, other: Stroke) -> Bool {
 // Returns whether drawing this stroke would drag the other's ink, if that were wet. Neighboring
 // cells count, because two diagonal lines can cross without sharing a cell.
 pub fn Stroke.smears(self, other: Stroke) -> Bool {
+  claim result == (@pen != other.pen and touches(self, other))
+
   @pen != other.pen and other.cells.any(cell => has_cell_near(@cells, cell))
 }
 
+pub spec fn touches(a: Stroke, b: Stroke) -> Bool {
+  any center in b.cells {
+    any cell in a.cells { is_near(cell, center) }
+  }
+}
+
+spec fn is_near(a: Cell, b: Cell) -> Bool { (a.x - b.x).abs() <= 1 and (a.y - b.y).abs() <= 1 }
+
 fn has_cell_near(cells: Set<Cell>, center: Cell) -> Bool {
-  for x in max(center.x - 1, -reach)..=min(center.x + 1, reach) {
-    for y in max(center.y - 1, -reach)..=min(center.y + 1, reach) {
+  claim result == any cell in cells { is_near(cell, center) }
+
+  for x in max(center.x - 1, -reach)..min(center.x + 1, reach) + 1 {
+    invariant every cell in cells {
+      if is_near(cell, center) { cell.x >= x }
+    }
+
+    for y in max(center.y - 1, -reach)..min(center.y + 1, reach) + 1 {
+      invariant every cell in cells {
+        if is_near(cell, center) and cell.x == x { cell.y >= y }
+      }
+
       if cells.has(Cell { x, y }) { return true }
     }
   }

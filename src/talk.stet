@@ -6,7 +6,7 @@ import tasks
 import server/config
 import server/listener
 import ./command { Command }
-import ./paper { Color, Paper, Side }
+import ./paper { Color, Side }
 import ./refusal { Refusal }
 import ./state { Attempt, Shared }
 import ./view { Shape, View }
@@ -74,9 +74,11 @@ fn Session.open(edit self, width: Side, height: Side, source: u64) -> Text {
 
   // Whoever knows the id may look at the sheet, so it mustn't be guessable.
   id = codec.hex(Random.bytes(16))
-  blank = Paper.new(width, height)
-  shared_state.change(Shared, (state, _) => state.open(id, blank, source, Clock.monotonic()))
-  @sheet = OpenSheet { id, view: View.new(blank.bounds()) }
+  shared_state.change(
+    Shared,
+    (state, _) => state.open(id, width, height, source, Clock.monotonic()),
+  )
+  @sheet = OpenSheet { id, view: View.new(paper.bounds(width, height)) }
   @latest_id = id
   "ok {id}\n"
 }
