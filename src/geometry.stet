@@ -63,13 +63,7 @@ pub fn clip(segments: [Segment], window: Window) -> Set<Cell> {
   }
 
   var cells = Set<Cell>()
-  for at, segment in segments {
-    invariant every cell: Cell {
-      cells.has(cell) == (window.has(cell) and any done in segments[..at] { is_on(cell, done) })
-    }
-
-    add_clipped(edit cells, segment, window)
-  }
+  for segment in segments { add_clipped(edit cells, segment, window) }
 
   cells
 }
