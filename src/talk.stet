@@ -17,6 +17,7 @@ pub const options: listener.Options = listener.Options {
   idle_timeout: 10m,  // A student may be typing by hand.
   shutdown_timeout: 4s,
   files_per_connection: 0,
+  memory_per_connection: 128 << 10,  // A paused client holds its next stroke.
   limits: tasks.Limits { cpu: :per_slice(10s), memory: 16 << 20 },
 }
 
@@ -50,7 +51,7 @@ fn Session.run(edit self, edit connection: listener.Connection, request: Command
   match request {
     :open(width, height) => return @open(width, height, connection.source())
     :status(id) => return status(@id_or_latest(id))
-    :fetch(id) => return fetch(@id_or_latest(id))
+    :fetch(id) => return fetch(edit connection, @id_or_latest(id))
     :window(window) => @open_sheet().view.set_window(window)
     :scale(scale) => @open_sheet().view.scale = scale
     :pen(color) => @open_sheet().pen = color
@@ -120,8 +121,9 @@ fn status(id: Str) -> Text {
     + " pen_changes={progress.pen_changes} wet={progress.wet_cells}\n"
 }
 
-fn fetch(id: Str) -> Text {
+fn fetch(edit connection: listener.Connection, id: Str) -> Text {
   sheet = shared_state.change(Shared, (state, _) => state.finished_paper(id, Clock.monotonic()))
+  connection.reserve_memory(2 * (sheet.width + 1) * sheet.height)  // the grid, and the reply
   "ok {sheet.width} {sheet.height}\n{sheet.grid()}"
 }
 

@@ -78,10 +78,19 @@ def largest_strokes():
     assert set("".join(plot(commands, 102))) == set(".krgb")
 
 
+def long_session():
+    """What one connection adds to the shared sheets mustn't count against its own memory."""
+    commands = ["open 500 500", "line 0 0 499 499", "finish", "fetch"] * 100
+    commands += ["open 500 500"] + [f"line {i % 500} 0 {i % 500} 9" for i in range(20_000)]
+    replies = talk(commands + ["finish", "status"])
+    assert replies.count("ok 500 500") == 100
+    assert replies[-1] == "ok finished accepted=20000 buffered=0 drawn=20000 pen_changes=1 wet=0"
+
+
 def most_sheets():
-    """The tests above have used 32 of this address's 1000 sheets."""
+    """The tests above have used 133 of this address's 1000 sheets."""
     commands = ["open 500 500"] + ["line 0 0 499 499"] * 16
-    replies = [talk(commands)[0].split()[:2] for _ in range(969)]
+    replies = [talk(commands)[0].split()[:2] for _ in range(868)]
     assert all(reply[0] == "ok" for reply in replies[:-1])
     assert replies[-1] == ["error", "too_many_sheets"]
 
@@ -90,7 +99,7 @@ command = [os.environ["PROGRAM"], "--listen", f"127.0.0.1:{PORT}", "--speed", "1
 server = subprocess.Popen(command, stdout=subprocess.PIPE)
 try:
     assert server.stdout.readline().startswith(b"listening on")
-    for check in [example, whole_class, largest_strokes, most_sheets]:
+    for check in [example, whole_class, largest_strokes, long_session, most_sheets]:
         began = time.monotonic()
         check()
         print(f"{check.__name__}: {time.monotonic() - began:.1f} s")
