@@ -1,3 +1,77 @@
 # Classroom Pen Plotter
 
-A simulated pen plotter that students reach over TCP, for a trial run before they use the real one.
+A simulated pen plotter, for a trial run before a graph goes to the real one. Students stream lines, arcs and labels to it over TCP, in their own coordinates. It scales and clips them to a window, groups the strokes in its small buffer by pen, and waits for wet ink. Anyone with a sheet's id can poll its progress and fetch it as a grid of colors.
+
+## Running it
+
+    stet build
+    tmp/main --listen 127.0.0.1:7475 --speed 10
+
+`--speed` is from 1 (real time, the default) to 1000. In another terminal, this plots a parabola and a circle:
+
+    examples/send.py 127.0.0.1 7475 < examples/graph.txt
+
+Or run `examples/send.py 127.0.0.1 7475` and type. The replies are indented here:
+
+    open 9 5
+        ok 5315a4f23194a0572d7bfb39d3889d7f
+    scale -4 -2 4 2
+        ok
+    line -100 0 100 0
+        ok
+    pen red
+        ok
+    line -100 -100 100 100
+        ok
+    finish
+        ok
+    fetch
+        ok 9 5
+        ......r..
+        .....r...
+        kkkkrkkkk
+        ...r.....
+        ..r......
+
+## The protocol
+
+A command is a line of UTF-8, of up to 1024 bytes. Its reply is `ok …` or `error NAME advice`. A blank line, or one that begins with `#`, gets no reply.
+
+| Command | What it does |
+|-|-|
+| `open WIDTH HEIGHT` | Starts a sheet, of 1 to 500 cells on a side, and replies `ok ID`. Cell (0, 0) is at the bottom left. |
+| `window LEFT BOTTOM RIGHT TOP` | Clips later strokes to these cells, edges included. At first it's the whole sheet. |
+| `scale X0 Y0 X1 Y1` | Puts your point (X0, Y0) at the window's bottom left and (X1, Y1) at its top right. Until then, coordinates are cells. |
+| `pen COLOR` | Picks `black` (the first), `red`, `green`, `blue`, `orange`, `magenta`, `cyan` or `yellow`. |
+| `line X0 Y0 X1 Y1` | Draws a line. |
+| `arc X Y RADIUS START SWEEP` | Draws an arc around (X, Y). The angles are degrees counterclockwise, from -360 to 360. |
+| `label X Y SIZE TEXT` | Writes the rest of the line, with its baseline starting at (X, Y). Letters are 6 × SIZE cells apart, for a SIZE of 1 to 50. It has ASCII and `°±²×÷πθ−√≠≤≥`. |
+| `finish` | Ends the sheet, and replies when it's drawn and dry. Hanging up ends it too. |
+| `status [ID]` | Replies as in `ok drawing accepted=20 buffered=12 drawn=7 pen_changes=2 wet=310`. `wet` counts cells. |
+| `fetch [ID]` | For a finished sheet, replies `ok WIDTH HEIGHT` and then its rows, from the top. A cell is `.` if it's blank, `k` for black, or else its color's first letter. |
+
+Without an ID, `status` and `fetch` are about the connection's latest sheet. The word after a status's `ok` is `idle`, `changing_pen`, `waiting_for_ink`, `drawing`, `drying` or `finished`.
+
+**Pausing.** Each line, arc or label is one stroke, and its `ok` means that it was accepted. The buffer holds 16. When it's full, the server sends the line `pause`, and the `ok` follows once there's room. Don't send the stroke again. A client that keeps sending loses nothing, as long as it reads its replies.
+
+**Errors.** A refused command changes nothing. The names are `bad_arguments`, `no_sheet`, `sheet_is_open`, `off_paper`, `too_far`, `unknown_letter`, `not_finished`, `no_such_sheet` and `too_many_sheets`. After `unknown_command`, `too_long` or `busy`, the server closes the connection.
+
+## What's proved, and what's tested
+
+Proved, for every input:
+- A stroke has no cell outside the window that it was sent with, and drawing it colors its own cells and no others.
+- Inside the window, a stroke has exactly the cells of its unclipped outline, which is a list of straight segments. So clipping never shifts or drops a part that comes back into view.
+- When the plotter is done, each cell has the color of the last accepted stroke through it, however they were reordered.
+- Every accepted stroke is either in the buffer or has been drawn once, and none is left when the plotter is done. The plotter never stands idle with a stroke in its buffer, and only turns one away when that's full.
+- No stroke starts within 3 simulated seconds of the end of another color's stroke that it crosses or runs right beside.
+
+Only tested:
+- Making the outline: scaling, and the shapes of arcs and letters. Arcs are compared with the true curve, and with the same arc on a larger sheet.
+- That grouping saves pen changes, and never takes more than drawing in order would.
+- The protocol: parsing, pausing, hanging up, who may draw, the status, the text of the grid, and the limits on sheets. test/load.py runs the built server with 30 students at once and 1000 of the largest sheets.
+
+That a stroke's cells are on the paper is checked as each is drawn.
+
+## The code
+
+A line goes from src/talk.stet through command.stet, which parses it, to view.stet, which makes a stroke with the help of arc.stet, font.stet and geometry.stet. state.stet holds the sheets, and plotter.stet is the machine. NOTES.md has the rules and the open questions.
