@@ -49,10 +49,18 @@ test "a point that's too far is refused, and not moved" {
   expect view.stroke(:black, :line(point(0.0, 0.0), point(each(1.0, -1e300), 0.0))) fails :too_far
 }
 
+// The font has all of printable ASCII.
+fn has_unusual_letter(shape: Shape) -> Bool {
+  shape is :label(_, _, text) and text.bytes.any(byte => byte is not ' '..='~')
+}
+
+expect View.new(window_of(7, 5))
+  .stroke(:black, :label(point(0.0, 0.0), 1, "\t")) fails :unknown_letter
+
 test "any shape at any scale is refused or stays in the window" (a: Point, b: Point, shape: Shape) {
   if Scale.between(a, b) is none { return }
   stroke = scaled(a, b).stroke(:black, shape) catch refusal {
-    expect refusal == :too_far
+    expect refusal == :too_far or (refusal == :unknown_letter and has_unusual_letter(shape))
     return
   }
 
