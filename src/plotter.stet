@@ -106,6 +106,7 @@ pub fn Plotter.new(width: Side, height: Side) -> Plotter {
 // Returns false if the buffer is full.
 pub fn Plotter.accept(edit self, stroke: Stroke) -> Bool {
   claim result == (old @buffer.size < buffer_size)
+  claim if result { @buffer.is_empty() or @free_at > @now }
   claim identical(
     @all_accepted,
     if result { old @all_accepted + [stroke] } else { old @all_accepted },

@@ -29,6 +29,8 @@ pub type View { paper_bounds: Window, pub readonly window: Window, pub scale: Sc
 pub fn View.new(paper_bounds: Window) -> View { View { paper_bounds, window: paper_bounds } }
 
 pub fn View.set_window(edit self, window: Window) {
+  claim @window == if succeeds { window } else { old @window }
+
   if not @paper_bounds.encloses(window) { fail Refusal.off_paper }
   @window = window
 }
