@@ -1,5 +1,6 @@
 // These tests run the real main on a simulated network and clock, so a wait takes no time and a
 // race can be repeated.
+import decimal
 import tasks
 import server/scenarios { checkpoint, close, send_sigterm, wait, write_bytes, write_bytes_until }
 
@@ -112,6 +113,62 @@ test "a label is placed by the scale, and clipped like anything else" with scena
     expect send("ann", "label 0 0 1 é\n").starts_with("error unknown_letter ")
     expect plot("ann", "window 0 0 4 2\nscale -4 -1 4 1\npen green\nlabel -2 0 1 L\n")
       .ends_with("ok 7 4\n.......\n.g.....\n.gggg..\n.......\n")
+  })
+}
+
+// Plots the commands on a new sheet, and returns the marked cells as (column, row), in order.
+fn marked_cells(width: Int, height: Int, commands: Str) -> List<(Int, Int)> {
+  _ = open("ann", width, height)
+  replies = plot("ann", commands)
+  expect not replies.contains("error")
+
+  var cells = List<(Int, Int)>()
+  for row, letters in replies.trim().lines().last_items(height).reversed() {
+    for column, letter in letters.bytes {
+      if letter != '.' { cells.push((column, row)) }
+    }
+  }
+
+  cells.sorted()
+}
+
+test "a point that's halfway between two cells goes to the right, or up" with scenarios {
+  with_server(() => {
+    scale = "scale -10 0 10 1\n"
+    expect marked_cells(101, 1, scale + "line 1.5 0 1.5 0\n") == [(58, 0)]
+    expect marked_cells(101, 1, scale + "line 15e-1 0 15e-1 0\n") == [(58, 0)]
+    expect marked_cells(46, 46, "scale 0 0 10 10\nline 7 7 7 7\n") == [(32, 32)]
+    expect marked_cells(60, 1, "window 5 0 50 0\nscale 10 0 0 1\nline 3 0 3 0\n") == [(37, 0)]
+  })
+}
+
+test "a label and an arc of radius 0 are placed as a dot is" with scenarios {
+  with_server(() => {
+    expect marked_cells(101, 1, "scale -10 0 10 1\nlabel 1.5 0 1 .\n") == [(60, 0)]
+    expect marked_cells(101, 1, "scale -10 0 10 1\narc 1.5 0 0 0 360\n") == [(58, 0)]
+  })
+}
+
+test "a point that's just short of a half goes to the left" with scenarios {
+  with_server(() => {
+    expect marked_cells(101, 1, "scale -10 0 10 1\nline 1.49999999999999 0 1.49999999999999 0\n")
+      == [(57, 0)]
+  })
+}
+
+test "a half rounds into the window on the left, and out of it on the right" with scenarios {
+  with_server(() => {
+    expect marked_cells(101, 1, "scale -10 0 10 1\nline -10.1 0 -10.1 0\nline 10.1 0 10.1 0\n")
+      == [(0, 0)]
+  })
+}
+
+test "y = x + 1, from a table in steps of 0.1, is a clean diagonal" with scenarios {
+  with_server(() => {
+    points = List.filled_by(201, i => "{decimal.text(i - 100, 1)} {decimal.text(i - 90, 1)}")
+    lines = List.filled_by(200, i => "line {points[i]} {points[i + 1]}\n").join("")
+    expect marked_cells(101, 101, "scale -10 -10 10 10\n{lines}")
+      == List.filled_by(96, i => (i, i + 5))
   })
 }
 
