@@ -1,3 +1,4 @@
+import ./command
 import ./helpers { picture, window_of }
 
 fn point(x: F64, y: F64) -> Point { Point { x, y } }
@@ -65,4 +66,85 @@ test "any shape at any scale is refused or stays in the window" (a: Point, b: Po
   }
 
   expect stroke.cells.all(cell => 1 <= cell.x <= 5 and 1 <= cell.y <= 3)
+}
+
+// One axis of a drawing: the window's cells, the scale's two ends, a point, and where it belongs.
+data Placement { low: Int, high: Int, from: Text, to: Text, point: Text, cell: Int }
+
+// A point that's a whole number of half cells along an axis, or one last digit to either side.
+data Mark {
+  margin: Int,
+  steps: Int,   // from the window's first cell to its last
+  halves: Int,  // from the window's first cell to the point
+  origin: Int,
+  pitch: Int,  // The scale's span is a multiple of this.
+  is_backward: Bool,
+  nudge: Int,  // It's toward the right or the top if it's positive.
+  depth: Int,  // how many decimal places further on the nudge is
+  exponent: Int,
+}
+  where 0 <= margin <= 20,
+    1 <= steps <= 479,
+    -50 <= halves <= 1000,
+    -1_000_000_000_000_000 <= origin <= 1_000_000_000_000_000,
+    1 <= pitch <= 1_000_000,
+    -1 <= nudge <= 1,
+    4 <= depth <= 18,
+    -290 <= exponent <= 290
+
+// This works backward, from the cell to the numbers, so it never has to round a quotient.
+fn Mark.placement(self) -> Placement {
+  direction = if @is_backward { -1 } else { 1 }
+  common = @halves.gcd(2 * @steps)
+  span = direction * @pitch * (2 * @steps / common)
+  offset = direction * @pitch * (@halves / common)
+  digits = i128(@origin + offset) * 10.pow(@depth) + direction * @nudge
+  is_short_of_half = @halves % 2 != 0 and @nudge < 0
+  Placement {
+    low: @margin,
+    high: @margin + @steps,
+    from: "{@origin}e{@exponent}",
+    to: "{@origin + span}e{@exponent}",
+    point: "{digits}e{@exponent - @depth}",
+    cell: @margin + if is_short_of_half { @halves.floor_div(2) } else { @halves.ceil_div(2) },
+  }
+}
+
+fn View.outline_of(self, line: Str) -> List<Segment> {
+  some(:draw(shape)) = command.parse(line) else panic("that isn't a shape: {line}")
+  @outline(shape)
+}
+
+// Every shape that's placed by a point has to put "X Y" in this cell.
+fn View.expect_at(self, written: Str, cell: Cell) {
+  dot = [Segment { from: cell, to: cell }]
+  expect @outline_of("line {written} {written}") == dot
+  expect @outline_of("arc {written} 0 30 200").all(segment => segment == dot[0])
+  expect not @outline_of("arc {written} 0 30 200").is_empty()
+  expect @outline_of("label {written} 1 L") == font.outline("L", cell, 1)
+}
+
+test "at any scale, a point lands in the cell nearest to what was written" (
+  across: Mark,
+  up: Mark,
+) {
+  x = across.placement()
+  y = up.placement()
+  var view = View.new(window_of(500, 500))
+  view.set_window(Window { left: x.low, bottom: y.low, right: x.high, top: y.high })
+  some(:scale(scale)) =
+    command.parse("scale {x.from} {y.from} {x.to} {y.to}") else panic("that's a scale")
+  view.scale = scale
+  view.expect_at("{x.point} {y.point}", Cell { x: x.cell, y: y.cell })
+}
+
+type Whole = Int where 0 <= it <= geometry.reach - 10  // This leaves room for a letter.
+
+test "with no scale, a point lands in the cell nearest to what was written" (n: Whole, run: u8) {
+  view = View.new(window_of(7, 5))
+  half = "{n}.5{"0".repeat(run)}"
+  less = "{n}.4{"9".repeat(run)}"
+  view.expect_at("{half} -{half}", Cell { x: n + 1, y: -n })
+  view.expect_at("{less} -{less}", Cell { x: n, y: -n })
+  view.expect_at("-{half}1 {half}1", Cell { x: -n - 1, y: n + 1 })
 }
