@@ -12,6 +12,7 @@
 4. Every stroke that was accepted is drawn once, even if the buffer filled or I hung up.
 5. No stroke is drawn across another color's wet ink.
 6. Nobody else can draw on my sheet.
+7. A point lands in the cell nearest to the numbers that I wrote, and one that's exactly halfway always goes to the right, or up.
 
 ## Other rules
 - A pen change takes 1 s, and picking up the first pen counts as one. A stroke takes 10 ms, and 4 ms for each cell. All of its ink is wet from its start until 3 s after its end. Travel with the pen up takes no time.
@@ -20,7 +21,7 @@
 - A stroke that's clipped away entirely is accepted and counted as drawn, but needs no pen change.
 - The scale follows the window: after a new `window`, the same coordinates span that one. Strokes that were already accepted keep their place.
 - A scale may run backward, which mirrors lines and arcs. If the axes are scaled differently, a circle comes out as an ellipse. Letters are never mirrored or stretched.
-- A point goes to the nearest cell, and a half rounds up. A stroke with a point more than 1,000,000,000 cells from the paper's corner, along either axis, is refused as `too_far`.
+- A stroke with a point whose cell is more than 1,000,000,000 cells from the paper's corner, along either axis, is refused as `too_far`.
 - Each sheet starts with the black pen, the whole window and no scale. A connection has one open sheet at a time.
 - A last line with no newline is ignored, since it may have been cut short.
 - A client that's silent for 10 minutes is disconnected, which ends its sheet.

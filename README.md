@@ -52,6 +52,8 @@ A command is a line of UTF-8, of up to 1024 bytes. Its reply is `ok …` or `err
 
 Without an ID, `status` and `fetch` are about the connection's latest sheet. The word after a status's `ok` is `idle`, `changing_pen`, `waiting_for_ink`, `drawing`, `drying` or `finished`.
 
+**Numbers.** A coordinate or a radius means the decimal that you wrote, as in `-1.5` or `15e-1`, and all of its digits count, for sizes from 1e-323 to 1e308. One under about 2.5e-324 counts as 0. One over about 1.8e308 is refused as `bad_arguments`, and so is a scale whose ends are further apart than that. A line's ends and a label's starting point go to the nearest cell, and a half goes to the right, or up. An arc of radius 0 is a dot at its center. Other arcs stay within a cell of the true curve.
+
 **Pausing.** Each line, arc or label is one stroke, and its `ok` means that it was accepted. The buffer holds 16. When it's full, the server sends the line `pause`, and the `ok` follows once there's room. Don't send the stroke again. A client that keeps sending loses nothing, as long as it reads its replies.
 
 **Errors.** A refused command changes nothing. The names are `bad_arguments`, `no_sheet`, `sheet_is_open`, `off_paper`, `too_far`, `unknown_letter`, `not_finished`, `no_such_sheet` and `too_many_sheets`. After `unknown_command`, `too_long` or `busy`, the server closes the connection.
@@ -74,4 +76,4 @@ That a stroke's cells are on the paper is checked as each is drawn.
 
 ## The code
 
-A line goes from src/talk.stet through command.stet, which parses it, to view.stet, which makes a stroke with the help of arc.stet, font.stet and geometry.stet. state.stet holds the sheets, and plotter.stet is the machine. NOTES.md has the rules and the open questions.
+A line goes from src/talk.stet through command.stet, which parses it, to view.stet, which makes a stroke with the help of number.stet, arc.stet, font.stet and geometry.stet. state.stet holds the sheets, and plotter.stet is the machine. NOTES.md has the rules and the open questions.

@@ -3,7 +3,10 @@
 // The ellipse has four sides, which meet where its slope is 1 or -1. The top and bottom get a point
 // in each column, and the left and right get one in each row. That's only done across the paper, so
 // a huge arc is no more work than a small one. The clipping window plays no part here.
-import ./geometry { Cell, Point, Segment, Window, nearest }
+import ./geometry { Cell, Coordinate, Segment, Window, reach }
+import ./refusal { Refusal }
+
+pub data Point { x: F64, y: F64 }
 
 // In the paper's coordinates. A negative radius mirrors that axis.
 pub data Ellipse { center: Point, radius: Point }
@@ -70,10 +73,15 @@ fn Ellipse.trace(self, side: Side, paper_bounds: Window) -> List<Cell> {
 
 fn Ellipse.cell_at(self, degrees: F64) -> Cell {
   angle = degrees.to_radians()
-  Point {
-    x: @center.x + @radius.x * angle.cos(),
-    y: @center.y + @radius.y * angle.sin(),
-  }.nearest_cell()
+  Cell {
+    x: nearest(@center.x + @radius.x * angle.cos()),
+    y: nearest(@center.y + @radius.y * angle.sin()),
+  }
+}
+
+// This is close enough for a curve, but not for a point that a client wrote.
+fn nearest(position: F64) -> Coordinate {
+  (position + 0.5).floor().to_int(-reach, reach) else fail Refusal.too_far
 }
 
 // Returns the height of the unit circle at this distance from its center.

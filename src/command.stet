@@ -1,10 +1,11 @@
 // Parses one line of the protocol.
 import ./arc { Angle }
 import ./font { LetterSize }
-import ./geometry { Coordinate, Point, Window }
+import ./geometry { Coordinate, Window }
+import ./number { Number }
 import ./paper { Color, Side }
 import ./refusal { Refusal }
-import ./view { Scale, Shape }
+import ./view { Point, Scale, Shape }
 
 // Where an id is left out, the command is about the connection's own sheet.
 pub type Command =
@@ -73,8 +74,8 @@ fn parse_line(arguments: [Str]) -> Command? {
 
 fn parse_arc(arguments: [Str]) -> Command? {
   [x, y, radius_word, start, sweep] = arguments else return none
-  radius = try radius_word.to_float()
-  if radius < 0.0 { return none }
+  radius = try Number.read(radius_word)
+  if radius.is_negative() { return none }
   :draw(:arc(try parse_point(x, y), radius, try parse_angle(start), try parse_angle(sweep)))
 }
 
@@ -89,4 +90,4 @@ fn parse_label(line: Str, arguments: [Str]) -> Command? {
   :draw(:label(try parse_point(x, y), try LetterSize.of(try size.to_int()), text))
 }
 
-fn parse_point(x: Str, y: Str) -> Point? { Point { x: try x.to_float(), y: try y.to_float() } }
+fn parse_point(x: Str, y: Str) -> Point? { Point { x: try Number.read(x), y: try Number.read(y) } }

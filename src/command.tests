@@ -1,3 +1,5 @@
+import ./helpers { exact, point }
+
 test "blank lines and comments are skipped" {
   expect parse(each("", "  ", "# y = x", "  #open 1 1")) is none
 }
@@ -20,13 +22,17 @@ expect parse(each("scale 0 0 0 1", "scale 0 0 1")) fails :bad_arguments
 
 test "an arc has a radius that isn't negative, and angles of at most a full turn" {
   expect parse("arc 1 2 3 -360 45.5")
-    == Command.draw(:arc(Point { x: 1.0, y: 2.0 }, 3.0, -360.0, 45.5))
+    == Command.draw(:arc(point(1.0, 2.0), exact("3"), -360.0, 45.5))
   expect parse("arc 0 0 {each("-1 0 90", "1 361 90", "1 0 -361", "1 0")}") fails :bad_arguments
+}
+
+test "a radius that's too small to count is 0, whatever its sign" {
+  expect parse("arc 0 0 {each("-0", "1e-999", "-1e-999")} 0 90") == parse("arc 0 0 0 0 90")
 }
 
 test "a label's text is the rest of the line" {
   expect parse(" label  1\t2 3  y =  x² # 1 ")
-    == Command.draw(:label(Point { x: 1.0, y: 2.0 }, 3, "y =  x² # 1"))
+    == Command.draw(:label(point(1.0, 2.0), 3, "y =  x² # 1"))
   expect parse("label 0 0 {each("1", "0 a", "51 a", "a")}") fails :bad_arguments
 }
 
@@ -36,8 +42,7 @@ test "no line makes the parser panic" (words: List<Text>, space: Char) {
 }
 
 test "a line has four finite numbers" {
-  expect parse("line -1 .5 2e3 +4")
-    == Command.draw(:line(Point { x: -1.0, y: 0.5 }, Point { x: 2000.0, y: 4.0 }))
+  expect parse("line -1 .5 2e3 +4") == Command.draw(:line(point(-1.0, 0.5), point(2000.0, 4.0)))
   expect parse("line 0 0 1 {each("", "1 1", "nan", "inf", "1e999", "x")}") fails :bad_arguments
 }
 

@@ -1,5 +1,4 @@
 // Straight lines on the grid of cells, and how they're clipped. Every shape is made of these.
-import ./refusal { Refusal }
 
 // How far from the paper's corner a point may be. It's a thousand kilometers, and about the most
 // for which a line's arithmetic is exact in an Int.
@@ -9,14 +8,6 @@ pub type Coordinate = Int where -reach <= it <= reach
 
 pub data Cell { x: Coordinate, y: Coordinate }
 pub data Segment { from: Cell, to: Cell }
-
-pub data Point { x: F64, y: F64 }
-
-pub fn Point.nearest_cell(self) -> Cell { Cell { x: nearest(@x), y: nearest(@y) } }
-
-pub fn nearest(position: F64) -> Coordinate {
-  (position + 0.5).floor().to_int(-reach, reach) else fail Refusal.too_far
-}
 
 // Returns the segments from each cell to the next.
 pub fn join(cells: [Cell]) -> List<Segment> {

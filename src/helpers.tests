@@ -1,5 +1,12 @@
 // Helpers that several modules' tests share.
 import ./geometry { Cell, Window }
+import ./number { Number }
+import ./view { Point }
+
+pub fn exact(word: Str) -> Number { Number.read(word) else panic("that isn't a number: {word}") }
+
+// The point whose coordinates are the decimals that these print as.
+pub fn point(x: F64, y: F64) -> Point { Point { x: exact("{x}"), y: exact("{y}") } }
 
 // Draws the window's cells as rows of text, from the top down.
 pub fn picture(cells: Set<Cell>, window: Window) -> List<Text> {

@@ -1,7 +1,5 @@
 import ./command
-import ./helpers { picture, window_of }
-
-fn point(x: F64, y: F64) -> Point { Point { x, y } }
+import ./helpers { exact, picture, point, window_of }
 
 // A view of 7 by 5 cells, whose window leaves a margin of one cell.
 fn scaled(bottom_left: Point, top_right: Point) -> View {
@@ -50,6 +48,23 @@ test "a point that's too far is refused, and not moved" {
   expect view.stroke(:black, :line(point(0.0, 0.0), point(each(1.0, -1e300), 0.0))) fails :too_far
 }
 
+test "the furthest point is the last that rounds to a cell within reach" {
+  view = View.new(window_of(7, 5))
+  corner = Cell { x: geometry.reach, y: -geometry.reach }
+  expect view.outline_of("line 0 0 1000000000.49999999999 -1000000000.5")[0].to == corner
+  expect view.outline_of("line 0 0 1000000000.5 0") fails :too_far
+  expect view.outline_of("line 0 0 0 -1000000000.50000000001") fails :too_far
+}
+
+test "an arc is drawn in its place on a scale whose ends are too close for a float" {
+  one = "1.{"0".repeat(30)}"
+  view =
+    scaled(Point { x: exact("{one}0"), y: exact("2") }, Point { x: exact("{one}4"), y: exact("0") })
+  expect view.picture_of(
+    :arc(Point { x: exact("{one}2"), y: exact("2") }, exact("1e-31"), 0.0, 360.0)
+  ) == [".......", ".......", ".......", "..###..", "......."]
+}
+
 // The font has all of printable ASCII.
 fn has_unusual_letter(shape: Shape) -> Bool {
   shape is :label(_, _, text) and text.bytes.any(byte => byte is not ' '..='~')
@@ -59,6 +74,22 @@ expect View.new(window_of(7, 5))
   .stroke(:black, :label(point(0.0, 0.0), 1, "\t")) fails :unknown_letter
 
 test "any shape at any scale is refused or stays in the window" (a: Point, b: Point, shape: Shape) {
+  expect_refused_or_in_window(a, b, shape)
+}
+
+test "a shape with huge or tiny numbers is refused or stays in the window" (
+  numbers: [F64; 9],
+  sweep: Angle,
+) {
+  if not numbers.all(number => number.is_finite()) { return }
+  [a, b, from, to] =
+    List.filled_by(4, i => point(numbers[2 * i], numbers[2 * i + 1])) else panic("there are four")
+  radius = exact("{numbers[8].abs()}")
+  shapes: List<Shape> = [:line(from, to), :arc(from, radius, 0.0, sweep), :label(from, 1, "x")]
+  for shape in shapes { expect_refused_or_in_window(a, b, shape) }
+}
+
+fn expect_refused_or_in_window(a: Point, b: Point, shape: Shape) {
   if Scale.between(a, b) is none { return }
   stroke = scaled(a, b).stroke(:black, shape) catch refusal {
     expect refusal == :too_far or (refusal == :unknown_letter and has_unusual_letter(shape))
@@ -119,8 +150,7 @@ fn View.outline_of(self, line: Str) -> List<Segment> {
 fn View.expect_at(self, written: Str, cell: Cell) {
   dot = [Segment { from: cell, to: cell }]
   expect @outline_of("line {written} {written}") == dot
-  expect @outline_of("arc {written} 0 30 200").all(segment => segment == dot[0])
-  expect not @outline_of("arc {written} 0 30 200").is_empty()
+  expect @outline_of("arc {written} 0 30 200") == dot
   expect @outline_of("label {written} 1 L") == font.outline("L", cell, 1)
 }
 

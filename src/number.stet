@@ -1,0 +1,67 @@
+// Exact numbers, for a client's coordinates. A float can't hold 0.1, and the least error can take a
+// point that's halfway between two cells to the wrong one.
+import big { Integer }
+import decimal
+
+// A fraction, which needn't be in its lowest terms.
+pub type Number { pub readonly numerator: Integer, pub readonly denominator: Integer }
+  where not denominator.is_zero()
+
+pub fn Number.whole(value: Int) -> Number {
+  Number { numerator: Integer.from_int(value), denominator: Integer.from_int(1) }
+}
+
+// Reads a decimal such as "-1.5" or "15e-1", with all of its digits. Sizes are limited to a
+// float's, so that a short word can't ask for a huge power of ten: a larger number isn't read, and
+// a smaller one is 0.
+pub fn Number.read(word: Str) -> Number? {
+  if try word.to_float() == 0.0 { return Number.whole(0) }
+
+  written = try decimal.split(word)
+  (digits, exponent) = written.significant()
+  magnitude = try Integer.parse_decimal(digits)
+  signed = if written.is_negative { magnitude.neg() } else { magnitude }
+  ten = Integer.from_int(10)
+  Number {
+    numerator: signed.mul(ten.pow(max(exponent, 0))),
+    denominator: ten.pow(max(-exponent, 0)),
+  }
+}
+
+pub fn Number.is_zero(self) -> Bool { @numerator.is_zero() }
+
+pub fn Number.is_negative(self) -> Bool { @numerator.sign() * @denominator.sign() < 0 }
+
+pub fn Number.plus(self, whole: Int) -> Number {
+  Number { numerator: @numerator.add(@denominator.mul_int(whole)), denominator: @denominator }
+}
+
+pub fn Number.minus(self, other: Number) -> Number {
+  Number {
+    numerator: @numerator.mul(other.denominator).sub(other.numerator.mul(@denominator)),
+    denominator: @denominator.mul(other.denominator),
+  }
+}
+
+pub fn Number.times(self, whole: Int) -> Number {
+  Number { numerator: @numerator.mul_int(whole), denominator: @denominator }
+}
+
+pub fn Number.over(self, divisor: Number) -> Number {
+  require not divisor.is_zero()
+
+  Number {
+    numerator: @numerator.mul(divisor.denominator),
+    denominator: @denominator.mul(divisor.numerator),
+  }
+}
+
+// Returns the nearest whole number, with a half rounded up, or none if that doesn't fit an Int.
+pub fn Number.round(self) -> Int? {
+  division = @numerator.mul_int(2).add(@denominator).div_rem_floor(@denominator.mul_int(2))
+    else panic("a denominator isn't 0")
+  division.quotient.to_int()
+}
+
+// Returns the nearest float, or none if that would be infinite.
+pub fn Number.to_float(self) -> F64? { @numerator.divide_to_float(@denominator) }
