@@ -61,6 +61,7 @@ Without an ID, `status` and `fetch` are about the connection's latest sheet. The
 ## What's proved, and what's tested
 
 Proved, for every input:
+- A line's ends, a label's starting point and an arc of radius 0 go to the cell nearest to the numbers that were read, with any window and any scale or none, and a half goes to the right, or up. Such a line or arc is only refused if that cell is too far. A scale's corners go to the window's.
 - A stroke has no cell outside the window that it was sent with, and drawing it colors its own cells and no others.
 - Inside the window, a stroke has exactly the cells of its unclipped outline, which is a list of straight segments. So clipping never shifts or drops a part that comes back into view.
 - When the plotter is done, each cell has the color of the last accepted stroke through it, however they were reordered.
@@ -68,7 +69,8 @@ Proved, for every input:
 - No stroke starts within 3 simulated seconds of the end of another color's stroke that it crosses or runs right beside.
 
 Only tested:
-- Making the outline: scaling, and the shapes of arcs and letters. Arcs are compared with the true curve, and with the same arc on a larger sheet.
+- Reading a number's text as its exact value, and which numbers and scales are accepted.
+- The shapes of letters, and the places and shapes of other arcs. Arcs are compared with the true curve, and with the same arc on a larger sheet.
 - That grouping saves pen changes, and never takes more than drawing in order would.
 - The protocol: parsing, pausing, hanging up, who may draw, the status, the text of the grid, and the limits on sheets. test/load.py runs the built server with 30 students at once and 1000 of the largest sheets.
 

@@ -7,6 +7,19 @@ import decimal
 pub type Number { pub readonly numerator: Integer, pub readonly denominator: Integer }
   where not denominator.is_zero()
 
+pub spec fn Number.top(self) -> Int { @numerator.value() }
+
+pub spec fn Number.bottom(self) -> Int { @denominator.value() }
+
+// Whether n - 1/2 <= top / bottom < n + 1/2.
+pub spec fn rounds_to(top: Int, bottom: Int, n: Int) -> Bool {
+  if bottom > 0 {
+    (2 * n - 1) * bottom <= 2 * top < (2 * n + 1) * bottom
+  } else {
+    (2 * n - 1) * bottom >= 2 * top > (2 * n + 1) * bottom
+  }
+}
+
 pub fn Number.whole(value: Int) -> Number {
   Number { numerator: Integer.from_int(value), denominator: Integer.from_int(1) }
 }
@@ -33,6 +46,10 @@ pub fn Number.is_zero(self) -> Bool { @numerator.is_zero() }
 pub fn Number.is_negative(self) -> Bool { @numerator.sign() * @denominator.sign() < 0 }
 
 pub fn Number.plus(self, whole: Int) -> Number {
+  claim every n: Int {
+    rounds_to(result.top(), result.bottom(), n) == rounds_to(@top(), @bottom(), n - whole)
+  }
+
   Number { numerator: @numerator.add(@denominator.mul_int(whole)), denominator: @denominator }
 }
 
@@ -58,6 +75,8 @@ pub fn Number.over(self, divisor: Number) -> Number {
 
 // Returns the nearest whole number, with a half rounded up, or none if that doesn't fit an Int.
 pub fn Number.round(self) -> Int? {
+  claim every n: Int { rounds_to(@top(), @bottom(), n) == (result == some(n)) }
+
   division = @numerator.mul_int(2).add(@denominator).div_rem_floor(@denominator.mul_int(2))
     else panic("a denominator isn't 0")
   division.quotient.to_int()

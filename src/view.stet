@@ -2,7 +2,7 @@
 import ./arc { Angle, Ellipse }
 import ./font { LetterSize }
 import ./geometry { Cell, Coordinate, Segment, Window }
-import ./number { Number }
+import ./number { Number, rounds_to }
 import ./paper { Color }
 import ./refusal { Refusal }
 import ./stroke { Stroke }
@@ -20,9 +20,21 @@ pub type Scale { origin: Point, width: Number, height: Number }
   where not width.is_zero(), not height.is_zero()
 
 pub fn Scale.between(bottom_left: Point, top_right: Point) -> Scale? {
+  claim if result is some(scale) {
+    scale.origin == bottom_left
+      and is_distance(scale.width, bottom_left.x, top_right.x)
+      and is_distance(scale.height, bottom_left.y, top_right.y)
+  }
+
   width = try span(bottom_left.x, top_right.x)
   height = try span(bottom_left.y, top_right.y)
   Scale { origin: bottom_left, width, height }
+}
+
+// Whether distance = to - from.
+spec fn is_distance(distance: Number, from: Number, to: Number) -> Bool {
+  distance.top() * from.bottom() * to.bottom()
+    == (to.top() * from.bottom() - from.top() * to.bottom()) * distance.bottom()
 }
 
 // Returns none if the ends are the same, or further apart than a float can hold.
@@ -65,7 +77,57 @@ pub fn View.stroke(self, pen: Color, shape: Shape) -> Stroke {
   Stroke.new(pen, @outline(shape), @window)
 }
 
+// Whether this is the cell nearest to the point, where a half goes to the right, or up.
+spec fn View.belongs_in(self, point: Point, cell: Cell) -> Bool {
+  match @scale {
+    none => rounds_to(point.x.top(), point.x.bottom(), cell.x)
+      and rounds_to(point.y.top(), point.y.bottom(), cell.y)
+    some(scale) => scales_to(
+      point.x,
+      scale.origin.x,
+      scale.width,
+      @window.right - @window.left,
+      cell.x - @window.left,
+    )
+      and scales_to(
+        point.y,
+        scale.origin.y,
+        scale.height,
+        @window.top - @window.bottom,
+        cell.y - @window.bottom,
+      )
+  }
+}
+
+// Whether (value - origin) / length * steps rounds to n.
+spec fn scales_to(value: Number, origin: Number, length: Number, steps: Int, n: Int) -> Bool {
+  offset = value.top() * origin.bottom() - origin.top() * value.bottom()
+  rounds_to(offset * length.bottom() * steps, value.bottom() * origin.bottom() * length.top(), n)
+}
+
 fn View.outline(self, shape: Shape) -> List<Segment> {
+  // A line runs between the cells nearest to its ends.
+  claim if shape is :line(from, to) {
+    every segment: Segment {
+      (@belongs_in(from, segment.from) and @belongs_in(to, segment.to))
+        == (succeeds and result == [segment])
+    }
+  }
+
+  // An arc of radius 0 is a dot in the cell nearest to its center.
+  claim if shape is :arc(center, radius, _, _) and radius.top() == 0 {
+    every cell: Cell {
+      @belongs_in(center, cell) == (succeeds and result == [Segment { from: cell, to: cell }])
+    }
+  }
+
+  // A label starts in the cell nearest to its anchor.
+  claim if shape is :label(anchor, size, text) and succeeds {
+    any cell: Cell {
+      @belongs_in(anchor, cell) and result == font.outline(text, cell, size)
+    }
+  }
+
   match shape {
     :line(from, to) => [Segment { from: @cell_at(from), to: @cell_at(to) }]
     :arc(center, radius, _, _) if radius.is_zero() => {
@@ -85,14 +147,29 @@ fn View.outline(self, shape: Shape) -> List<Segment> {
 }
 
 fn View.cell_at(self, point: Point) -> Cell {
+  claim every cell: Cell { @belongs_in(point, cell) == (succeeds and result == cell) }
+
   Point { x, y } = @on_paper(point)
   Cell { x: nearest(x), y: nearest(y) }
 }
 
 fn View.on_paper(self, point: Point) -> Point {
   scale = @scale else return point
-  offset = @stretch(Point { x: point.x.minus(scale.origin.x), y: point.y.minus(scale.origin.y) })
-  Point { x: offset.x.plus(@window.left), y: offset.y.plus(@window.bottom) }
+  Point {
+    x: along(point.x, scale.origin.x, scale.width, @window.right - @window.left).plus(@window.left),
+    y: along(point.y, scale.origin.y, scale.height, @window.top - @window.bottom)
+      .plus(@window.bottom),
+  }
+}
+
+// Returns how many cells the value is from the origin, on an axis whose length is `steps` cells.
+fn along(value: Number, origin: Number, length: Number, steps: Int) -> Number {
+  require not length.is_zero()
+  claim every n: Int {
+    rounds_to(result.top(), result.bottom(), n) == scales_to(value, origin, length, steps, n)
+  }
+
+  value.minus(origin).over(length).times(steps)
 }
 
 // Converts a distance along each of the client's axes to cells.
@@ -105,6 +182,10 @@ fn View.stretch(self, distance: Point) -> Point {
 }
 
 fn nearest(position: Number) -> Coordinate {
+  claim every n: Coordinate {
+    rounds_to(position.top(), position.bottom(), n) == (succeeds and result == n)
+  }
+
   Coordinate.of(position.round() else fail Refusal.too_far) else fail Refusal.too_far
 }
 
@@ -114,4 +195,35 @@ fn approximate(point: Point) -> arc.Point {
     x: point.x.to_float() else fail Refusal.too_far,
     y: point.y.to_float() else fail Refusal.too_far,
   }
+}
+
+// Whatever the numbers are, a scale's corners are the window's.
+pub proof fn corners_meet(view: View, bottom_left: Point, top_right: Point) {
+  require view.scale is not none, view.scale == Scale.between(bottom_left, top_right)
+  claim view.belongs_in(bottom_left, Cell { x: view.window.left, y: view.window.bottom })
+  claim view.belongs_in(top_right, Cell { x: view.window.right, y: view.window.top })
+
+  if view.scale is some(scale) {
+    ends_meet(bottom_left.x, top_right.x, scale.width, view.window.right - view.window.left)
+    ends_meet(bottom_left.y, top_right.y, scale.height, view.window.top - view.window.bottom)
+  }
+}
+
+proof fn ends_meet(from: Number, to: Number, length: Number, steps: Int) {
+  require is_distance(length, from, to), length.top() != 0
+  claim scales_to(from, from, length, steps, 0)
+  claim scales_to(to, from, length, steps, steps)
+
+  prove from.bottom() != 0 and to.bottom() != 0
+  prove from.bottom() * from.bottom() != 0
+  prove to.bottom() * from.bottom() != 0
+
+  spec first = from.bottom() * from.bottom() * length.top()
+  spec last = to.bottom() * from.bottom() * length.top()
+  prove first != 0
+  prove last != 0
+  prove (to.top() * from.bottom() - from.top() * to.bottom()) * length.bottom() * steps
+    == last * steps
+  prove rounds_to(0, first, 0)
+  prove rounds_to(last * steps, last, steps)
 }
