@@ -215,15 +215,4 @@ proof fn ends_meet(from: Number, to: Number, length: Number, steps: Int) {
   claim scales_to(to, from, length, steps, steps)
 
   prove from.bottom() != 0 and to.bottom() != 0
-  prove from.bottom() * from.bottom() != 0
-  prove to.bottom() * from.bottom() != 0
-
-  spec first = from.bottom() * from.bottom() * length.top()
-  spec last = to.bottom() * from.bottom() * length.top()
-  prove first != 0
-  prove last != 0
-  prove (to.top() * from.bottom() - from.top() * to.bottom()) * length.bottom() * steps
-    == last * steps
-  prove rounds_to(0, first, 0)
-  prove rounds_to(last * steps, last, steps)
 }
