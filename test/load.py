@@ -78,6 +78,20 @@ def largest_strokes():
     assert set("".join(plot(commands, 102))) == set(".krgb")
 
 
+def longest_numbers():
+    """Full lines of digits, at both extremes of size, and the last digit decides the cell."""
+    tiny = "1." + "7" * 494 + "e-323"
+    commands = [f"scale -{tiny} -{tiny} 1e308 1e308"]
+    commands += [f"line {tiny} {tiny} 0 0", f"arc {tiny} 0 {tiny} 0 360"] * 300
+    commands += [f"label -1e308 {tiny} 1 ."] * 300
+    commands += ["scale -1 -1 1 1", "pen red", f"line -1e-323 0.{'0' * 1000} -1e-323 0"]
+    commands += ["scale 0 0 2 2", "pen blue", f"arc 1 0.{'9' * 1000} 0 0 0"]
+    assert max(len(command) for command in commands) <= 1024
+    rows = plot(commands, 902)[::-1]
+    marks = {(x, y): ink for y, row in enumerate(rows) for x, ink in enumerate(row) if ink != "."}
+    assert marks == {(0, 0): "k", (249, 250): "r", (250, 249): "b"}, marks
+
+
 def long_session():
     """What one connection adds to the shared sheets mustn't count against its own memory."""
     commands = ["open 500 500", "line 0 0 499 499", "finish", "fetch"] * 100
@@ -88,9 +102,9 @@ def long_session():
 
 
 def most_sheets():
-    """The tests above have used 133 of this address's 1000 sheets."""
+    """The tests above have used 134 of this address's 1000 sheets."""
     commands = ["open 500 500"] + ["line 0 0 499 499"] * 16
-    replies = [talk(commands)[0].split()[:2] for _ in range(868)]
+    replies = [talk(commands)[0].split()[:2] for _ in range(867)]
     assert all(reply[0] == "ok" for reply in replies[:-1])
     assert replies[-1] == ["error", "too_many_sheets"]
 
@@ -99,7 +113,7 @@ command = [os.environ["PROGRAM"], "--listen", f"127.0.0.1:{PORT}", "--speed", "1
 server = subprocess.Popen(command, stdout=subprocess.PIPE)
 try:
     assert server.stdout.readline().startswith(b"listening on")
-    for check in [example, whole_class, largest_strokes, long_session, most_sheets]:
+    for check in [example, whole_class, largest_strokes, longest_numbers, long_session, most_sheets]:
         began = time.monotonic()
         check()
         print(f"{check.__name__}: {time.monotonic() - began:.1f} s")
