@@ -1,9 +1,7 @@
 # Notes
 
 ## Open questions
-- **One plotter, or one each?** The spec doesn't say whether a class shares the plotter. This is a trial run, so each sheet gets a simulated plotter of its own, and no student waits for another.
-- **What counts as "across" wet ink?** Two diagonal lines can cross without sharing a cell. So the pen also keeps off the eight cells around another color's wet ink.
-- **Do sheets outlive the server?** The spec asks for no saving, so they're kept in memory, and a restart loses them.
+None.
 
 ## Rules that must always hold
 1. The pen never marks outside my clipping window.
@@ -15,6 +13,9 @@
 7. A point lands in the cell nearest to the numbers that I wrote, and one that's exactly halfway always goes to the right, or up.
 
 ## Other rules
+- Each sheet has a simulated plotter of its own, so no student waits for another.
+- Wet ink in any of the eight neighboring cells counts as crossed, since two diagonal lines can cross without sharing a cell.
+- Sheets are kept only in memory, so a restart loses them.
 - A pen change takes 1 s, and picking up the first pen counts as one. A stroke takes 10 ms, and 4 ms for each cell. All of its ink is wet from its start until 3 s after its end. Travel with the pen up takes no time.
 - The pen is kept while it has a buffered stroke that can go first, even if that means waiting for ink. Then it's changed for the oldest stroke's pen. So a stroke may wait for as long as another pen's keep coming.
 - The stroke that's being drawn takes no room in the buffer.
