@@ -61,7 +61,7 @@ Without an ID, `status` and `fetch` are about the connection's latest sheet. The
 ## What's proved, and what's tested
 
 Proved, for every input:
-- A line's ends, a label's starting point and an arc of radius 0 go to the cell nearest to the numbers that were read, with any window and any scale or none, and a half goes to the right, or up. Such a line or arc is only refused if that cell is too far. A scale's corners go to the window's.
+- A line's ends, a label's starting point and an arc of radius 0 go to the cell nearest to the numbers that were read, with any window and any scale or none, and a half goes to the right, or up. Such a line or arc is only refused as `too_far` if that cell is out of reach. A scale's corners go to the window's.
 - A stroke has no cell outside the window that it was sent with, and drawing it colors its own cells and no others.
 - Inside the window, a stroke has exactly the cells of its unclipped outline, which is a list of straight segments. So clipping never shifts or drops a part that comes back into view.
 - When the plotter is done, each cell has the color of the last accepted stroke through it, however they were reordered.
