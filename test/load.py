@@ -84,7 +84,7 @@ def longest_numbers():
     commands = [f"scale -{tiny} -{tiny} 1e308 1e308"]
     commands += [f"line {tiny} {tiny} 0 0", f"arc {tiny} 0 {tiny} 0 360"] * 300
     commands += [f"label -1e308 {tiny} 1 ."] * 300
-    commands += ["scale -1 -1 1 1", "pen red", f"line -1e-323 0.{'0' * 1000} -1e-323 0"]
+    commands += ["scale -1 -1 1 1", "pen red", f"line -1e-323 0.{'0' * 999} -1e-323 0"]
     commands += ["scale 0 0 2 2", "pen blue", f"arc 1 0.{'9' * 1000} 0 0 0"]
     assert max(len(command) for command in commands) <= 1024
     rows = plot(commands, 902)[::-1]
