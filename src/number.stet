@@ -7,16 +7,16 @@ import decimal
 pub type Number { pub readonly numerator: Integer, pub readonly denominator: Integer }
   where not denominator.is_zero()
 
-pub spec fn Number.top(self) -> Int { @numerator.value() }
+pub spec fn Number.dividend(self) -> Int { @numerator.value() }
 
-pub spec fn Number.bottom(self) -> Int { @denominator.value() }
+pub spec fn Number.divisor(self) -> Int { @denominator.value() }
 
-// Whether n - 1/2 <= top / bottom < n + 1/2.
-pub spec fn rounds_to(top: Int, bottom: Int, n: Int) -> Bool {
-  if bottom > 0 {
-    (2 * n - 1) * bottom <= 2 * top < (2 * n + 1) * bottom
+// Whether n - 1/2 <= dividend / divisor < n + 1/2.
+pub spec fn rounds_to(dividend: Int, divisor: Int, n: Int) -> Bool {
+  if divisor > 0 {
+    (2 * n - 1) * divisor <= 2 * dividend < (2 * n + 1) * divisor
   } else {
-    (2 * n - 1) * bottom >= 2 * top > (2 * n + 1) * bottom
+    (2 * n - 1) * divisor >= 2 * dividend > (2 * n + 1) * divisor
   }
 }
 
@@ -47,7 +47,8 @@ pub fn Number.is_negative(self) -> Bool { @numerator.sign() * @denominator.sign(
 
 pub fn Number.plus(self, whole: Int) -> Number {
   claim every n: Int {
-    rounds_to(result.top(), result.bottom(), n) == rounds_to(@top(), @bottom(), n - whole)
+    rounds_to(result.dividend(), result.divisor(), n)
+      == rounds_to(@dividend(), @divisor(), n - whole)
   }
 
   Number { numerator: @numerator.add(@denominator.mul_int(whole)), denominator: @denominator }
@@ -64,18 +65,18 @@ pub fn Number.times(self, whole: Int) -> Number {
   Number { numerator: @numerator.mul_int(whole), denominator: @denominator }
 }
 
-pub fn Number.over(self, divisor: Number) -> Number {
-  require not divisor.is_zero()
+pub fn Number.over(self, other: Number) -> Number {
+  require not other.is_zero()
 
   Number {
-    numerator: @numerator.mul(divisor.denominator),
-    denominator: @denominator.mul(divisor.numerator),
+    numerator: @numerator.mul(other.denominator),
+    denominator: @denominator.mul(other.numerator),
   }
 }
 
 // Returns the nearest whole number, with a half rounded up, or none if that doesn't fit an Int.
 pub fn Number.round(self) -> Int? {
-  claim every n: Int { rounds_to(@top(), @bottom(), n) == (result == some(n)) }
+  claim every n: Int { rounds_to(@dividend(), @divisor(), n) == (result == some(n)) }
 
   division = @numerator.mul_int(2).add(@denominator).div_rem_floor(@denominator.mul_int(2))
     else panic("a denominator isn't 0")

@@ -33,8 +33,8 @@ pub fn Scale.between(bottom_left: Point, top_right: Point) -> Scale? {
 
 // Whether distance = to - from.
 spec fn is_distance(distance: Number, from: Number, to: Number) -> Bool {
-  distance.top() * from.bottom() * to.bottom()
-    == (to.top() * from.bottom() - from.top() * to.bottom()) * distance.bottom()
+  distance.dividend() * from.divisor() * to.divisor()
+    == (to.dividend() * from.divisor() - from.dividend() * to.divisor()) * distance.divisor()
 }
 
 // Returns none if the ends are the same, or further apart than a float can hold.
@@ -79,30 +79,24 @@ pub fn View.stroke(self, pen: Color, shape: Shape) -> Stroke {
 
 // Whether this is the cell nearest to the point, where a half goes to the right, or up.
 spec fn View.belongs_in(self, point: Point, cell: Cell) -> Bool {
+  Point { x, y } = point
+  Window { left, bottom, right, top } = @window
   match @scale {
-    none => rounds_to(point.x.top(), point.x.bottom(), cell.x)
-      and rounds_to(point.y.top(), point.y.bottom(), cell.y)
-    some(scale) => scales_to(
-      point.x,
-      scale.origin.x,
-      scale.width,
-      @window.right - @window.left,
-      cell.x - @window.left,
-    )
-      and scales_to(
-        point.y,
-        scale.origin.y,
-        scale.height,
-        @window.top - @window.bottom,
-        cell.y - @window.bottom,
-      )
+    none =>
+      rounds_to(x.dividend(), x.divisor(), cell.x) and rounds_to(y.dividend(), y.divisor(), cell.y)
+    some(scale) => scales_to(x, scale.origin.x, scale.width, right - left, cell.x - left)
+      and scales_to(y, scale.origin.y, scale.height, top - bottom, cell.y - bottom)
   }
 }
 
 // Whether (value - origin) / length * steps rounds to n.
 spec fn scales_to(value: Number, origin: Number, length: Number, steps: Int, n: Int) -> Bool {
-  offset = value.top() * origin.bottom() - origin.top() * value.bottom()
-  rounds_to(offset * length.bottom() * steps, value.bottom() * origin.bottom() * length.top(), n)
+  offset = value.dividend() * origin.divisor() - origin.dividend() * value.divisor()
+  rounds_to(
+    offset * length.divisor() * steps,
+    value.divisor() * origin.divisor() * length.dividend(),
+    n,
+  )
 }
 
 fn View.outline(self, shape: Shape) -> List<Segment> {
@@ -115,7 +109,7 @@ fn View.outline(self, shape: Shape) -> List<Segment> {
   }
 
   // An arc of radius 0 is a dot in the cell nearest to its center.
-  claim if shape is :arc(center, radius, _, _) and radius.top() == 0 {
+  claim if shape is :arc(center, radius, _, _) and radius.dividend() == 0 {
     every cell: Cell {
       @belongs_in(center, cell) == (succeeds and result == [Segment { from: cell, to: cell }])
     }
@@ -155,10 +149,10 @@ fn View.cell_at(self, point: Point) -> Cell {
 
 fn View.on_paper(self, point: Point) -> Point {
   scale = @scale else return point
+  Window { left, bottom, right, top } = @window
   Point {
-    x: along(point.x, scale.origin.x, scale.width, @window.right - @window.left).plus(@window.left),
-    y: along(point.y, scale.origin.y, scale.height, @window.top - @window.bottom)
-      .plus(@window.bottom),
+    x: along(point.x, scale.origin.x, scale.width, right - left).plus(left),
+    y: along(point.y, scale.origin.y, scale.height, top - bottom).plus(bottom),
   }
 }
 
@@ -166,7 +160,7 @@ fn View.on_paper(self, point: Point) -> Point {
 fn along(value: Number, origin: Number, length: Number, steps: Int) -> Number {
   require not length.is_zero()
   claim every n: Int {
-    rounds_to(result.top(), result.bottom(), n) == scales_to(value, origin, length, steps, n)
+    rounds_to(result.dividend(), result.divisor(), n) == scales_to(value, origin, length, steps, n)
   }
 
   value.minus(origin).over(length).times(steps)
@@ -183,7 +177,7 @@ fn View.stretch(self, distance: Point) -> Point {
 
 fn nearest(position: Number) -> Coordinate {
   claim every n: Coordinate {
-    rounds_to(position.top(), position.bottom(), n) == (succeeds and result == n)
+    rounds_to(position.dividend(), position.divisor(), n) == (succeeds and result == n)
   }
 
   Coordinate.of(position.round() else fail Refusal.too_far) else fail Refusal.too_far
@@ -210,9 +204,9 @@ pub proof fn corners_meet(view: View, bottom_left: Point, top_right: Point) {
 }
 
 proof fn ends_meet(from: Number, to: Number, length: Number, steps: Int) {
-  require is_distance(length, from, to), length.top() != 0
+  require is_distance(length, from, to), length.dividend() != 0
   claim scales_to(from, from, length, steps, 0)
   claim scales_to(to, from, length, steps, steps)
 
-  prove from.bottom() != 0 and to.bottom() != 0
+  prove from.divisor() != 0 and to.divisor() != 0
 }
