@@ -26,4 +26,5 @@ None.
 - Each sheet starts with the black pen, the whole window and no scale. A connection has one open sheet at a time.
 - A last line with no newline is ignored, since it may have been cut short.
 - A client that's silent for 10 minutes is disconnected, which ends its sheet.
-- A sheet is discarded an hour after it's ended. The server keeps 2,000, and 1,000 for one address, or fewer if memory is short. The largest take about 1 MB each.
+- A sheet is discarded an hour after it's ended. The server keeps 2,000, and 1,000 for one address, or fewer if memory is short. The largest take about 2 MB each.
+- `open` is refused as `too_many_sheets` unless there's memory for every open sheet to fill its buffer, at 3 MB each. So a stroke is never refused for lack of memory.

@@ -11,6 +11,9 @@ const max_sheets = 2_000
 const max_sheets_per_source = 1_000  // A whole school may share one address.
 const time_kept = 1h  // after a sheet is ended. A full buffer only takes minutes to draw.
 
+// In bytes. That's enough for a full buffer of the largest strokes, and those that are still wet.
+const room_for_strokes = 3 << 20
+
 // How many times faster than the clock the plotters run.
 pub type Speed = Int where 1 <= it <= 1000
 
@@ -37,6 +40,11 @@ pub fn new(speed: Speed) -> SharedState<State> {
 pub type Attempt = done | wait(Duration)
 
 pub data Status { progress: Progress, is_finished: Bool }
+
+// Returns how many bytes the open sheets could still need, if there were one more.
+pub fn State.room_to_open(self) -> Int {
+  (@sheets.count((_, sheet) => sheet.ended_at is none) + 1) * room_for_strokes
+}
 
 pub fn State.open(edit self, id: Str, width: Side, height: Side, source: u64, now: MonotonicTime) {
   held = @sheets.count((_, sheet) => sheet.source == source)

@@ -71,7 +71,10 @@ fn Session.id_or_latest(self, id: Text?) -> Text { id else @latest_id else fail 
 
 fn Session.open(edit self, width: Side, height: Side, source: u64) -> Text {
   if @sheet is not none { fail Refusal.sheet_is_open }
-  if not config.has_memory_for_growth() { fail Refusal.too_many_sheets }
+
+  // A stroke can't be refused for lack of memory, so each open sheet has room set aside.
+  room = shared_state.read(Shared, state => state.room_to_open())
+  if not config.has_memory_for_growth(room) { fail Refusal.too_many_sheets }
 
   // Whoever knows the id may look at the sheet, so it mustn't be guessable.
   id = codec.hex(Random.bytes(16))

@@ -1,0 +1,70 @@
+#!/usr/bin/env python3
+# Runs the built server until its memory is short, which a simulated server's never is.
+import os
+import socket
+import subprocess
+
+PORT = int(os.environ["PORT"])
+LARGEST_STROKE = "label 0 100 50 ##"  # It has about 2,000 cells.
+REFUSAL = "error too_many_sheets there's no room for another sheet, so try later"
+
+
+class Client:
+    def __init__(self):
+        self.socket = socket.create_connection(("127.0.0.1", PORT), timeout=60)
+        self.replies = self.socket.makefile()
+
+    def ask(self, *commands):
+        """Sends the commands at once, and returns the first line of each one's reply."""
+        self.socket.sendall("".join(line + "\n" for line in commands).encode())
+        return [self.replies.readline().strip() for _ in commands]
+
+    def open(self):
+        """Returns the new sheet's id, or None if there's no room."""
+        [reply] = self.ask("open 500 500")
+        assert reply.startswith("ok ") or reply == REFUSAL, reply
+        return None if reply == REFUSAL else reply[3:]
+
+
+def open_until_refused():
+    """Returns the students who got a sheet, with their ids, and the one who didn't."""
+    students = []
+    while sheet := (student := Client()).open():
+        students.append((student, sheet))
+        assert len(students) < 200, "that's more paper than fits in memory"
+    return students, student
+
+
+def check():
+    students, latecomer = open_until_refused()
+    assert len(students) >= 10, len(students)
+    assert latecomer.ask("line 0 0 1 1")[0].startswith("error no_sheet ")
+
+    # Whoever got a sheet can fill its buffer with the largest strokes, and so can all the others.
+    for student, _ in students:
+        assert student.ask(*[LARGEST_STROKE] * 17) == ["ok"] * 17
+
+    for _, sheet in students:
+        assert " accepted=17 " in latecomer.ask(f"status {sheet}")[0]
+    assert latecomer.open() is None
+
+    # A sheet that has ended needs no room to grow, so someone else can have that.
+    for student, _ in students:
+        student.socket.shutdown(socket.SHUT_WR)
+        assert student.replies.read() == ""
+    assert latecomer.open()
+    assert latecomer.ask("line 0 0 1 1", "finish", "fetch") == ["ok", "ok", "ok 500 500"]
+
+
+# It runs in real time, so that the buffers stay full.
+server = subprocess.Popen(
+    [os.environ["PROGRAM"], "--listen", f"127.0.0.1:{PORT}"],
+    stdout=subprocess.PIPE,
+    env={**os.environ, "STET_MEMORY": "64M"},
+)
+try:
+    assert server.stdout.readline().startswith(b"listening on")
+    check()
+finally:
+    server.terminate()
+    assert server.wait(10) == 0
