@@ -97,9 +97,14 @@ pub fn State.finished_paper(edit self, id: Str, now: MonotonicTime) -> Frozen<Pa
   sheet.plotter.paper
 }
 
-// Runs until the server stops.
+// Runs until the server stops. A change panics if memory is nearly gone, and outside an isolated
+// task that would end the process, and lose every sheet.
 pub fn keep_tidy() {
   while tasks.sleep(1m) is :woke {
-    shared_state.change(Shared, (state, _) => state.discard_old_sheets(Clock.monotonic()))
+    tasks.isolated(() => {
+      shared_state.change(Shared, (state, _) => state.discard_old_sheets(Clock.monotonic()))
+    }) catch why {
+      Log.line("couldn't discard old sheets: {why}")
+    }
   }
 }
