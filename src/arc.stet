@@ -14,12 +14,17 @@ pub data Ellipse { center: Point, radius: Point }
 // In degrees, counterclockwise from the x axis.
 pub type Angle = F64 where -360.0 <= it <= 360.0
 
+// In cells. Floats place a curve of this size to a hundredth of a cell.
+const max_radius = 1e12
+
 pub fn outline(
   ellipse: Ellipse,
   start: Angle,
   sweep: Angle,
   paper_bounds: Window,
 ) -> List<Segment> {
+  if max(ellipse.radius.x.abs(), ellipse.radius.y.abs()) > max_radius { fail Refusal.too_far }
+
   first = min(start, start + sweep)
   last = max(start, start + sweep)
   corner = ellipse.radius.y.abs().atan2(ellipse.radius.x.abs()).to_degrees()

@@ -178,3 +178,51 @@ test "with no scale, a point lands in the cell nearest to what was written" (n: 
   view.expect_at("{less} -{less}", Cell { x: n, y: -n })
   view.expect_at("-{half}1 {half}1", Cell { x: -n - 1, y: n + 1 })
 }
+
+// These are right triangles with whole sides, so a circle can pass exactly through a cell.
+table Heading | across: Int | up: Int | length: Int {
+  east        | 1           | 0       | 1
+  north       | 0           | 1       | 1
+  shallow     | 12          | -5      | 13
+  steep       | -3          | 4       | 5
+  diagonal    | 20          | 21      | 29
+}
+
+// A short arc through (10, 10), from a center that's `steps` of the heading away.
+fn distant_arc(heading: Heading, steps: Int) -> Text {
+  radius = steps.abs() * heading.length
+  middle = F64(steps * heading.up).atan2(F64(steps * heading.across)).to_degrees()
+  half = (1000.0 / F64(radius)).to_degrees()
+  center = "{10 - steps * heading.across} {10 - steps * heading.up}"
+  "arc {center} {radius} {middle - half} {2.0 * half}"
+}
+
+type Radius = Int where 1000 <= it <= 1_000_000_000_000
+
+test "an arc of any radius up to the limit is within a cell of the true curve" (radius: Radius) {
+  heading = each(Heading.all)
+  steps = each(-1, 1) * (radius / heading.length)
+  view = View.new(window_of(21, 21))
+  cells = geometry.clip(view.outline_of(distant_arc(heading, steps)), view.window)
+  expect cells.has(Cell { x: 10, y: 10 }) and cells.size >= 20
+
+  exact_radius = i128(steps.abs() * heading.length)
+  for cell in cells {
+    x = i128(cell.x - 10 + steps * heading.across)
+    y = i128(cell.y - 10 + steps * heading.up)
+    expect (exact_radius - 1) * (exact_radius - 1) < x * x + y * y
+    expect x * x + y * y < (exact_radius + 1) * (exact_radius + 1)
+  }
+}
+
+test "an arc that's too large for floats to place is refused, and not moved" {
+  view = View.new(window_of(21, 21))
+  expect view.outline_of("arc 5 -1e17 100000000000000005 89.9999999 0.0000002") fails :too_far
+  expect view.outline_of(distant_arc(:north, 1_000_000_000_001)) fails :too_far
+
+  // The limit is in cells, along either axis.
+  wide = scaled(point(0.0, 0.0), point(1e-12, 1.0))
+  tall = scaled(point(0.0, 0.0), point(1.0, -1e-12))
+  expect wide.outline_of("arc 0 0 1 90 0") fails :too_far
+  expect tall.outline_of("arc 0 0 1 0 0") fails :too_far
+}
