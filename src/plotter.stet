@@ -52,11 +52,26 @@ pub type Plotter {
     every earlier in 0..later { is_clean(@all_passes[earlier], @all_passes[later]) }
   }
 
-  // No wet ink is forgotten.
+  // A pass takes 10 ms, and 4 ms for each of its cells.
+  claim every pass in @all_passes {
+    pass.pen_ready <= pass.start and pass.end == pass.start + 10ms + 4ms * pass.stroke.cells.size
+  }
+
+  // No wet ink is forgotten, and none is made up.
   claim every pass in @all_passes {
     pass.end <= @free_at
-      and (pass.end + 3s <= @free_at or any kept in @recent { identical(kept, pass) })
+      and (pass.end + 3s <= @now or any kept in @recent { identical(kept, pass) })
   }
+
+  claim every kept in @recent {
+    any pass in @all_passes { identical(kept, pass) }
+  }
+
+  claim identical(@recent.last(), @all_passes.last())
+
+  // Only the latest pass can be unfinished, and the pen is only busy while it is.
+  claim every i in 0..@all_passes.size - 1 { @all_passes[i].end <= @now }
+  claim @free_at == @now or (@free_at > @now and @all_passes.last()?.end == @free_at)
 
 // The color that a cell would get if the strokes were drawn in this order.
 spec fn top_color(strokes: [Stroke], cell: Cell) -> Color? {
@@ -67,6 +82,17 @@ spec fn top_color(strokes: [Stroke], cell: Cell) -> Color? {
 spec fn is_clean(earlier: Pass, later: Pass) -> Bool {
   can_smear = later.stroke.pen != earlier.stroke.pen and touches(later.stroke, earlier.stroke)
   later.start >= earlier.end + if can_smear { 3s } else { 0s }
+}
+
+// Whether the only change is that there are more passes, none of which starts before that time.
+spec fn is_continued(before: [Pass], after: [Pass], time: Duration) -> Bool {
+  before.size <= after.size
+    and identical(after[..before.size], before)
+    and every i in before.size..after.size { after[i].start >= time }
+}
+
+spec fn is_wet(pass: Pass, cell: Cell, now: Duration) -> Bool {
+  pass.start <= now < pass.end + 3s and pass.stroke.cells.has(cell)
 }
 
 // Taking a stroke out of the line and drawing it first leaves the same color on top.
@@ -107,6 +133,7 @@ pub fn Plotter.new(width: Side, height: Side) -> Plotter {
 pub fn Plotter.accept(edit self, stroke: Stroke) -> Bool {
   claim result == (old @buffer.size < buffer_size)
   claim if result { @buffer.is_empty() or @free_at > @now }
+  claim @now == old @now and is_continued(old @all_passes, @all_passes, @now)
   claim identical(
     @all_accepted,
     if result { old @all_accepted + [stroke] } else { old @all_accepted },
@@ -126,9 +153,16 @@ pub fn Plotter.advance(edit self, now: Duration) {
 
   // The pen never stands idle while there's a stroke to draw.
   claim @buffer.is_empty() or @free_at > now
+  claim @now == now
+
+  // What's been drawn stays as it was, and nothing is drawn in the past.
+  claim is_continued(old @all_passes, @all_passes, old @now)
   claim terminates
 
-  while not @buffer.is_empty() and @free_at <= now { @start_stroke(@choose_stroke()) }
+  while not @buffer.is_empty() and @free_at <= now {
+    @now = @free_at
+    @start_stroke(@choose_stroke())
+  }
 
   @now = now
   @free_at = max(@free_at, now)
@@ -170,7 +204,9 @@ fn can_go_first(buffer: [Stroke], at: Size) -> Bool {
 }
 
 fn Plotter.start_stroke(edit self, at: Size) {
-  proved require at < @buffer.size and can_go_first(@buffer, at)
+  proved require at < @buffer.size and can_go_first(@buffer, at) and @free_at == @now
+  claim @now == old @now
+  claim is_continued(old @all_passes, @all_passes, @now)
   claim identical(@all_accepted, old @all_accepted)
   claim @buffer.size == old @buffer.size - 1
 
@@ -192,8 +228,8 @@ fn Plotter.start_stroke(edit self, at: Size) {
   start = max(pen_ready, safe_at(@recent, stroke))
   end = start + stroke_setup_time + cell_time * stroke.cells.size
   @paper.edit_value(sheet => sheet.paint(stroke.cells, stroke.pen))
-  free_at = @free_at
-  @recent.retain(earlier => earlier.dry_at() > free_at)
+  now = @now
+  @recent.retain(earlier => earlier.dry_at() > now)
   pass = Pass { stroke, pen_ready, start, end }
   @all_passes = proof_only(@all_passes + [pass])
   @recent.push(pass)
@@ -229,6 +265,8 @@ pub fn Plotter.time_to_next_step(self) -> Duration {
 
 // Returns whether every stroke so far has been drawn, and is dry.
 pub fn Plotter.is_done(self) -> Bool {
+  claim result == (@buffer.is_empty() and every pass in @all_passes { pass.end + 3s <= @now })
+
   claim if result {
     is_permutation(@all_accepted, @all_passes.map(pass => pass.stroke))
   }
@@ -249,6 +287,10 @@ pub fn Plotter.activity(self) -> Activity {
 }
 
 pub fn Plotter.progress(self) -> Progress {
+  claim result.accepted == @all_accepted.size
+  claim result.buffered == @all_accepted.size - @all_passes.size
+  claim result.drawn == @all_passes.count(pass => pass.end <= @now)
+
   Progress {
     activity: @activity(),
     accepted: @accepted,
@@ -260,8 +302,16 @@ pub fn Plotter.progress(self) -> Progress {
 }
 
 fn Plotter.wet_cells(self) -> Set<Cell> {
+  claim every cell: Cell {
+    result.has(cell) == any pass in @all_passes { is_wet(pass, cell, @now) }
+  }
+
   var cells = Set<Cell>()
-  for pass in @recent {
+  for at, pass in @recent {
+    invariant every cell: Cell {
+      cells.has(cell) == any earlier in @recent[..at] { is_wet(earlier, cell, @now) }
+    }
+
     if pass.start <= @now < pass.dry_at() { cells.add_all(pass.stroke.cells) }
   }
 
