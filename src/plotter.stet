@@ -28,7 +28,7 @@ pub type Plotter {
   accepted: Size = 0,
   started: Size = 0,
   pen_changes: Size = 0,
-  all_accepted: ProofOnly<List<Stroke>> = proof_only([]),
+  pub readonly all_accepted: ProofOnly<List<Stroke>> = proof_only([]),
   all_passes: ProofOnly<List<Pass>> = proof_only([]),
 }
   claim @buffer.size <= buffer_size
@@ -74,7 +74,7 @@ pub type Plotter {
   claim @free_at == @now or (@free_at > @now and @all_passes.last()?.end == @free_at)
 
 // The color that a cell would get if the strokes were drawn in this order.
-spec fn top_color(strokes: [Stroke], cell: Cell) -> Color? {
+pub spec fn top_color(strokes: [Stroke], cell: Cell) -> Color? {
   last = try strokes.last()
   if last.cells.has(cell) { last.pen } else { top_color(strokes[..strokes.size - 1], cell) }
 }
@@ -124,6 +124,8 @@ pub data Progress {
   pen_changes: Int,
   wet_cells: Int,
 }
+
+pub spec fn Plotter.buffered(self) -> Int { @buffer.size }
 
 pub fn Plotter.new(width: Side, height: Side) -> Plotter {
   Plotter { paper: Frozen.of(Paper.new(width, height)) }

@@ -2,8 +2,9 @@
 // if it fails or panics, the state stays as it was and the other connections carry on.
 import shared_state { SharedState, Table, Visitor }
 import tasks
+import ./geometry { Cell }
 import ./paper { Paper, Side }
-import ./plotter { Plotter, Progress }
+import ./plotter { Plotter, Progress, top_color }
 import ./refusal { Refusal }
 import ./stroke { Stroke }
 
@@ -29,6 +30,41 @@ type Sheet {
 fn Sheet.is_finished(self) -> Bool { @ended_at is not none and @plotter.is_done() }
 
 pub type State { speed: Speed, sheets: Table<Text, Sheet> = Table() }
+  // Only drawing adds to a sheet, and an ended sheet stays ended.
+  claim every method except [draw, open, discard_old_sheets, sheet, visit_tables] {
+    every id: Text {
+      identical(@strokes_of(id), (old self).strokes_of(id))
+        and (@has_ended(id) or not (old self).has_ended(id))
+    }
+  }
+
+// The strokes that a sheet has accepted, in order, or none if there's no such sheet.
+spec fn State.strokes_of(self, id: Str) -> [Stroke]? { (try @sheets.get(id)).plotter.all_accepted }
+
+spec fn State.is_open(self, id: Str) -> Bool {
+  @sheets.get(id) is some(sheet) and sheet.ended_at is none
+}
+
+spec fn State.has_ended(self, id: Str) -> Bool {
+  @sheets.get(id) is some(sheet) and sheet.ended_at is not none
+}
+
+// Whether the sheet has ended, and all of its strokes are drawn and dry.
+spec fn State.has_finished(self, id: Str) -> Bool {
+  @sheets.get(id) is some(sheet) and sheet.ended_at is not none and sheet.plotter.is_done()
+}
+
+// Whether the sheet's plotter has run for as long as it should have by this time.
+spec fn State.has_caught_up(self, id: Str, now: MonotonicTime) -> Bool {
+  @sheets.get(id) is some(sheet) and sheet.plotter.now == (now - sheet.opened_at) * @speed
+}
+
+// Whether all the sheets but this one are as they were.
+spec fn State.differs_only_in(self, id: Str, before: State) -> Bool {
+  every other: Text {
+    other == id or identical(@sheets.get(other), before.sheets.get(other))
+  }
+}
 
 fn State.visit_tables(edit self, edit visitor: Visitor) { @sheets.visit(edit visitor) }
 
@@ -47,15 +83,29 @@ pub fn State.room_to_open(self) -> Int {
 }
 
 pub fn State.open(edit self, id: Str, width: Side, height: Side, source: u64, now: MonotonicTime) {
+  require not @sheets.has(id)
+  claim @differs_only_in(id, old self)
+  claim if succeeds { @is_open(id) and @strokes_of(id)?.size == 0 } else { not @sheets.has(id) }
+
   held = @sheets.count((_, sheet) => sheet.source == source)
   if @sheets.size() >= max_sheets or held >= max_sheets_per_source { fail Refusal.too_many_sheets }
   @sheets.put(id, Sheet { plotter: Plotter.new(width, height), source, opened_at: now })
 }
 
 pub fn State.discard_old_sheets(edit self, now: MonotonicTime) {
-  @sheets.retain(
-    (_, sheet) => not (sheet.ended_at is some(ended_at) and now - ended_at >= time_kept)
-  )
+  // No sheet is lost or changed while it's open, or for an hour after that.
+  claim every id: Text {
+    identical(@sheets.get(id), (old self).sheets.get(id))
+      or (not @sheets.has(id)
+        and (old self).sheets.get(id)?.ended_at is some(ended_at)
+        and now - ended_at >= 1h)
+  }
+
+  for id in @sheets.keys() {
+    if @sheets.at(id).ended_at is some(ended_at) and now - ended_at >= time_kept {
+      @sheets.remove(id)
+    }
+  }
 }
 
 // Finds a sheet, and lets its plotter catch up with the clock.
@@ -67,15 +117,37 @@ fn State.sheet(edit self, id: Str, now: MonotonicTime) -> edit Sheet fails Refus
 }
 
 pub fn State.draw(edit self, id: Str, stroke: Stroke, now: MonotonicTime) -> Attempt {
+  claim @differs_only_in(id, old self)
+  claim succeeds == (old self).is_open(id) and @is_open(id) == (old self).is_open(id)
+
+  // The stroke is added once if the answer is :done, and otherwise not at all.
+  claim if (old self).strokes_of(id) is some(before) {
+    @strokes_of(id) is some(after)
+      and identical(after, if succeeds and result is :done { before + [stroke] } else { before })
+  }
+
+  // A client only has to wait if the buffer is full.
+  claim if succeeds and result is :wait(_) {
+    @has_caught_up(id, now) and @sheets.at(id).plotter.buffered() == 16
+  }
+
   speed = @speed
   edit sheet = @sheet(id, now)
+  if sheet.ended_at is not none { fail Refusal.no_sheet }
   if sheet.plotter.accept(stroke) { :done } else { wait_for_next_step(sheet.plotter, speed) }
 }
 
 // Says that no more strokes are coming. Those in the buffer are still drawn.
-pub fn State.end(edit self, id: Str, now: MonotonicTime) { @sheets.at_to_edit(id).ended_at = now }
+pub fn State.end(edit self, id: Str, now: MonotonicTime) {
+  claim @differs_only_in(id, old self) and @sheets.get(id)?.ended_at == now
+
+  @sheets.at_to_edit(id).ended_at = now
+}
 
 pub fn State.check_finished(edit self, id: Str, now: MonotonicTime) -> Attempt {
+  claim @differs_only_in(id, old self) and succeeds == @has_caught_up(id, now)
+  claim (succeeds and result is :done) == @has_finished(id)
+
   speed = @speed
   edit sheet = @sheet(id, now)
   if sheet.is_finished() { :done } else { wait_for_next_step(sheet.plotter, speed) }
@@ -87,11 +159,26 @@ fn wait_for_next_step(machine: Plotter, speed: Speed) -> Attempt {
 }
 
 pub fn State.status(edit self, id: Str, now: MonotonicTime) -> Status {
+  claim @differs_only_in(id, old self) and succeeds == @has_caught_up(id, now)
+  claim if succeeds {
+    result.is_finished == @has_finished(id) and result.progress == @sheets.at(id).plotter.progress()
+  }
+
   edit sheet = @sheet(id, now)
   Status { progress: sheet.plotter.progress(), is_finished: sheet.is_finished() }
 }
 
 pub fn State.finished_paper(edit self, id: Str, now: MonotonicTime) -> Frozen<Paper> {
+  claim @differs_only_in(id, old self) and @sheets.has(id) == @has_caught_up(id, now)
+
+  // Only a finished sheet is given out, and it shows the last stroke that was sent through each
+  // cell.
+  claim succeeds == @has_finished(id)
+  claim if succeeds {
+    (old self).strokes_of(id) is some(strokes)
+      and every cell: Cell { result.color_at(cell) == top_color(strokes, cell) }
+  }
+
   edit sheet = @sheet(id, now)
   if not sheet.is_finished() { fail Refusal.not_finished }
   sheet.plotter.paper

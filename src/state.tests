@@ -12,3 +12,15 @@ test "one address can hold only half of the sheets, until its old ones are disca
   expect state.sheets.size() == 1999
   state.open("one more", 1, 1, 1, now + 1h)
 }
+
+test "an ended sheet takes no more strokes" {
+  var state = State { speed: 1 }
+  now = Clock.monotonic()
+  stroke = Stroke.new(:red, [], paper.bounds(1, 1))
+  state.open("a", 1, 1, 1, now)
+  expect state.draw("a", stroke, now) is :done
+
+  state.end("a", now)
+  expect state.draw("a", stroke, now) fails :no_sheet
+  expect state.status("a", now).progress.accepted == 1
+}
