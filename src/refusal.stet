@@ -13,4 +13,8 @@ pub table Refusal | advice: Str {
   too_many_sheets | "there's no room for another sheet, so try later"
 }
 
-pub fn Refusal.reply(self) -> Text { "error {@name} {@advice}\n" }
+pub fn Refusal.reply(self) -> Text {
+  claim result.starts_with("error ")
+
+  "error {@name} {@advice}\n"
+}

@@ -4,11 +4,12 @@ import net
 import shared_state
 import tasks
 import server/config
-import server/listener
+import server/listener { Connection }
 import ./command { Command }
 import ./paper { Color, Side }
 import ./refusal { Refusal }
-import ./state { Attempt, Shared }
+import ./state { Attempt, Shared, State }
+import ./stroke { Stroke }
 import ./view { Shape, View }
 
 const max_line_size = 1024
@@ -32,22 +33,105 @@ fn end_sheet(id: Str) {
 // What a connection remembers between commands.
 type Session { sheet: OpenSheet? = none, latest_id: Text? = none }
 
-pub fn handle_connection(edit connection: listener.Connection) {
+pub fn handle_connection(edit connection: Connection) {
+  // Each line is answered once, before the next is read.
+  claim before Connection.read_line(_) {
+    Session.answer.calls.size == Connection.read_line.calls.size
+  }
+
+  claim before Session.answer(line: line) {
+    Session.answer.calls.size == Connection.read_line.calls.size - 1
+      and last Connection.read_line returned bytes
+      and line == bytes.utf8_lossy()
+  }
+
+  claim never uses Connection.send except [Session.answer]
+
   var session = Session {}
   loop {
+    invariant Session.answer.calls.size == Connection.read_line.calls.size
+    invariant if session.sheet is some(sheet) { was_opened(sheet.id) }
+
     connection.mark_idle()  // A shutdown doesn't wait for a connection that is between requests.
     line = connection.read_line(max_line_size).utf8_lossy()
-    reply = session.run(edit connection, command.parse(line) else continue) catch Refusal(refusal) {
-      // The client may be speaking some other protocol, so stop listening to it.
-      if refusal is :unknown_command { return connection.send(refusal.reply()) }
-      refusal.reply()
-    }
-
-    connection.send(reply)
+    if not session.answer(edit connection, line) { return }
   }
 }
 
-fn Session.run(edit self, edit connection: listener.Connection, request: Command) -> Text {
+spec fn was_opened(id: Str) -> Bool {
+  any State.open(_, opened) returned _ { opened == id }
+}
+
+spec fn is_pause_or_error(sent: [u8]) -> Bool {
+  sent == "pause\n".bytes or sent.starts_with("error ")
+}
+
+// Returns false if the connection should be closed.
+fn Session.answer(edit self, edit connection: Connection, line: Str) -> Bool {
+  // The only way to get a sheet is to open it.
+  claim if @sheet is some(sheet) { (old self).sheet?.id == sheet.id or was_opened(sheet.id) }
+
+  // A stroke is the shape on this line, for my own sheet, and isn't passed on again once it's
+  // accepted.
+  claim before offer(id, offered) {
+    offer never returned :done
+      and command.parse(line) returns some(:draw(shape))
+      and (old self).sheet is some(sheet)
+      and id == sheet.id
+      and identical(offered, sheet.view.stroke(sheet.pen, shape))
+  }
+
+  // A shape that makes a stroke is always passed on.
+  claim if command.parse(line) returns some(:draw(shape)) and (old self).sheet is some(sheet) {
+    if sheet.view.stroke(sheet.pen, shape) succeeds { offer called }
+  }
+
+  // It gets `ok` only if it was accepted, and then it gets just that, once.
+  claim before Connection.send(_, reply) {
+    if command.parse(line) returns some(:draw(_)) {
+      if offer returned :done { reply == "ok\n".bytes } else { is_pause_or_error(reply) }
+    }
+  }
+
+  claim if offer returned :done { Connection.send(bytes: "ok\n".bytes).calls.size == 1 }
+
+  // Any other command's `ok` is the reply that running it gave.
+  claim before Session.run(request: request) { command.parse(line) == request }
+  claim before Connection.send(_, sent) {
+    is_pause_or_error(sent) or any Session.run returned reply { sent == reply.bytes }
+  }
+
+  reply = @run(edit connection, command.parse(line) else return true) catch Refusal(refusal) {
+    connection.send(refusal.reply())
+
+    // The client may be speaking some other protocol, so stop listening to it.
+    return refusal != :unknown_command
+  }
+
+  connection.send(reply)
+  true
+}
+
+fn Session.run(edit self, edit connection: Connection, request: Command) -> Text {
+  // My pen, window and scale are the ones that I last chose, and a refusal changes none of them.
+  claim if (old self).sheet is some(before) and request is not :finish {
+    @sheet is some(after)
+      and after.id == before.id
+      and after.pen == (if request is :pen(color) { color } else { before.pen })
+      and after.view.scale
+        == (if request is :scale(scale) { some(scale) } else { before.view.scale })
+      and after.view.window
+        == (if succeeds and request is :window(window) { window } else { before.view.window })
+  }
+
+  // `finish` waits for the sheet, and `fetch` is about the one that I named, or else my latest.
+  claim if succeeds and request is :finish { Session.finish returned _ }
+  claim if succeeds and request is :fetch(id) {
+    last fetch(_, asked) returned reply
+      and reply == result
+      and (id else (old self).latest_id) == asked
+  }
+
   match request {
     :open(width, height) => return @open(width, height, connection.source())
     :status(id) => return status(@id_or_latest(id))
@@ -89,19 +173,31 @@ fn Session.open(edit self, width: Side, height: Side, source: u64) -> Text {
 
 // While the buffer is full, no more commands are read, so a client that keeps sending loses
 // nothing.
-fn OpenSheet.draw(self, edit connection: listener.Connection, shape: Shape) {
+fn OpenSheet.draw(self, edit connection: Connection, shape: Shape) {
   stroke = @view.stroke(@pen, shape)
   var is_paused = false
   loop {
-    attempt = shared_state.change(Shared, (state, _) => state.draw(@id, stroke, Clock.monotonic()))
-    :wait(time) = attempt else return
+    :wait(time) = offer(@id, stroke) else return
     if not is_paused { connection.send("pause\n") }
     is_paused = true
     wait(edit connection, time)
   }
 }
 
-fn Session.finish(edit self, edit connection: listener.Connection) {
+// A change may be worked out on several drafts, but only the last one is kept.
+fn offer(id: Str, stroke: Stroke) -> Attempt {
+  claim before State.draw(_, target, drawn) { target == id and identical(drawn, stroke) }
+  claim shared_state.change.calls.size == 1
+  claim if succeeds { last State.draw returned attempt and attempt == result }
+
+  shared_state.change(Shared, (state, _) => state.draw(id, stroke, Clock.monotonic()))
+}
+
+fn Session.finish(edit self, edit connection: Connection) {
+  // It only returns once my sheet is drawn and dry.
+  claim before State.check_finished(_, id) { (old self).sheet?.id == id }
+  claim if succeeds { @sheet is none and last State.check_finished returned :done }
+
   id = copy @open_sheet().id
   @sheet = none  // Its cleanup ends the sheet.
   loop {
@@ -111,7 +207,7 @@ fn Session.finish(edit self, edit connection: listener.Connection) {
   }
 }
 
-fn wait(edit connection: listener.Connection, time: Duration) {
+fn wait(edit connection: Connection, time: Duration) {
   connection.flush()
   if tasks.sleep(time) is not :woke { fail listener.EndReason.draining }
 }
@@ -124,7 +220,14 @@ fn status(id: Str) -> Text {
     + " pen_changes={progress.pen_changes} wet={progress.wet_cells}\n"
 }
 
-fn fetch(edit connection: listener.Connection, id: Str) -> Text {
+fn fetch(edit connection: Connection, id: Str) -> Text {
+  // The reply shows the finished sheet that was asked for.
+  claim before State.finished_paper(_, asked) { asked == id }
+  claim if succeeds {
+    last State.finished_paper returned sheet
+      and result == "ok {sheet.width} {sheet.height}\n{sheet.grid()}"
+  }
+
   sheet = shared_state.change(Shared, (state, _) => state.finished_paper(id, Clock.monotonic()))
   connection.reserve_memory(2 * (sheet.width + 1) * sheet.height)  // the grid, and the reply
   "ok {sheet.width} {sheet.height}\n{sheet.grid()}"
