@@ -212,6 +212,45 @@ test "what was accepted is drawn after the client hangs up" with scenarios {
   })
 }
 
+test "a client that hangs up while it's paused has its sheet finished, waiting stroke and all"
+    with scenarios {
+  with_server(() => {
+    id = open("ann", 20, 1)
+    expect send("ann", dots(18)) == "ok\n".repeat(17) + "pause\n"
+    close("ann")
+    wait(10s)
+    expect send("teacher", "status {id}\n")
+      == "ok finished accepted=18 buffered=0 drawn=18 pen_changes=1 wet=0\n"
+    expect send("teacher", "fetch {id}\n") == "ok 20 1\n{"k".repeat(18)}..\n"
+  })
+}
+
+test "a paused client that hangs up with more on the way leaves no gap in its sheet"
+    with scenarios {
+  with_server(() => {
+    id = open("ann", 60, 1)
+    expect send("ann", dots(60)) == "ok\n".repeat(17) + "pause\n"
+    close("ann")
+    wait(10s)
+
+    // The first write to a closed socket succeeds, so the server finds out one stroke later.
+    expect send("teacher", "status {id}\n")
+      == "ok finished accepted=19 buffered=0 drawn=19 pen_changes=1 wet=0\n"
+    expect send("teacher", "fetch {id}\n") == "ok 60 1\n{"k".repeat(19)}{".".repeat(41)}\n"
+  })
+}
+
+test "a client that hangs up while it waits for `finish` still gets its sheet drawn"
+    with scenarios {
+  with_server(() => {
+    id = open("ann", 3, 1)
+    expect send("ann", dots(2) + "finish\n") == "ok\nok\n"
+    close("ann")
+    wait(10s)
+    expect send("teacher", "fetch {id}\n") == "ok 3 1\nkk.\n"
+  })
+}
+
 test "students who draw at once get their own sheets, while a teacher polls them" with scenarios {
   with_server(() => {
     pens = ["red", "green", "blue"]
