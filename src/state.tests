@@ -24,3 +24,24 @@ test "an ended sheet takes no more strokes" {
   expect state.draw("a", stroke, now) fails :no_sheet
   expect state.status("a", now).progress.accepted == 1
 }
+
+// The strokes take 1 s for the pen, and then 14 ms each.
+test "a client is told to wait for just as long as it has to, at any speed" {
+  speed = each(1, 7, 1000)
+  var state = State { speed }
+  now = Clock.monotonic()
+  cell = Cell { x: 0, y: 0 }
+  dot = Stroke.new(:red, [geometry.Segment { from: cell, to: cell }], paper.bounds(1, 1))
+  state.open("a", 1, 1, 1, now)
+  for _ in 0..17 { expect state.draw("a", dot, now) is :done }
+
+  has_room = 1014ms / speed + 1us
+  expect state.draw("a", dot, now) == :wait(has_room)
+  expect state.draw("a", dot, now + has_room) is :done
+
+  state.end("a", now + has_room)
+  is_dry = now + (1s + 14ms * 18 + 3s) / speed
+  :wait(rest) = state.check_finished("a", is_dry - 1ms) else panic("the ink is still wet")
+  expect 1ms <= rest <= 1ms + 1us
+  expect state.check_finished("a", is_dry - 1ms + rest) is :done
+}
