@@ -74,7 +74,30 @@ pub fn View.stroke(self, pen: Color, shape: Shape) -> Stroke {
     }
   }
 
+  // An arc's outline is cut to the paper, but in the window its stroke is the whole curve.
+  claim if shape is :arc(center, radius, start, sweep) and not radius.is_zero() and succeeds {
+    every cell: Cell {
+      if @window.has(cell) {
+        result.cells.has(cell) == arc.is_on(cell, @ellipse(center, radius), start, sweep)
+      }
+    }
+  }
+
+  claim if succeeds { result.pen == pen }
+
   Stroke.new(pen, @outline(shape), @window)
+}
+
+// With no scale, a shape has the same cells wherever two windows overlap, on sheets of any size.
+pub proof fn window_only_clips(a: View, b: View, pen: Color, shape: Shape) {
+  require a.scale is none, b.scale is none
+  claim if a.stroke(pen, shape) returns first and b.stroke(pen, shape) returns second {
+    every cell: Cell {
+      if a.window.has(cell) and b.window.has(cell) {
+        first.cells.has(cell) == second.cells.has(cell)
+      }
+    }
+  }
 }
 
 // Whether this is the cell nearest to the point, where a half goes to the right, or up.
@@ -128,16 +151,67 @@ fn View.outline(self, shape: Shape) -> List<Segment> {
       cell = @cell_at(center)
       [Segment { from: cell, to: cell }]
     }
-    :arc(center, radius, start, sweep) => {
-      ellipse = Ellipse {
-        center: approximate(@on_paper(center)),
-        radius: approximate(@stretch(Point { x: radius, y: radius })),
-      }
-
-      arc.outline(ellipse, start, sweep, @paper_bounds)
-    }
+    :arc(center, radius, start, sweep) =>
+      arc.outline(@ellipse(center, radius), start, sweep, @paper_bounds)
     :label(anchor, size, text) => font.outline(text, @cell_at(anchor), size)
   }
+}
+
+fn View.ellipse(self, center: Point, radius: Number) -> Ellipse {
+  // The center and the radius are scaled exactly, and only then rounded to floats.
+  claim if succeeds {
+    any exact: Point {
+      @maps_point(center, exact) and is_approximation(result.center, exact)
+    }
+  }
+
+  claim if succeeds {
+    any exact: Point {
+      @maps_distance(radius, exact) and is_approximation(result.radius, exact)
+    }
+  }
+
+  Ellipse { center: approximate(@on_paper(center)), radius: approximate(@stretch(radius)) }
+}
+
+// Whether the client's point is exactly at this position on the paper.
+spec fn View.maps_point(self, point: Point, position: Point) -> Bool {
+  scale = @scale else return position == point
+  Window { left, bottom, right, top } = @window
+  is_at(position.x, left, point.x, scale.origin.x, scale.width, right - left)
+    and is_at(position.y, bottom, point.y, scale.origin.y, scale.height, top - bottom)
+}
+
+// Whether position = edge + (value - origin) / length * steps.
+spec fn is_at(
+  position: Number,
+  edge: Int,
+  value: Number,
+  origin: Number,
+  length: Number,
+  steps: Int,
+) -> Bool {
+  offset = value.dividend() * origin.divisor() - origin.dividend() * value.divisor()
+  (position.dividend() - edge * position.divisor()) * value.divisor() * origin.divisor()
+      * length.dividend()
+    == offset * length.divisor() * steps * position.divisor()
+}
+
+// Whether the client's distance is exactly this many cells along each axis.
+spec fn View.maps_distance(self, distance: Number, cells: Point) -> Bool {
+  scale = @scale else return cells.x == distance and cells.y == distance
+  is_stretched(cells.x, distance, scale.width, @window.right - @window.left)
+    and is_stretched(cells.y, distance, scale.height, @window.top - @window.bottom)
+}
+
+// Whether cells = distance / length * steps.
+spec fn is_stretched(cells: Number, distance: Number, length: Number, steps: Int) -> Bool {
+  cells.dividend() * distance.divisor() * length.dividend()
+    == distance.dividend() * length.divisor() * steps * cells.divisor()
+}
+
+spec fn is_approximation(floats: arc.Point, exact: Point) -> Bool {
+  identical(exact.x.to_float(), some(floats.x)) and identical(exact.y.to_float(), some(floats.y))
 }
 
 fn View.cell_at(self, point: Point) -> Cell {
@@ -148,6 +222,8 @@ fn View.cell_at(self, point: Point) -> Cell {
 }
 
 fn View.on_paper(self, point: Point) -> Point {
+  claim @maps_point(point, result)
+
   scale = @scale else return point
   Window { left, bottom, right, top } = @window
   Point {
@@ -167,11 +243,13 @@ fn along(value: Number, origin: Number, length: Number, steps: Int) -> Number {
 }
 
 // Converts a distance along each of the client's axes to cells.
-fn View.stretch(self, distance: Point) -> Point {
-  scale = @scale else return distance
+fn View.stretch(self, distance: Number) -> Point {
+  claim @maps_distance(distance, result)
+
+  scale = @scale else return Point { x: distance, y: distance }
   Point {
-    x: distance.x.over(scale.width).times(@window.right - @window.left),
-    y: distance.y.over(scale.height).times(@window.top - @window.bottom),
+    x: distance.over(scale.width).times(@window.right - @window.left),
+    y: distance.over(scale.height).times(@window.top - @window.bottom),
   }
 }
 

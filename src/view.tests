@@ -226,3 +226,53 @@ test "an arc that's too large for floats to place is refused, and not moved" {
   expect wide.outline_of("arc 0 0 1 90 0") fails :too_far
   expect tall.outline_of("arc 0 0 1 0 0") fails :too_far
 }
+
+type Edge = Int where 0 <= it <= 14
+type Units = Int where -20 <= it <= 20
+type Degrees = Int where -360 <= it <= 360
+
+test "an arc's cells follow the true curve, in any window and at any scale" (
+  edges: [Edge; 4],
+  origin: [Units; 2],
+  span: [Units; 2],
+  center: [Units; 2],
+  radius: Edge,
+  start: Degrees,
+  sweep: Degrees,
+) {
+  [left, bottom, width, height] = edges
+  var view = View.new(window_of(30, 30))
+  view.set_window(Window { left, bottom, right: left + width, top: bottom + height })
+  has_scale = each(false, true) and span[0] != 0 and span[1] != 0
+  if has_scale {
+    from = point(F64(origin[0]), F64(origin[1]))
+    view.scale = Scale.between(from, point(F64(origin[0] + span[0]), F64(origin[1] + span[1])))
+  }
+
+  // These are at most a third of a cell apart.
+  count = 1 + sweep.abs() * if has_scale { 11 } else { 1 }
+  points = List.filled_by(count + 1, i => {
+    angle = (F64(start) + F64(sweep * i) / F64(count)).to_radians()
+    x = F64(center[0]) + F64(radius) * angle.cos()
+    y = F64(center[1]) + F64(radius) * angle.sin()
+    if not has_scale { return (x, y) }
+    (
+      F64(left) + (x - F64(origin[0])) / F64(span[0]) * F64(width),
+      F64(bottom) + (y - F64(origin[1])) / F64(span[1]) * F64(height),
+    )
+  })
+
+  outline = view.outline_of("arc {center[0]} {center[1]} {radius} {start} {sweep}")
+  cells = geometry.clip(outline, view.window)
+  expect cells.all(cell => points.any(spot => is_within_a_cell(cell, spot)))
+  for (x, y) in points {
+    if F64(left + 1) <= x <= F64(left + width - 1)
+        and F64(bottom + 1) <= y <= F64(bottom + height - 1) {
+      expect cells.any(cell => is_within_a_cell(cell, (x, y)))
+    }
+  }
+}
+
+fn is_within_a_cell(cell: Cell, spot: (F64, F64)) -> Bool {
+  (F64(cell.x) - spot.0).abs() <= 1.001 and (F64(cell.y) - spot.1).abs() <= 1.001
+}
