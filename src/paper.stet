@@ -19,10 +19,12 @@ pub table Color | letter: Str {
 }
 
 pub type Paper { pub readonly width: Side, pub readonly height: Side, rows: List<List<Color?>> }
+  claim @rows.size == @height and every row in @rows { row.size == @width }
 
 pub spec fn Paper.color_at(self, cell: Cell) -> Color? { try (try @rows.get(cell.y)).get(cell.x) }
 
 pub fn Paper.new(width: Side, height: Side) -> Paper {
+  claim result.width == width and result.height == height
   claim every cell: Cell { result.color_at(cell) is none }
 
   blank_row: List<Color?> = List.filled(width, none)
@@ -44,13 +46,33 @@ pub fn Paper.paint(edit self, cells: Set<Cell>, color: Color) {
 
 // Returns a line of letters for each row, from the top down. A dot is a blank cell.
 pub fn Paper.grid(self) -> Text {
+  claim result.bytes == range_list(0, @height).flat_map(line => @line_at(@height - 1 - line))
+
   var grid = ""
-  for row in reverse @rows {
-    for color in row { grid.add(color?.letter else ".") }
+  for y, row in reverse @rows {
+    invariant grid.bytes
+      == range_list(0, @height - y).flat_map(line => @line_at(@height - 1 - line))
+
+    spec above = grid.bytes
+    for x, color in row {
+      invariant grid.bytes == above + range_list(0, x).flat_map(column => @letter_at(column, y))
+
+      grid.add(color?.letter else ".")
+    }
+
     grid.push('\n')
   }
 
   grid
+}
+
+spec fn Paper.line_at(self, y: Int) -> [u8] {
+  range_list(0, @width).flat_map(x => @letter_at(x, y)) + "\n".bytes
+}
+
+spec fn Paper.letter_at(self, x: Int, y: Int) -> [u8] {
+  if not (0 <= x < @width and 0 <= y < @height) { return [] }
+  (@color_at(Cell { x, y })?.letter else ".").bytes
 }
 
 test "the grid is printed from the top down, and later ink covers earlier ink" {
@@ -59,3 +81,6 @@ test "the grid is printed from the top down, and later ink covers earlier ink" {
   sheet.paint(Set.of([Cell { x: 0, y: 0 }]), :black)
   expect sheet.grid() == "..r\nk..\n"
 }
+
+// Each pen has a letter of its own.
+expect Color.all.map(color => color.letter).join("") == "krgbomcy"
