@@ -1,5 +1,6 @@
 // These tests run the real main on a simulated network and clock, so a wait takes no time and a
 // race can be repeated.
+import codec
 import decimal
 import tasks
 import server/scenarios { checkpoint, close, send_sigterm, wait, write_bytes, write_bytes_until }
@@ -187,6 +188,14 @@ test "only the client that opened a sheet can draw on it, and only until it's fi
     expect send("ann", "finish\nline 0 0 1 0\n").starts_with("ok\nerror no_sheet ")
     expect send("ann", "fetch\n") == "ok 2 1\n..\n"
     expect open("ann", 2, 1) != id
+  })
+}
+
+test "an id is too long to guess, and part of one finds nothing" with scenarios {
+  with_server(() => {
+    id = open("ann", 1, 1)
+    expect codec.from_hex(id)?.size == 16
+    expect send("bob", "status {id[..31]}\n").starts_with("error no_such_sheet ")
   })
 }
 

@@ -174,9 +174,14 @@ fn Session.open(edit self, width: Side, height: Side, source: u64) -> Text {
 // While the buffer is full, no more commands are read, so a client that keeps sending loses
 // nothing.
 fn OpenSheet.draw(self, edit connection: Connection, shape: Shape) {
+  // A client is paused once for a stroke, and only if it has to wait.
+  claim before Connection.send(_) { offer returned :wait(_) and Connection.send never called }
+
   stroke = @view.stroke(@pen, shape)
   var is_paused = false
   loop {
+    invariant is_paused == (Connection.send called)
+
     :wait(time) = offer(@id, stroke) else return
     if not is_paused { connection.send("pause\n") }
     is_paused = true

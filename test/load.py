@@ -12,9 +12,9 @@ PORT = int(os.environ["PORT"])
 PENS = {"black": "k", "red": "r", "green": "g", "blue": "b"}
 
 
-def talk(commands):
+def talk(commands, source="127.0.0.1"):
     """Streams the commands without waiting, and returns the lines that come back."""
-    with socket.create_connection(("127.0.0.1", PORT), timeout=120) as client:
+    with socket.create_connection(("127.0.0.1", PORT), timeout=120, source_address=(source, 0)) as client:
         def write():
             client.sendall("".join(line + "\n" for line in commands).encode())
             client.shutdown(socket.SHUT_WR)
@@ -107,6 +107,7 @@ def most_sheets():
     replies = [talk(commands)[0].split()[:2] for _ in range(867)]
     assert all(reply[0] == "ok" for reply in replies[:-1])
     assert replies[-1] == ["error", "too_many_sheets"]
+    assert talk(["open 1 1"], source="127.0.0.2")[0].startswith("ok "), "another address has room"
 
 
 command = [os.environ["PROGRAM"], "--listen", f"127.0.0.1:{PORT}", "--speed", "1000"]
