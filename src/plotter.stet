@@ -292,6 +292,7 @@ pub fn Plotter.progress(self) -> Progress {
   claim result.accepted == @all_accepted.size
   claim result.buffered == @all_accepted.size - @all_passes.size
   claim result.drawn == @all_passes.count(pass => pass.end <= @now)
+  claim result.wet_cells == @wet_cells().size
 
   Progress {
     activity: @activity(),
