@@ -50,6 +50,8 @@ pub fn handle_connection(edit connection: Connection) {
   var session = Session {}
   loop {
     invariant Session.answer.calls.size == Connection.read_line.calls.size
+
+    // This is why nobody else can draw on my sheet.
     invariant if session.sheet is some(sheet) { was_opened(sheet.id) }
 
     connection.mark_idle()  // A shutdown doesn't wait for a connection that is between requests.
