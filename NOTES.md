@@ -22,8 +22,9 @@ None.
 - A stroke that's clipped away entirely is accepted and counted as drawn, but needs no pen change.
 - The scale follows the window: after a new `window`, the same coordinates span that one. Strokes that were already accepted keep their place.
 - A scale may run backward, which mirrors lines and arcs. If the axes are scaled differently, a circle comes out as an ellipse. Letters are never mirrored or stretched.
-- A stroke with a point whose cell is more than 1,000,000,000 cells from the paper's corner, along either axis, is refused as `too_far`. So is an arc whose radius is over 1,000,000,000,000 cells along either axis, since it couldn't be placed to within a cell.
+- A stroke with a point whose cell is more than 1,000,000,000 cells from the paper's corner, along either axis, is refused as `too_far`.
 - Each sheet starts with the black pen, the whole window and no scale. A connection has one open sheet at a time.
+- If a client hangs up, strokes that it had sent and that weren't yet answered may be accepted too, in order and with no gaps, until the server notices.
 - A last line with no newline is ignored, since it may have been cut short.
 - A client that's silent for 10 minutes is disconnected, which ends its sheet.
 - A sheet is discarded an hour after it's ended. The server keeps 2,000, and 1,000 for one address, or fewer if memory is short. The largest take about 2 MB each.

@@ -52,7 +52,7 @@ A command is a line of UTF-8, of up to 1024 bytes. Its reply is `ok …` or `err
 
 Without an ID, `status` and `fetch` are about the connection's latest sheet. The word after a status's `ok` is `idle`, `changing_pen`, `waiting_for_ink`, `drawing`, `drying` or `finished`.
 
-**Numbers.** A coordinate or a radius means the decimal that you wrote, as in `-1.5` or `15e-1`, and all of its digits count, for sizes from 1e-323 to 1e308. One under about 2.5e-324 counts as 0. One over about 1.8e308 is refused as `bad_arguments`, and so is a scale whose ends are further apart than that. A line's ends and a label's starting point go to the nearest cell, and a half goes to the right, or up. An arc of radius 0 is a dot at its center. Other arcs stay within a cell of the true curve.
+**Numbers.** A coordinate or a radius means the decimal that you wrote, as in `-1.5` or `15e-1`, and all of its digits count, for sizes from 1e-323 to 1e308. One under about 2.5e-324 counts as 0. One over about 1.8e308 is refused as `bad_arguments`, and so is a scale whose ends are further apart than that. A line's ends and a label's starting point go to the nearest cell, and a half goes to the right, or up. An arc of radius 0 is a dot at its center. Other arcs stay within a cell of the true curve, and one whose radius is over 1e12 cells is refused as `too_far`.
 
 **Pausing.** Each line, arc or label is one stroke, and its `ok` means that it was accepted. The buffer holds 16. When it's full, the server sends the line `pause`, and the `ok` follows once there's room. Don't send the stroke again. A client that keeps sending loses nothing, as long as it reads its replies.
 
@@ -60,21 +60,40 @@ Without an ID, `status` and `fetch` are about the connection's latest sheet. The
 
 ## What's proved, and what's tested
 
-Proved, for every input:
+These are proved, for every input. None of them says that the server can't panic.
+
+**Placing and clipping**
 - A line's ends, a label's starting point and an arc of radius 0 go to the cell nearest to the numbers that were read, with any window and any scale or none, and a half goes to the right, or up. Such a line or arc is only refused as `too_far` if that cell is out of reach. A scale's corners go to the window's.
+- Any other arc's center and radius are scaled exactly, and only then rounded to floats.
 - A stroke has no cell outside the window that it was sent with, and drawing it colors its own cells and no others.
-- Inside the window, a stroke has exactly the cells of its unclipped outline, which is a list of straight segments. So clipping never shifts or drops a part that comes back into view.
-- When the plotter is done, each cell has the color of the last accepted stroke through it, however they were reordered.
-- Every accepted stroke is either in the buffer or has been drawn once, and none is left when the plotter is done. The plotter never stands idle with a stroke in its buffer, and only turns one away when that's full.
-- No stroke starts within 3 simulated seconds of the end of another color's stroke that it crosses or runs right beside.
+- Inside the window, a stroke has exactly the cells of the whole shape, as it would be traced with no window and no paper's edge. So clipping never shifts or drops a part that comes back into view. With no scale, a shape that's accepted in two windows has the same cells wherever they overlap, on sheets of any size.
 
-Only tested:
-- Reading a number's text as its exact value, and which numbers and scales are accepted.
-- The shapes of letters, and the places and shapes of other arcs. Arcs are compared with the true curve, and with the same arc on a larger sheet.
-- That grouping saves pen changes, and never takes more than drawing in order would.
-- The protocol: parsing, pausing, hanging up, who may draw, the status, the text of the grid, and the limits on sheets. test/load.py runs the built server with 30 students at once and 1000 of the largest sheets.
+**The plotter**
+- When it's done, each cell has the color of the last accepted stroke through it, however they were reordered.
+- Every accepted stroke is either in the buffer or has been drawn once. The plotter never stands idle with a stroke in its buffer, and only turns one away when that's full.
+- A stroke takes 10 ms and 4 ms for each cell, and none starts within 3 s of the end of another color's stroke that it crosses or runs right beside. These times are simulated.
+- It's done just when every stroke has been drawn and has had 3 s to dry. Its counts of `accepted`, `buffered`, `drawn` and `wet` agree with what it has drawn, and when.
 
-That a stroke's cells are on the paper is checked as each is drawn.
+**Sheets and connections**
+- Each line is answered before the next is read. A shape that the parser and the view accept is offered to the connection's open sheet, with the pen, window and scale that were last chosen for it, and is never offered again once it's accepted.
+- A stroke gets `ok` only if it was accepted, and then gets it once. It gets at most one `pause`, and only if the buffer is full.
+- A connection only draws on a sheet that it opened. An ended sheet takes no more strokes. Opening, drawing on, ending or looking at one sheet leaves all the others alone.
+- `finish` only replies `ok`, and `fetch` only gives out a sheet, once that has ended and is drawn and dry. The fetched grid has, in each cell's place, the letter of the last accepted stroke through it.
+- No sheet is discarded while it's open, or for an hour after that.
+
+Those about connections are proved for one connection, and those about sheets for one change. They rely on Stet's `shared_state` to keep each change once and in turn, and to store the sheets faithfully. A reply counts as given once it's handed to the listener, so a client that hangs up may have strokes drawn whose `ok` it never saw.
+
+**Only tested**
+- Parsing, reading a number's text as its exact value, and which numbers, scales, arcs and labels are accepted.
+- The shapes of letters, and that a traced arc is within a cell of the true curve. That's compared at many scales, and for circles of any radius up to the limit.
+- That grouping saves pen changes, and never takes more than drawing in order would. Also the count of pen changes, and the time that one takes.
+- That a new sheet has the size and the settings that it should, and that hanging up ends it, even during a pause. Also that nobody else can end it, and that its id is long.
+- That plotters are given the clock's time, that a client waits no longer than it has to, and the text of a status and of a refusal.
+- The limits on sheets, and that old ones are discarded. test/load.py runs the built server with 30 students at once and 1000 of the largest sheets. test/memory.py runs it until `open` is refused for lack of memory, and then fills every open sheet's buffer.
+
+**Checked as it runs:** that a stroke's cells are on the paper, that a plotter's time never goes back, and that a new sheet's id isn't in use.
+
+**Neither proved nor tested:** the `busy` reply, and that the server survives a panic while it discards old sheets.
 
 ## The code
 
