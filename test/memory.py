@@ -5,7 +5,7 @@ import socket
 import subprocess
 
 PORT = int(os.environ["PORT"])
-LARGEST_STROKE = "label 0 100 50 ##"  # It has about 2,000 cells.
+LARGEST_STROKE = "label 0 100 49 BB"  # It has 2,056 cells, just past where a set's memory grows.
 REFUSAL = "error too_many_sheets there's no room for another sheet, so try later"
 
 
