@@ -1,5 +1,6 @@
 #!/usr/bin/env python3
 # Runs the built server until its memory is short, which a simulated server's never is.
+import contextlib
 import os
 import socket
 import subprocess
@@ -7,11 +8,29 @@ import subprocess
 PORT = int(os.environ["PORT"])
 LARGEST_STROKE = "label 0 100 49 BB"  # It has 2,056 cells, just past where a set's memory grows.
 REFUSAL = "error too_many_sheets there's no room for another sheet, so try later"
+BUSY = "error busy the server is full, so try later"
+
+
+@contextlib.contextmanager
+def server(megabytes):
+    """It runs in real time, so that the buffers stay full."""
+    process = subprocess.Popen(
+        [os.environ["PROGRAM"], "--listen", f"127.0.0.1:{PORT}"],
+        stdout=subprocess.PIPE,
+        env={**os.environ, "STET_MEMORY": f"{megabytes}M"},
+    )
+    try:
+        assert process.stdout.readline().startswith(b"listening on")
+        yield
+    finally:
+        process.terminate()
+        assert process.wait(10) == 0
 
 
 class Client:
-    def __init__(self):
-        self.socket = socket.create_connection(("127.0.0.1", PORT), timeout=60)
+    def __init__(self, address=1):
+        source = (f"127.0.{address // 256}.{address % 256}", 0)
+        self.socket = socket.create_connection(("127.0.0.1", PORT), timeout=60, source_address=source)
         self.replies = self.socket.makefile()
 
     def ask(self, *commands):
@@ -35,7 +54,8 @@ def open_until_refused():
     return students, student
 
 
-def check():
+@server(64)
+def open_sheets_can_fill_their_buffers():
     students, latecomer = open_until_refused()
     assert len(students) >= 10, len(students)
     assert latecomer.ask("line 0 0 1 1")[0].startswith("error no_sheet ")
@@ -56,15 +76,23 @@ def check():
     assert latecomer.ask("line 0 0 1 1", "finish", "fetch") == ["ok", "ok", "ok 500 500"]
 
 
-# It runs in real time, so that the buffers stay full.
-server = subprocess.Popen(
-    [os.environ["PROGRAM"], "--listen", f"127.0.0.1:{PORT}"],
-    stdout=subprocess.PIPE,
-    env={**os.environ, "STET_MEMORY": "64M"},
-)
-try:
-    assert server.stdout.readline().startswith(b"listening on")
-    check()
-finally:
-    server.terminate()
-    assert server.wait(10) == 0
+@server(64)
+def a_full_server_keeps_its_students():
+    student = Client()
+    assert student.open()
+
+    watchers = []
+    while True:
+        watchers.append(Client(address=2 + len(watchers)))
+        [reply] = watchers[-1].ask("status")
+        if not reply.startswith("error no_sheet "):
+            break
+        assert len(watchers) < 500, "that's more connections than fit in memory"
+
+    assert reply == BUSY and watchers[-1].replies.read() == "", reply
+    assert len(watchers) > 200, len(watchers)
+    assert student.ask("line 0 0 1 1") == ["ok"]
+
+
+open_sheets_can_fill_their_buffers()
+a_full_server_keeps_its_students()
