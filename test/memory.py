@@ -44,6 +44,11 @@ class Client:
         assert reply.startswith("ok ") or reply == REFUSAL, reply
         return None if reply == REFUSAL else reply[3:]
 
+    def hang_up(self):
+        """Returns once the server has ended the connection, and so its sheet."""
+        self.socket.shutdown(socket.SHUT_WR)
+        assert self.replies.read() == ""
+
 
 def open_until_refused():
     """Returns the students who got a sheet, with their ids, and the one who didn't."""
@@ -70,8 +75,7 @@ def open_sheets_can_fill_their_buffers():
 
     # A sheet that has ended needs no room to grow, so someone else can have that.
     for student, _ in students:
-        student.socket.shutdown(socket.SHUT_WR)
-        assert student.replies.read() == ""
+        student.hang_up()
     assert latecomer.open()
     assert latecomer.ask("line 0 0 1 1", "finish", "fetch") == ["ok", "ok", "ok 500 500"]
 
@@ -94,5 +98,17 @@ def a_full_server_keeps_its_students():
     assert student.ask("line 0 0 1 1") == ["ok"]
 
 
+@server(64)
+def a_runaway_script_leaves_room():
+    for _ in range(1000):
+        runaway = Client()
+        if not runaway.open():
+            break
+        runaway.hang_up()
+
+    assert Client(address=2).open(), "one address took all the room"
+
+
 open_sheets_can_fill_their_buffers()
 a_full_server_keeps_its_students()
+a_runaway_script_leaves_room()
