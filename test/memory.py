@@ -2,6 +2,7 @@
 # Runs the built server until its memory is short, which a simulated server's never is.
 import contextlib
 import os
+import random
 import socket
 import subprocess
 
@@ -38,11 +39,14 @@ class Client:
         self.socket.sendall("".join(line + "\n" for line in commands).encode())
         return [self.replies.readline().strip() for _ in commands]
 
-    def open(self):
+    def open(self, size="500 500"):
         """Returns the new sheet's id, or None if there's no room."""
-        [reply] = self.ask("open 500 500")
+        [reply] = self.ask(f"open {size}")
         assert reply.startswith("ok ") or reply == REFUSAL, reply
         return None if reply == REFUSAL else reply[3:]
+
+    def draw(self, strokes):
+        assert self.ask(*strokes) == ["ok"] * len(strokes)
 
     def hang_up(self):
         """Returns once the server has ended the connection, and so its sheet."""
@@ -67,7 +71,7 @@ def open_sheets_can_fill_their_buffers():
 
     # Whoever got a sheet can fill its buffer with the largest strokes, and so can all the others.
     for student, _ in students:
-        assert student.ask(*[LARGEST_STROKE] * 17) == ["ok"] * 17
+        student.draw([LARGEST_STROKE] * 17)
 
     for _, sheet in students:
         assert " accepted=17 " in latecomer.ask(f"status {sheet}")[0]
@@ -109,6 +113,64 @@ def a_runaway_script_leaves_room():
     assert Client(address=2).open(), "one address took all the room"
 
 
+def take_all_that_is_allowed(sheets, strokes, keeps_open):
+    """Uses one address to get all the sheets and connections that it can, and returns the latter."""
+    held = []
+    for sheet in [sheets, "1 1"]:
+        while (client := Client()).open(sheet):
+            if keeps_open():
+                held.append(client)
+            else:
+                client.draw(strokes())
+                client.hang_up()
+
+    # Its open sheets only grow once it has as many as it can get.
+    for client in held:
+        client.draw(strokes())
+
+    while (client := Client()).ask("status") != [BUSY]:
+        held.append(client)
+    return held
+
+
+def one_address_leaves_room(megabytes, sheets, strokes, keeps_open):
+    """Whatever one address does, students at other addresses can still draw."""
+    with server(megabytes):
+        held = take_all_that_is_allowed(sheets, strokes, keeps_open)
+        students = [Client(address=2 + i) for i in range(megabytes // 64)]
+        for student in students:
+            assert student.open(), f"no sheet, with {len(held)} connections held"
+        for student in students:
+            student.draw([LARGEST_STROKE] * 17)
+
+        watchers = [Client(address=100 + i) for i in range(30)]
+        assert all(watcher.ask("status") != [BUSY] for watcher in watchers), "no connections"
+
+
+def any_one_address_leaves_room():
+    kinds = ["line 0 0 0 0", "line -9 0 -9 0", "line 0 0 499 499", "arc 80 70 70 0 360", LARGEST_STROKE]
+    cases = [(64, sheets, [stroke], 17, share)
+             for sheets in ["1 1", "1 500", "161 141", "500 500"]
+             for stroke in [kinds[0], LARGEST_STROKE]
+             for share in [0, 1]]
+    rng = random.Random(0)
+    for _ in range(12):
+        sheets = f"{rng.randint(1, 500)} {rng.randint(1, 500)}"
+        cases.append((rng.choice([64, 128]), sheets, rng.sample(kinds, 2), rng.randint(0, 17), rng.random()))
+
+    failures = []
+    for case in cases:
+        megabytes, sheets, choices, count, share = case
+        try:
+            one_address_leaves_room(
+                megabytes, sheets, lambda: rng.choices(choices, k=count), lambda: rng.random() < share
+            )
+        except AssertionError as why:
+            failures.append(f"{case}: {why}")
+    assert not failures, "\n".join([f"{len(failures)} of {len(cases)} failed", *failures])
+
+
 open_sheets_can_fill_their_buffers()
 a_full_server_keeps_its_students()
 a_runaway_script_leaves_room()
+any_one_address_leaves_room()
