@@ -11,6 +11,7 @@ None.
 5. No stroke is drawn across another color's wet ink.
 6. Nobody else can draw on my sheet.
 7. A point lands in the cell nearest to the numbers that I wrote, and one that's exactly halfway always goes to the right, or up.
+8. One address can't take all the sheets, memory or connections, and so shut me out.
 
 ## Other rules
 - Each sheet has a simulated plotter of its own, so no student waits for another.
@@ -27,5 +28,6 @@ None.
 - If a client hangs up, strokes that it had sent and that weren't yet answered may be accepted too, in order and with no gaps, until the server notices.
 - A last line with no newline is ignored, since it may have been cut short.
 - A client that's silent for 10 minutes is disconnected, which ends its sheet.
-- A sheet is discarded an hour after it's ended. The server keeps 2,000, and 1,000 for one address, or fewer if memory is short. The largest take about 2 MB each.
+- A sheet is discarded an hour after it's ended. The server keeps 2,000, and 1,000 for one address, or fewer if memory is short. The largest take about 3 MB each.
 - `open` is refused as `too_many_sheets` unless there's memory for every open sheet to fill its buffer, at 3 MB each. So a stroke is never refused for lack of memory.
+- To open a sheet, an address has to leave free half as much memory as its own sheets have, so it gets about two thirds at most. Once three quarters of the places for connections are taken, an address that has half of the places, or 2,000, gets `busy`.

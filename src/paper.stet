@@ -35,6 +35,9 @@ pub fn bounds(width: Side, height: Side) -> Window {
   Window { left: 0, bottom: 0, right: width - 1, top: height - 1 }
 }
 
+// Returns about how many bytes it takes.
+pub fn Paper.memory(self) -> Int { (2 * @width + 32) * @height }
+
 // The cells have to be on the paper.
 pub fn Paper.paint(edit self, cells: Set<Cell>, color: Color) {
   claim every cell: Cell {

@@ -131,6 +131,12 @@ pub fn Plotter.new(width: Side, height: Side) -> Plotter {
   Plotter { paper: Frozen.of(Paper.new(width, height)) }
 }
 
+// Returns a low estimate of how many bytes its strokes take. The figures are measured.
+pub fn Plotter.stroke_memory(self) -> Int {
+  cells = @buffer.sum(stroke => stroke.cells.size) + @recent.sum(pass => pass.stroke.cells.size)
+  100 * (@buffer.size + @recent.size) + 40 * cells
+}
+
 // Returns false if the buffer is full.
 pub fn Plotter.accept(edit self, stroke: Stroke) -> Bool {
   claim result == (old @buffer.size < buffer_size)

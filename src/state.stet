@@ -29,6 +29,16 @@ type Sheet {
 
 fn Sheet.is_finished(self) -> Bool { @ended_at is not none and @plotter.is_done() }
 
+// Returns how many more bytes the sheet could come to need.
+fn Sheet.room_to_grow(self) -> Int {
+  if @ended_at is none { room_for_strokes - @plotter.stroke_memory() } else { 0 }
+}
+
+// Returns about how many bytes the sheet takes, or has set aside.
+fn Sheet.room_held(self) -> Int {
+  @plotter.paper.memory() + @plotter.stroke_memory() + @room_to_grow()
+}
+
 pub type State { speed: Speed, sheets: Table<Text, Sheet> = Table() }
   // Only drawing adds to a sheet, and an ended sheet stays ended.
   claim every method except [draw, open, discard_old_sheets, sheet, visit_tables] {
@@ -77,9 +87,17 @@ pub type Attempt = done | wait(Duration)
 
 pub data Status { progress: Progress, is_finished: Bool }
 
-// Returns how many bytes the open sheets could still need, if there were one more.
-pub fn State.room_to_open(self) -> Int {
-  (@sheets.count((_, sheet) => sheet.ended_at is none) + 1) * room_for_strokes
+// Returns how many bytes have to be free for this address to open a sheet. That's what the new
+// sheet and the other open ones could still need, and half as much as the address already has. So
+// one address gets about two thirds of the memory at most, and can't shut the others out.
+pub fn State.room_to_open(self, source: u64) -> Int {
+  var room = room_for_strokes
+  @sheets.each((_, sheet) => {
+    room += sheet.room_to_grow()
+    if sheet.source == source { room += sheet.room_held() / 2 }
+  })
+
+  room
 }
 
 pub fn State.open(edit self, id: Str, width: Side, height: Side, source: u64, now: MonotonicTime) {

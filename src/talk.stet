@@ -17,6 +17,7 @@ const max_line_size = 1024
 pub const options: listener.Options = listener.Options {
   idle_timeout: 10m,  // A student may be typing by hand.
   shutdown_timeout: 4s,
+  max_per_address: 2_000,  // By default, an address on a private network may have every slot.
   files_per_connection: 0,
   memory_per_connection: 128 << 10,  // A paused client holds its next stroke.
   limits: tasks.Limits { cpu: :per_slice(10s), memory: 16 << 20 },
@@ -159,7 +160,7 @@ fn Session.open(edit self, width: Side, height: Side, source: u64) -> Text {
   if @sheet is not none { fail Refusal.sheet_is_open }
 
   // A stroke can't be refused for lack of memory, so each open sheet has room set aside.
-  room = shared_state.read(Shared, state => state.room_to_open())
+  room = shared_state.read(Shared, state => state.room_to_open(source))
   if not config.has_memory_for_growth(room) { fail Refusal.too_many_sheets }
 
   // Whoever knows the id may look at the sheet, so it mustn't be guessable.

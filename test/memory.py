@@ -13,10 +13,10 @@ BUSY = "error busy the server is full, so try later"
 
 
 @contextlib.contextmanager
-def server(megabytes):
-    """It runs in real time, so that the buffers stay full."""
+def server(megabytes, speed=1):
+    """By default it runs in real time, so that the buffers stay full."""
     process = subprocess.Popen(
-        [os.environ["PROGRAM"], "--listen", f"127.0.0.1:{PORT}"],
+        [os.environ["PROGRAM"], "--listen", f"127.0.0.1:{PORT}", "--speed", str(speed)],
         stdout=subprocess.PIPE,
         env={**os.environ, "STET_MEMORY": f"{megabytes}M"},
     )
@@ -57,7 +57,7 @@ class Client:
 def open_until_refused():
     """Returns the students who got a sheet, with their ids, and the one who didn't."""
     students = []
-    while sheet := (student := Client()).open():
+    while sheet := (student := Client(address=1 + len(students))).open():
         students.append((student, sheet))
         assert len(students) < 200, "that's more paper than fits in memory"
     return students, student
@@ -111,6 +111,18 @@ def a_runaway_script_leaves_room():
         runaway.hang_up()
 
     assert Client(address=2).open(), "one address took all the room"
+
+
+@server(768, speed=1000)
+def a_class_can_share_an_address():
+    """Thirty students each make ten trial runs on the largest sheets, all at the same time."""
+    students = [Client() for _ in range(30)]
+    for _ in range(10):
+        for student in students:
+            assert student.open()
+            student.draw(["arc 250 250 200 0 360"] * 17)
+        for student in students:
+            assert student.ask("finish") == ["ok"]
 
 
 def take_all_that_is_allowed(sheets, strokes, keeps_open):
@@ -173,4 +185,5 @@ def any_one_address_leaves_room():
 open_sheets_can_fill_their_buffers()
 a_full_server_keeps_its_students()
 a_runaway_script_leaves_room()
+a_class_can_share_an_address()
 any_one_address_leaves_room()
