@@ -70,7 +70,8 @@ These are proved, for every input. None of them says that the server can't panic
 
 **The plotter**
 - When it's done, each cell has the color of the last accepted stroke through it, however they were reordered.
-- Every accepted stroke is either in the buffer or has been drawn once. The plotter never stands idle with a stroke in its buffer, and only turns one away when that's full.
+- Every accepted stroke is either in the buffer or has been drawn once. The plotter is never found idle with a stroke in its buffer, and only turns one away when that's full.
+- A stroke that's been taken only waits 1 s if it needs another pen, and for wet ink that it would smear.
 - A stroke takes 10 ms and 4 ms for each cell, and none starts within 3 s of the end of another color's stroke that it crosses or runs right beside. These times are simulated.
 - It's done just when every stroke has been drawn and has had 3 s to dry. Its counts of `accepted`, `buffered`, `drawn` and `wet` agree with what it has drawn, and when.
 
@@ -86,9 +87,9 @@ Those about connections are proved for one connection, and those about sheets fo
 **Only tested**
 - Parsing, reading a number's text as its exact value, and which numbers, scales, arcs and labels are accepted.
 - The shapes of letters, and that a traced arc is within a cell of the true curve. That's compared at many scales, and for circles of any radius up to the limit.
-- That grouping saves pen changes, and never takes more than drawing in order would. Also the count of pen changes, and the time that one takes.
+- That grouping saves pen changes, and never takes more than drawing in order would. Also the count of pen changes.
 - That a new sheet has the size and the settings that it should, and that hanging up ends it, even during a pause. Also that nobody else can end it, and that its id is long.
-- That plotters are given the clock's time, that a client waits no longer than it has to, and the text of a status and of a refusal.
+- That plotters are given the clock's time, that they draw at the same pace however often anyone looks, that a client waits no longer than it has to, and the text of a status and of a refusal.
 - The limits on sheets, and that old ones are discarded. test/load.py runs the built server with 30 students at once and 1000 of the largest sheets. test/memory.py runs it until `open` is refused for lack of memory, and then fills every open sheet's buffer. It also connects until the reply is `busy`, and checks that one address that takes all it can get leaves room for others.
 
 **Checked as it runs:** that a stroke's cells are on the paper, that a plotter's time never goes back, and that a new sheet's id isn't in use.

@@ -31,7 +31,7 @@ pub type Plotter {
   pub readonly all_accepted: ProofOnly<List<Stroke>> = proof_only([]),
   all_passes: ProofOnly<List<Pass>> = proof_only([]),
 }
-  claim @buffer.size <= buffer_size
+  claim @buffer.size <= buffer_size and @now >= 0s
 
   // Reordering never changes which color lies on top.
   claim every cell: Cell {
@@ -80,8 +80,11 @@ pub spec fn top_color(strokes: [Stroke], cell: Cell) -> Color? {
 }
 
 spec fn is_clean(earlier: Pass, later: Pass) -> Bool {
-  can_smear = later.stroke.pen != earlier.stroke.pen and touches(later.stroke, earlier.stroke)
-  later.start >= earlier.end + if can_smear { 3s } else { 0s }
+  later.start >= earlier.end + if can_smear(later.stroke, earlier.stroke) { 3s } else { 0s }
+}
+
+spec fn can_smear(later: Stroke, earlier: Stroke) -> Bool {
+  later.pen != earlier.pen and touches(later, earlier)
 }
 
 // Whether the only change is that there are more passes, none of which starts before that time.
@@ -218,6 +221,14 @@ fn Plotter.start_stroke(edit self, at: Size) {
   claim identical(@all_accepted, old @all_accepted)
   claim @buffer.size == old @buffer.size - 1
 
+  // The stroke only waits for a change of pen, and for ink that it would smear.
+  claim @all_passes.last() is some(pass)
+    and @pen == (if pass.stroke.cells.is_empty() { old @pen } else { some(pass.stroke.pen) })
+    and pass.pen_ready == @now + (if @pen == old @pen { 0s } else { 1s })
+    and (pass.start == pass.pen_ready or any earlier in old @all_passes {
+      can_smear(pass.stroke, earlier.stroke) and pass.start == earlier.end + 3s
+    })
+
   prove every cell: Cell {
     top_color(@buffer, cell)
       == (top_color(@buffer[..at] + @buffer[at + 1..], cell) else top_color([@buffer[at]], cell))
@@ -250,6 +261,9 @@ fn safe_at(recent: [Pass], stroke: Stroke) -> Duration {
   claim every pass in recent {
     if stroke.smears(pass.stroke) { result >= pass.dry_at() }
   }
+
+  claim result == 0s
+    or any pass in recent { stroke.smears(pass.stroke) and result == pass.dry_at() }
 
   var safe = 0s
   for pass in reverse recent {
