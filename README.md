@@ -76,7 +76,8 @@ These are proved, for every input. None of them says that the server can't panic
 - It's done just when every stroke has been drawn and has had 3 s to dry. Its counts of `accepted`, `buffered`, `drawn` and `wet` agree with what it has drawn, and when.
 
 **Sheets and connections**
-- Each line is answered before the next is read. A shape that the parser and the view accept is offered to the connection's open sheet, with the pen, window and scale that were last chosen for it, and is never offered again once it's accepted.
+- Each command gets just one reply, apart from `pause`, before the next line is read, unless the connection ends first.
+- A shape that the parser and the view accept is offered to the connection's open sheet, with the pen, window and scale that were last chosen for it, and is never offered again once it's accepted.
 - A stroke gets `ok` only if it was accepted, and then gets it once. It gets at most one `pause`, and only if the buffer is full.
 - A connection only draws on a sheet that it opened. An ended sheet takes no more strokes. Opening, drawing on, ending or looking at one sheet leaves all the others alone.
 - `finish` only replies `ok`, and `fetch` only gives out a sheet, once that has ended and is drawn and dry. The fetched grid has, in each cell's place, the letter of the last accepted stroke through it.

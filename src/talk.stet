@@ -71,6 +71,12 @@ spec fn is_pause_or_error(sent: [u8]) -> Bool {
 
 // Returns false if the connection should be closed.
 fn Session.answer(edit self, edit connection: Connection, line: Str) -> Bool {
+  // Apart from a pause, a command gets just one reply, and a blank line or a comment gets none.
+  claim if succeeds {
+    Connection.send.calls.size - Connection.send(bytes: "pause\n".bytes).calls.size
+      == if command.parse(line) returns none { 0 } else { 1 }
+  }
+
   // The only way to get a sheet is to open it.
   claim if @sheet is some(sheet) { (old self).sheet?.id == sheet.id or was_opened(sheet.id) }
 
