@@ -1,7 +1,11 @@
 # Notes
 
 ## Open questions
-None.
+1. Should a full server discard finished sheets early? Today each is kept for its hour, and `open` is refused. So two addresses can use up all 2,000 in under a second, and one runaway script can use up the share of a school that's behind one address. Discarding the oldest would let everyone draw, but a teacher could lose a sheet before fetching it.
+2. Will most students share one address? Today one address gets about two thirds of the memory, which with 1 GB is 136 of the largest sheets open at once, out of 203. For a server that's used by one school through one address, the rest is wasted, and the share could be a setting.
+3. Does "on top" cover two diagonal lines that cross without sharing a cell? Today they may be drawn in either order. The grid is the same, but real ink would differ where they cross. Keeping neighboring strokes in order would settle that, at the cost of more pen changes.
+4. Should a mistyped command end the sheet? Today `unknown_command` closes the connection, in case the client speaks another protocol. That also happens to a file that begins with a byte order mark, as some Windows editors write. The server could carry on once a sheet is open, and skip the mark.
+5. Should a sheet show that its client hung up? Today it's `finished` like any other, even if the rest of the drawing never arrived, and strokes whose `ok` the client never saw may be on it. The status could say how it ended.
 
 ## Rules that must always hold
 1. The pen never marks outside my clipping window.
@@ -23,7 +27,7 @@ None.
 - A stroke that's clipped away entirely is accepted and counted as drawn, but needs no pen change.
 - The scale follows the window: after a new `window`, the same coordinates span that one. Strokes that were already accepted keep their place.
 - A scale may run backward, which mirrors lines and arcs. If the axes are scaled differently, a circle comes out as an ellipse. Letters are never mirrored or stretched.
-- A stroke with a point whose cell is more than 1,000,000,000 cells from the paper's corner, along either axis, is refused as `too_far`.
+- A line or a label with a point whose cell is more than 1,000,000,000 cells from the paper's corner, along either axis, is refused as `too_far`. An arc that reaches that far is either refused or drawn correctly, depending on where that part lies.
 - Each sheet starts with the black pen, the whole window and no scale. A connection has one open sheet at a time.
 - If a client hangs up, strokes that it had sent and that weren't yet answered may be accepted too, in order and with no gaps, until the server notices.
 - A last line with no newline is ignored, since it may have been cut short.
