@@ -314,6 +314,27 @@ test "bad arguments are refused, and an unknown command closes the connection" w
   })
 }
 
+const unknown_command = "error unknown_command that isn't a command\n"
+
+test "once a sheet has been opened, a typo costs only its own line" with scenarios {
+  with_server(() => {
+    _ = open("ann", 5, 1)
+    expect send("ann", "line 0 0 1 0\nlien 3 0 4 0\nline 3 0 4 0\n") == "ok\n{unknown_command}ok\n"
+    expect plot("ann", "") == "ok\nok 5 1\nkk.kk\n"
+    expect send("ann", "fecth\nstatus\n")
+      == "{unknown_command}ok finished accepted=2 buffered=0 drawn=2 pen_changes=1 wet=0\n"
+  })
+}
+
+test "until then, a typo closes the connection, even if another one has a sheet" with scenarios {
+  with_server(() => {
+    id = open("bob", 1, 1)
+    _ = send("ann", each("", "open 0 0\n", "status {id}\n"))
+    reply = write_bytes("ann", "opne 5 1\n", 1s)
+    expect reply.bytes() == unknown_command.bytes and reply.is_closed()
+  })
+}
+
 test "a line that's too long closes the connection" with scenarios {
   with_server(() => {
     reply = write_bytes("ann", "#".repeat(1025) + "\n", 1s)
