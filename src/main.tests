@@ -371,12 +371,21 @@ type Spot = Int where -1 <= it <= model_side
 type Student = ann | bob
 type Ink = black | red | blue
 
+table Typo | line: Str      | error: Str {
+  swapped  | "lien 0 0 3 3" | "unknown_command"
+  capital  | "Finish"       | "unknown_command"
+  no_space | "penred"       | "unknown_command"
+  no_color | "pen rde"      | "bad_arguments"
+  too_few  | "line 0 0 3"   | "bad_arguments"
+}
+
 type Action =
   | pen(Ink)
   | window(left: Spot, bottom: Spot)
   | row(y: Spot)
   | column(x: Spot)
   | flood(y: Spot)  // more strokes than the buffer holds
+  | typo(Typo)
   | finish
   | hang_up
 
@@ -459,6 +468,10 @@ test "two students' sheets agree with plain grids, whatever they do" (actions: A
         :column(x) => expect_ok(name, sheet.line(x, -9, x, 9))
         :flood(y) =>
           expect_ok(name, List.filled_by(20, i => sheet.line(i % 3, y, i % 3, y)).join(""))
+        :typo(typo) => {
+          reply = write_bytes(name, "{typo.line}\n", 1s)
+          expect reply.bytes().starts_with("error {typo.error} ") and not reply.is_closed()
+        }
         :finish => {
           expect_ok(name, "finish\n")
           sheet.expect_on_server()

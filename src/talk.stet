@@ -48,9 +48,14 @@ pub fn handle_connection(edit connection: Connection) {
 
   claim never uses Connection.send except [Session.answer]
 
+  // No reply is followed by hanging up on a client that has opened a sheet.
+  claim if succeeds { Session.open never returned _ }
+
   var session = Session {}
   loop {
     invariant Session.answer.calls.size == Connection.read_line.calls.size
+
+    invariant (session.latest_id is not none) == (Session.open returned _)
 
     // This is why nobody else can draw on my sheet.
     invariant if session.sheet is some(sheet) { was_opened(sheet.id) }
@@ -76,6 +81,14 @@ fn Session.answer(edit self, edit connection: Connection, line: Str) -> Bool {
     Connection.send.calls.size - Connection.send(bytes: "pause\n".bytes).calls.size
       == if command.parse(line) returns none { 0 } else { 1 }
   }
+
+  // It only gives up on a client that has never opened a sheet, and sends an unknown command.
+  claim if succeeds {
+    result == (@latest_id is not none or not command.parse(line) fails :unknown_command)
+  }
+
+  // A line that can't be parsed changes nothing.
+  claim if command.parse(line) fails { identical(self, old self) and Session.run never called }
 
   // The only way to get a sheet is to open it.
   claim if @sheet is some(sheet) { (old self).sheet?.id == sheet.id or was_opened(sheet.id) }
