@@ -56,7 +56,7 @@ Without an ID, `status` and `fetch` are about the connection's latest sheet. The
 
 **Pausing.** Each line, arc or label is one stroke, and its `ok` means that it was accepted. The buffer holds 16. When it's full, the server sends the line `pause`, and the `ok` follows once there's room. Don't send the stroke again. A client that keeps sending loses nothing, as long as it reads its replies.
 
-**Errors.** A refused command changes nothing. The names are `bad_arguments`, `no_sheet`, `sheet_is_open`, `off_paper`, `too_far`, `unknown_letter`, `not_finished`, `no_such_sheet` and `too_many_sheets`. After `unknown_command`, `too_long` or `busy`, the server closes the connection.
+**Errors.** A refused command changes nothing. The names are `unknown_command`, `bad_arguments`, `no_sheet`, `sheet_is_open`, `off_paper`, `too_far`, `unknown_letter`, `not_finished`, `no_such_sheet` and `too_many_sheets`. After `too_long` or `busy`, the server closes the connection. It also does after `unknown_command`, but only if the connection has never opened a sheet.
 
 ## What's proved, and what's tested
 
@@ -77,6 +77,7 @@ These are proved, for every input. None of them says that the server can't panic
 
 **Sheets and connections**
 - Each command gets just one reply, apart from `pause`, before the next line is read, unless the connection ends first.
+- A line that the parser refuses changes nothing. Once a connection has opened a sheet, no reply to a command makes the server hang up.
 - A shape that the parser and the view accept is offered to the connection's open sheet, with the pen, window and scale that were last chosen for it, and is never offered again once it's accepted.
 - A stroke gets `ok` only if it was accepted, and then gets it once. It gets at most one `pause`, and only if the buffer is full.
 - A connection only draws on a sheet that it opened. An ended sheet takes no more strokes. Opening, drawing on, ending or looking at one sheet leaves all the others alone.

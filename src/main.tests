@@ -304,7 +304,8 @@ test "--speed runs the plotter faster" with scenarios {
   })
 }
 
-test "bad arguments are refused, and an unknown command closes the connection" with scenarios {
+test "with no sheet, bad arguments are refused, and an unknown command closes the connection"
+    with scenarios {
   with_server(() => {
     expect send("ann", "\n# a comment\nopen 0 0\n").starts_with("error bad_arguments ")
 

@@ -123,13 +123,14 @@ fn Session.answer(edit self, edit connection: Connection, line: Str) -> Bool {
     is_pause_or_error(sent) or any Session.run returned reply { sent == reply.bytes }
   }
 
-  reply = @run(edit connection, command.parse(line) else return true) catch Refusal(refusal) {
+  request = command.parse(line) catch refusal {
     connection.send(refusal.reply())
 
-    // The client may be speaking some other protocol, so stop listening to it.
-    return refusal != :unknown_command
+    // Until it has opened a sheet, the client may be speaking some other protocol.
+    return refusal != :unknown_command or @latest_id is not none
   }
 
+  reply = @run(edit connection, request else return true) catch Refusal(refusal) { refusal.reply() }
   connection.send(reply)
   true
 }
