@@ -336,6 +336,41 @@ test "until then, a typo closes the connection, even if another one has a sheet"
   })
 }
 
+const mark = "\u{FEFF}"
+
+test "a file from a Windows editor is drawn, despite its byte order mark" with scenarios {
+  with_server(() => {
+    title = each("", "# my graph\r\n", "\r\n")
+    expect send("ann", "{mark}{title}open 5 1\r\n").starts_with("ok ")
+    _ = send("ann", "line 0 0 4 0\r\nfinish\r\nfetch\r\n")
+    wait(10s)
+    expect send("ann", "") == "ok\nok 5 1\nkkkkk\n"
+  })
+}
+
+test "only one whole mark is skipped, and only at the very start" with scenarios {
+  with_server(() => {
+    start = each(
+      concat([mark, mark]),
+      concat([" ", mark]),
+      concat(["\n", mark]),
+      concat([mark, "\n", mark]),
+      copy mark.bytes[..2],
+    )
+    reply = write_bytes("ann", concat([start, "open 5 1\n"]), 1s)
+    expect reply.bytes() == unknown_command.bytes and reply.is_closed()
+  })
+}
+
+test "a mark may arrive in pieces, and counts toward its line's 1024 bytes" with scenarios {
+  with_server(() => {
+    _ = write_bytes("ann", mark.bytes[..1], 1s)
+    reply = write_bytes("ann", concat([mark.bytes[1..], "open 5 1".pad_end(1021), "\n"]), 1s)
+    expect reply.bytes().starts_with("ok ")
+    expect send("bob", "{mark}{"open 5 1".pad_end(1022)}\n").starts_with("error too_long ")
+  })
+}
+
 test "a line that's too long closes the connection" with scenarios {
   with_server(() => {
     reply = write_bytes("ann", "#".repeat(1025) + "\n", 1s)
