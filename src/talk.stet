@@ -43,7 +43,7 @@ pub fn handle_connection(edit connection: Connection) {
   claim before Session.answer(line: line) {
     Session.answer.calls.size == Connection.read_line.calls.size - 1
       and last Connection.read_line returned bytes
-      and line == bytes.utf8_lossy()
+      and line == text_of(bytes, Connection.read_line.calls.size)
   }
 
   claim never uses Connection.send except [Session.answer]
@@ -64,6 +64,12 @@ pub fn handle_connection(edit connection: Connection) {
     line = connection.read_line(max_line_size).utf8_lossy()
     if not session.answer(edit connection, line) { return }
   }
+}
+
+// A line's text is all of its bytes, except that a byte order mark isn't part of the first line.
+spec fn text_of(bytes: [u8], line_number: Int) -> Text {
+  has_mark = line_number == 1 and bytes.starts_with([0xEF, 0xBB, 0xBF])
+  bytes[if has_mark { 3 } else { 0 }..].utf8_lossy()
 }
 
 spec fn was_opened(id: Str) -> Bool {
