@@ -35,7 +35,7 @@ Or run `examples/send.py 127.0.0.1 7475` and type. The replies are indented here
 
 ## The protocol
 
-A command is a line of UTF-8, of up to 1024 bytes. Its reply is `ok …` or `error NAME advice`. A blank line, or one that begins with `#`, gets no reply.
+A command is a line of UTF-8, of up to 1024 bytes. Its reply is `ok …` or `error NAME advice`. A blank line, or one that begins with `#`, gets no reply. One byte order mark at the very start of a connection is skipped, though it counts toward that line's 1024 bytes.
 
 | Command | What it does |
 |-|-|
@@ -77,6 +77,7 @@ These are proved, for every input. None of them says that the server can't panic
 
 **Sheets and connections**
 - Each command gets just one reply, apart from `pause`, before the next line is read, unless the connection ends first.
+- The parser is given each line as it was read, apart from a byte order mark at the start of the first.
 - A line that the parser refuses changes nothing. Once a connection has opened a sheet, no reply to a command makes the server hang up.
 - A shape that the parser and the view accept is offered to the connection's open sheet, with the pen, window and scale that were last chosen for it, and is never offered again once it's accepted.
 - A stroke gets `ok` only if it was accepted, and then gets it once. It gets at most one `pause`, and only if the buffer is full.

@@ -13,6 +13,7 @@ import ./stroke { Stroke }
 import ./view { Shape, View }
 
 const max_line_size = 1024
+const byte_order_mark = "\u{FEFF}"  // Some Windows editors begin a file with it.
 
 pub const options: listener.Options = listener.Options {
   idle_timeout: 10m,  // A student may be typing by hand.
@@ -51,8 +52,9 @@ pub fn handle_connection(edit connection: Connection) {
   // No reply is followed by hanging up on a client that has opened a sheet.
   claim if succeeds { Session.open never returned _ }
 
-  var session = Session {}
+  var session = Session {}, is_first_line = true
   loop {
+    invariant is_first_line == (Connection.read_line.calls.size == 0)
     invariant Session.answer.calls.size == Connection.read_line.calls.size
 
     invariant (session.latest_id is not none) == (Session.open returned _)
@@ -61,8 +63,10 @@ pub fn handle_connection(edit connection: Connection) {
     invariant if session.sheet is some(sheet) { was_opened(sheet.id) }
 
     connection.mark_idle()  // A shutdown doesn't wait for a connection that is between requests.
-    line = connection.read_line(max_line_size).utf8_lossy()
-    if not session.answer(edit connection, line) { return }
+    bytes = connection.read_line(max_line_size)
+    line = if is_first_line { bytes.strip_prefix(byte_order_mark) else bytes } else { bytes }
+    is_first_line = false
+    if not session.answer(edit connection, line.utf8_lossy()) { return }
   }
 }
 
