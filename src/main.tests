@@ -72,6 +72,29 @@ test "strokes that alternate between two pens take one turn with each" with scen
   })
 }
 
+// With the red pen in hand, it sends a blue diagonal and then this red line.
+fn plot_blue_then_red(window: Str, red_line: Str) -> Text {
+  _ = open("ann", 12, 12)
+  plot("ann", "pen red\nline 0 11 11 11\n{window}pen blue\nline 0 0 3 3\npen red\n{red_line}\n")
+}
+
+test "lines that cross between cells are drawn in the order sent" with scenarios {
+  with_server(() => {
+    expect plot_blue_then_red("", "line 0 3 3 0")
+      .ends_with("r..b........\n.rb.........\n.br.........\nb..r........\n")
+    expect send("ann", "status\n").contains(" pen_changes=3 ")
+  })
+}
+
+test "lines that lie side by side, or whose crossing is clipped away, are still grouped by pen"
+    with scenarios {
+  with_server(() => {
+    (window, red_line) = each(("", "line 1 0 4 3"), ("window 0 0 1 11\n", "line 0 3 3 0"))
+    expect not plot_blue_then_red(window, red_line).contains("error")
+    expect send("ann", "status\n").contains(" pen_changes=2 ")
+  })
+}
+
 test "a buffered stroke keeps the window and scale that it was sent with" with scenarios {
   with_server(() => {
     _ = open("ann", 7, 3)
