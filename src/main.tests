@@ -72,16 +72,24 @@ test "strokes that alternate between two pens take one turn with each" with scen
   })
 }
 
-// With the red pen in hand, it sends a blue diagonal and then this red line.
-fn plot_blue_then_red(window: Str, red_line: Str) -> Text {
+// Both strokes are sent while the red pen is in hand.
+fn plot_blue_then_red(blue: Str, red: Str) -> Text {
   _ = open("ann", 12, 12)
-  plot("ann", "pen red\nline 0 11 11 11\n{window}pen blue\nline 0 0 3 3\npen red\n{red_line}\n")
+  plot("ann", "pen red\nline 0 11 11 11\npen blue\n{blue}\npen red\n{red}\n")
 }
 
 test "lines that cross between cells are drawn in the order sent" with scenarios {
   with_server(() => {
-    expect plot_blue_then_red("", "line 0 3 3 0")
+    expect plot_blue_then_red("line 0 0 3 3", "line 0 3 3 0")
       .ends_with("r..b........\n.rb.........\n.br.........\nb..r........\n")
+    expect send("ann", "status\n").contains(" pen_changes=3 ")
+  })
+}
+
+test "arcs and labels that cross between cells are drawn in the order sent" with scenarios {
+  with_server(() => {
+    (blue, red) = each(("arc 0 0 3 0 90", "label 0 0 1 /"), ("label 0 0 1 \\", "line 0 0 3 3"))
+    expect not plot_blue_then_red(blue, red).contains("error")
     expect send("ann", "status\n").contains(" pen_changes=3 ")
   })
 }
@@ -89,8 +97,9 @@ test "lines that cross between cells are drawn in the order sent" with scenarios
 test "lines that lie side by side, or whose crossing is clipped away, are still grouped by pen"
     with scenarios {
   with_server(() => {
-    (window, red_line) = each(("", "line 1 0 4 3"), ("window 0 0 1 11\n", "line 0 3 3 0"))
-    expect not plot_blue_then_red(window, red_line).contains("error")
+    (blue, red) =
+      each(("line 0 0 3 3", "line 1 0 4 3"), ("window 0 0 1 11\nline 0 0 3 3", "line 0 3 3 0"))
+    expect not plot_blue_then_red(blue, red).contains("error")
     expect send("ann", "status\n").contains(" pen_changes=2 ")
   })
 }

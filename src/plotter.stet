@@ -2,7 +2,7 @@
 // switched on, and it catches up. So what it does doesn't depend on how often anyone looks.
 import ./geometry { Cell }
 import ./paper { Color, Paper, Side }
-import ./stroke { Stroke, touches }
+import ./stroke { Stroke, crosses, touches }
 
 pub const buffer_size = 16
 
@@ -37,6 +37,9 @@ pub type Plotter {
   claim every cell: Cell {
     (top_color(@buffer, cell) else @paper.color_at(cell)) == top_color(@all_accepted, cell)
   }
+
+  // Any two strokes that cross are drawn in the order that they were accepted.
+  claim keeps_crossings(@all_accepted, @all_passes.map(pass => pass.stroke) + @buffer)
 
   // The paper shows the passes, and nothing else.
   claim every cell: Cell {
@@ -77,6 +80,20 @@ pub type Plotter {
 pub spec fn top_color(strokes: [Stroke], cell: Cell) -> Color? {
   last = try strokes.last()
   if last.cells.has(cell) { last.pen } else { top_color(strokes[..strokes.size - 1], cell) }
+}
+
+// Whether any two strokes that cross come in the same order in both lists. A stroke may have been
+// sent several times, so this compares all of their copies.
+spec fn keeps_crossings(sent: [Stroke], reordered: [Stroke]) -> Bool {
+  every a: Stroke {
+    every b: Stroke {
+      if crosses(a, b) { identical(copies_of(a, b, sent), copies_of(a, b, reordered)) }
+    }
+  }
+}
+
+spec fn copies_of(a: Stroke, b: Stroke, strokes: [Stroke]) -> [Stroke] {
+  strokes.filter(stroke => identical(stroke, a) or identical(stroke, b))
 }
 
 spec fn is_clean(earlier: Pass, later: Pass) -> Bool {

@@ -100,6 +100,44 @@ test "a stroke doesn't overtake one of another color that it crosses" {
   expect drawing_order([row(:red, 0), column, row(:red, 4), row(:red, 5)]) == [0, 3, 1, 2]
 }
 
+// Each bit stands for a cell of the paper's corner, in rows of this width.
+fn dots(pen: Color, bits: Int, width: Int) -> Stroke {
+  var segments = List<Segment>()
+  for i in 0..6 {
+    cell = Cell { x: i % width, y: i / width }
+    if ((bits >> i) & 1) == 1 { segments.push(Segment { from: cell, to: cell }) }
+  }
+
+  Stroke.new(pen, segments, window_of(side, side))
+}
+
+// Looks at every block of two cells by two, with no regard for speed.
+fn plainly_cross(a: Stroke, b: Stroke) -> Bool {
+  for x in 0..side {
+    for y in 0..side {
+      if a.cells.has(Cell { x, y }) and b.cells.has(Cell { x, y }) { return true }
+
+      rising = Set.of([Cell { x, y }, Cell { x: x + 1, y: y + 1 }])
+      falling = Set.of([Cell { x, y: y + 1 }, Cell { x: x + 1, y }])
+      if a.cells.has_all(rising) and b.cells.has_all(falling) { return true }
+      if a.cells.has_all(falling) and b.cells.has_all(rising) { return true }
+    }
+  }
+
+  false
+}
+
+test "of any two small shapes, the one whose pen is in hand goes first unless they cross" {
+  width = each(2, 3)
+  for older in 1..64 {
+    for newer in 1..64 {
+      (blue, red) = (dots(:blue, older, width), dots(:red, newer, width))
+      expect drawing_order([row(:red, 7), blue, red])
+        == if plainly_cross(blue, red) { [0, 1, 2] } else { [0, 2, 1] }
+    }
+  }
+}
+
 test "a pen draws elsewhere while the ink dries" {
   expect drawing_order([row(:red, 0), row(:blue, 1), row(:blue, 5)]) == [0, 2, 1]
 }

@@ -16,7 +16,30 @@ pub fn Stroke.new(pen: Color, segments: [Segment], window: Window) -> Stroke {
 
 // Returns whether it matters which of the two is drawn last.
 pub fn Stroke.clashes_with(self, other: Stroke) -> Bool {
+  claim result == crosses(self, other)
+
   @pen != other.pen and @cells.has_any(other.cells)
+}
+
+// Strokes of different colors cross if they share a cell, or have a diagonal each of some block of
+// two cells by two.
+pub spec fn crosses(a: Stroke, b: Stroke) -> Bool {
+  a.pen != b.pen and (shares_cell(a, b) or rises_across(a, b) or rises_across(b, a))
+}
+
+spec fn shares_cell(a: Stroke, b: Stroke) -> Bool {
+  any cell in a.cells { b.cells.has(cell) }
+}
+
+spec fn rises_across(rising: Stroke, falling: Stroke) -> Bool {
+  any low in rising.cells {
+    any high in rising.cells {
+      high.x == low.x + 1
+        and high.y == low.y + 1
+        and falling.cells.has(Cell { x: low.x, y: high.y })
+        and falling.cells.has(Cell { x: high.x, y: low.y })
+    }
+  }
 }
 
 // Returns whether drawing this stroke would drag the other's ink, if that were wet. Neighboring
