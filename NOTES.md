@@ -3,8 +3,7 @@
 ## Open questions
 1. Should a full server discard finished sheets early? Today each is kept for its hour, and `open` is refused. So two addresses can use up all 2,000 in under a second, and one runaway script can use up the share of a school that's behind one address. Discarding the oldest would let everyone draw, but a teacher could lose a sheet before fetching it.
 2. Will most students share one address? Today one address gets about two thirds of the memory, which with 1 GB is 136 of the largest sheets open at once, out of 203. For a server that's used by one school through one address, the rest is wasted, and the share could be a setting.
-3. Does "on top" cover two diagonal lines that cross without sharing a cell? Today they may be drawn in either order. The grid is the same, but real ink would differ where they cross. Keeping neighboring strokes in order would settle that, at the cost of more pen changes.
-4. Should a sheet show that its client hung up? Today it's `finished` like any other, even if the rest of the drawing never arrived, and strokes whose `ok` the client never saw may be on it. The status could say how it ended.
+3. Should a sheet show that its client hung up? Today it's `finished` like any other, even if the rest of the drawing never arrived, and strokes whose `ok` the client never saw may be on it. The status could say how it ended.
 
 ## Rules that must always hold
 1. The pen never marks outside my clipping window.
@@ -16,6 +15,7 @@
 7. A point lands in the cell nearest to the numbers that I wrote, and one that's exactly halfway always goes to the right, or up.
 8. One address can't take all the sheets, memory or connections, and so shut me out.
 9. Once I've opened a sheet, a mistyped command costs me only that line.
+10. Where two of my strokes of different colors cross, on a cell or between cells, the one that I sent later is drawn later.
 
 ## Other rules
 - Each sheet has a simulated plotter of its own, so no student waits for another.

@@ -56,6 +56,8 @@ Without an ID, `status` and `fetch` are about the connection's latest sheet. The
 
 **Pausing.** Each line, arc or label is one stroke, and its `ok` means that it was accepted. The buffer holds 16. When it's full, the server sends the line `pause`, and the `ok` follows once there's room. Don't send the stroke again. A client that keeps sending loses nothing, as long as it reads its replies.
 
+**Order.** Strokes of different colors *cross* if they share a cell, or if in some block of two cells by two, one has both cells of one diagonal and the other has both cells of the other. Only the cells that are left after clipping count. Strokes that cross are drawn in the order sent, and others may be reordered to save pen changes.
+
 **Errors.** A refused command changes nothing. The names are `unknown_command`, `bad_arguments`, `no_sheet`, `sheet_is_open`, `off_paper`, `too_far`, `unknown_letter`, `not_finished`, `no_such_sheet` and `too_many_sheets`. After `too_long` or `busy`, the server closes the connection. It also does after `unknown_command`, but only if the connection has never opened a sheet.
 
 ## What's proved, and what's tested
@@ -70,6 +72,7 @@ These are proved, for every input. None of them says that the server can't panic
 
 **The plotter**
 - When it's done, each cell has the color of the last accepted stroke through it, however they were reordered.
+- Any two strokes that cross, on a cell or between cells, are drawn in the order that they were accepted.
 - Every accepted stroke is either in the buffer or has been drawn once. The plotter is never found idle with a stroke in its buffer, and only turns one away when that's full.
 - A stroke that's been taken only waits 1 s if it needs another pen, and for wet ink that it would smear.
 - A stroke takes 10 ms and 4 ms for each cell, and none starts within 3 s of the end of another color's stroke that it crosses or runs right beside. These times are simulated.

@@ -134,6 +134,30 @@ proof fn overtaking_is_safe(strokes: [Stroke], at: Int, cell: Cell) {
   }
 }
 
+// Nor does it change the order of two strokes that cross, so long as it crosses none that it
+// passes.
+proof fn overtaking_keeps_order(strokes: [Stroke], at: Int, a: Stroke, b: Stroke) {
+  require 0 <= at < strokes.size and crosses(a, b)
+  require every i in 0..at { not crosses(strokes[i], strokes[at]) }
+  claim identical(
+    copies_of(a, b, strokes),
+    copies_of(a, b, [strokes[at]]) + copies_of(a, b, strokes[..at] + strokes[at + 1..]),
+  )
+
+  passed = copies_of(a, b, strokes[..at])
+  moved = copies_of(a, b, [strokes[at]])
+  rest = copies_of(a, b, strokes[at + 1..])
+  prove identical(strokes, strokes[..at] + [strokes[at]] + strokes[at + 1..])
+  prove identical(copies_of(a, b, strokes), passed + moved + rest)
+  prove identical(copies_of(a, b, strokes[..at] + strokes[at + 1..]), passed + rest)
+  prove crosses(b, a)
+  if moved.size > 0 {
+    prove identical(moved, [strokes[at]])
+    prove every stroke in passed { identical(stroke, strokes[at]) }
+    prove identical(passed + moved, moved + passed)
+  }
+}
+
 pub type Activity = changing_pen | waiting_for_ink | drawing | drying | idle
 
 pub data Progress {
@@ -251,6 +275,19 @@ fn Plotter.start_stroke(edit self, at: Size) {
       == (top_color(@buffer[..at] + @buffer[at + 1..], cell) else top_color([@buffer[at]], cell))
   } by {
     overtaking_is_safe(@buffer, at, cell)
+  }
+
+  prove every a: Stroke {
+    every b: Stroke {
+      if crosses(a, b) {
+        identical(
+          copies_of(a, b, @buffer),
+          copies_of(a, b, [@buffer[at]]) + copies_of(a, b, @buffer[..at] + @buffer[at + 1..]),
+        )
+      }
+    }
+  } by {
+    overtaking_keeps_order(@buffer, at, a, b)
   }
 
   stroke = @buffer.remove(at)

@@ -18,7 +18,24 @@ pub fn Stroke.new(pen: Color, segments: [Segment], window: Window) -> Stroke {
 pub fn Stroke.clashes_with(self, other: Stroke) -> Bool {
   claim result == crosses(self, other)
 
-  @pen != other.pen and @cells.has_any(other.cells)
+  if @pen == other.pen { return false }
+
+  // Either way gives the same answer, so only the smaller stroke's cells are visited.
+  (fewer, more) = if @cells.size <= other.cells.size { (self, other) } else { (other, self) }
+  fewer.cells.any(cell => more.cells.has(cell) or fewer.steps_across(more, cell))
+}
+
+// Returns whether this stroke goes diagonally to the right from the cell, between two of the
+// other's cells.
+fn Stroke.steps_across(self, other: Stroke, cell: Cell) -> Bool {
+  Cell { x, y } = cell
+  other.has(x + 1, y)
+    and ((@has(x + 1, y + 1) and other.has(x, y + 1))
+      or (@has(x + 1, y - 1) and other.has(x, y - 1)))
+}
+
+fn Stroke.has(self, x: Int, y: Int) -> Bool {
+  x.abs() <= reach and y.abs() <= reach and @cells.has(Cell { x, y })
 }
 
 // Strokes of different colors cross if they share a cell, or have a diagonal each of some block of
