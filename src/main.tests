@@ -292,6 +292,73 @@ test "a client that hangs up while it waits for `finish` still gets its sheet dr
   })
 }
 
+const one_line_drawn = "ok finished accepted=1 buffered=0 drawn=1 pen_changes=1 wet=0"
+
+type Mishap = hang_up | silence | long_line | half_of_finish
+
+// Ends the connection, and so its sheet, without a `finish`.
+fn suffer(connection: Str, mishap: Mishap) {
+  match mishap {
+    :hang_up => {}
+    :silence => wait(10m)
+    :long_line => expect send(connection, "#".repeat(2000) + "\n").starts_with("error too_long ")
+    :half_of_finish => expect send(connection, "finish") == ""
+  }
+
+  if mishap is :hang_up | :half_of_finish { close(connection) }
+}
+
+test "a sheet that ends without `finish` is drawn, and marked as cut short" with scenarios {
+  with_server(() => {
+    id = open("ann", 5, 1)
+    expect send("ann", "line 0 0 1 0\n") == "ok\n"
+    expect not send("teacher", "status {id}\n").contains("cut_short")
+    close("teacher")
+
+    suffer("ann", each(Mishap.all))
+    wait(10s)
+    expect send("teacher", "status {id}\n") == "{one_line_drawn} cut_short=yes\n"
+    expect send("teacher", "fetch {id}\n") == "ok 5 1\nkk...\n"
+  })
+}
+
+test "a sheet is marked as soon as it's cut short, while it's still being drawn" with scenarios {
+  with_server(() => {
+    id = open("ann", 5, 1)
+    expect send("ann", "line 0 0 1 0\n") == "ok\n"
+    suffer("ann", each(Mishap.hang_up, Mishap.long_line))
+    expect send("teacher", "status {id}\n")
+      == "ok changing_pen accepted=1 buffered=0 drawn=0 pen_changes=1 wet=0 cut_short=yes\n"
+  })
+}
+
+test "a sheet is never marked if its client sends `finish` and doesn't wait" with scenarios {
+  with_server(() => {
+    id = open("ann", 5, 1)
+    expect send("ann", "line 0 0 1 0\n") == "ok\n"
+    _ = write_bytes("ann", "finish\n", 1ms)
+    close("ann")
+    for _ in 0..60 {
+      expect not send("teacher", "status {id}\n").contains("cut_short")
+    }
+
+    expect send("teacher", "status {id}\n") == "{one_line_drawn}\n"
+  })
+}
+
+test "hanging up only marks the sheet that was open" with scenarios {
+  with_server(() => {
+    first = open("ann", 5, 1)
+    expect_ok("ann", "line 0 0 1 0\nfinish\n")
+    second = open("ann", 5, 1)
+    expect_ok("ann", "line 0 0 1 0\n")
+    close("ann")
+    wait(10s)
+    expect send("teacher", "status {first}\nstatus {second}\n")
+      == "{one_line_drawn}\n{one_line_drawn} cut_short=yes\n"
+  })
+}
+
 test "students who draw at once get their own sheets, while a teacher polls them" with scenarios {
   with_server(() => {
     pens = ["red", "green", "blue"]
