@@ -359,6 +359,29 @@ test "hanging up only marks the sheet that was open" with scenarios {
   })
 }
 
+type Cut = Int where 0 <= it <= 600
+type Dots = Int where 0 <= it <= 36  // From 18 on, the client is paused.
+
+test "wherever a connection drops, its sheet is either whole or marked" (count: Dots, lost: Cut)
+    with scenarios {
+  with_server(() => {
+    id = open("ann", 36, 1)
+    drawing = "{dots(count)}finish\n"
+    _ = send("ann", drawing[..max(drawing.size - lost, 0)])
+    close("ann")
+    wait(10s)
+
+    status = send("teacher", "status {id}\n")
+    expect status.starts_with("ok finished ")
+    if status.ends_with(" cut_short=yes\n") {
+      expect lost > 0 or count > 17
+    } else {
+      expect lost == 0
+      expect send("teacher", "fetch {id}\n") == "ok 36 1\n{"k".repeat(count).pad_end(36, '.')}\n"
+    }
+  })
+}
+
 test "students who draw at once get their own sheets, while a teacher polls them" with scenarios {
   with_server(() => {
     pens = ["red", "green", "blue"]
@@ -523,6 +546,7 @@ type Action =
   | typo(Typo)
   | finish
   | hang_up
+  | long_line
 
 type Actions = List<(Student, Action)> where it.size <= 16
 
@@ -533,6 +557,7 @@ data PlainSheet {
   left: Int = 0,
   bottom: Int = 0,
   strokes: Int = 0,
+  got_finish: Bool = false,
   cells: Map<(Int, Int), Ink> = Map(),
 }
 
@@ -561,8 +586,9 @@ fn PlainSheet.expect_on_server(self) {
   }
 
   expect send("teacher", "fetch {@id}\n") == "ok {model_side} {model_side}\n{grid}"
-  expect send("teacher", "status {@id}\n")
-    .starts_with("ok finished accepted={@strokes} buffered=0 drawn={@strokes} ")
+  status = send("teacher", "status {@id}\n")
+  expect status.starts_with("ok finished accepted={@strokes} buffered=0 drawn={@strokes} ")
+  expect status.ends_with(if @got_finish { " wet=0\n" } else { " wet=0 cut_short=yes\n" })
 }
 
 // Sends the commands, and waits through any pauses for an `ok` to each.
@@ -609,10 +635,16 @@ test "two students' sheets agree with plain grids, whatever they do" (actions: A
         }
         :finish => {
           expect_ok(name, "finish\n")
+          sheet.got_finish = true
           sheet.expect_on_server()
           open_sheets.swap_remove(student)
         }
         :hang_up => {
+          close(name)
+          open_sheets.swap_remove(student)
+        }
+        :long_line => {
+          suffer(name, :long_line)
           close(name)
           open_sheets.swap_remove(student)
         }
