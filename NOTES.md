@@ -3,7 +3,6 @@
 ## Open questions
 1. Should a full server discard finished sheets early? Today each is kept for its hour, and `open` is refused. So two addresses can use up all 2,000 in under a second, and one runaway script can use up the share of a school that's behind one address. Discarding the oldest would let everyone draw, but a teacher could lose a sheet before fetching it.
 2. Will most students share one address? Today one address gets about two thirds of the memory, which with 1 GB is 136 of the largest sheets open at once, out of 203. For a server that's used by one school through one address, the rest is wasted, and the share could be a setting.
-3. Should a sheet show that its client hung up? Today it's `finished` like any other, even if the rest of the drawing never arrived, and strokes whose `ok` the client never saw may be on it. The status could say how it ended.
 
 ## Rules that must always hold
 1. The pen never marks outside my clipping window.
@@ -16,6 +15,7 @@
 8. One address can't take all the sheets, memory or connections, and so shut me out.
 9. Once I've opened a sheet, a mistyped command costs me only that line.
 10. Where two of my strokes of different colors cross, on a cell or between cells, the one that I sent later is drawn later.
+11. A finished sheet that isn't marked as cut short has every stroke that I sent for it, apart from those that were refused.
 
 ## Other rules
 - Each sheet has a simulated plotter of its own, so no student waits for another.
@@ -29,9 +29,9 @@
 - A scale may run backward, which mirrors lines and arcs. If the axes are scaled differently, a circle comes out as an ellipse. Letters are never mirrored or stretched.
 - A line or a label with a point whose cell is more than 1,000,000,000 cells from the paper's corner, along either axis, is refused as `too_far`. An arc that reaches that far is either refused or drawn correctly, depending on where that part lies.
 - Each sheet starts with the black pen, the whole window and no scale. A connection has one open sheet at a time.
-- If a client hangs up, strokes that it had sent and that weren't yet answered may be accepted too, in order and with no gaps, until the server notices.
-- A last line with no newline is ignored, since it may have been cut short.
-- A client that's silent for 10 minutes is disconnected, which ends its sheet.
+- If a client hangs up, strokes that it had sent and that weren't yet answered may be accepted too, in order and with no gaps, until the server notices. So a `finish` that it sent behind a pause may or may not be reached, and if it isn't, the sheet is cut short.
+- A last line with no newline is ignored, since part of it may be missing. That goes for `finish` too.
+- A client that's silent for 10 minutes is disconnected, which cuts its sheet short.
 - A sheet is discarded an hour after it's ended. The server keeps 2,000, and 1,000 for one address, or fewer if memory is short. The largest take about 3 MB each.
 - `open` is refused as `too_many_sheets` unless there's memory for every open sheet to fill its buffer, at 3 MB each. So a stroke is never refused for lack of memory.
 - To open a sheet, an address has to leave free half as much memory as its own sheets have, so it gets about two thirds at most. Once three quarters of the places for connections are taken, an address that has half of the places, or 2,000, gets `busy`.

@@ -46,11 +46,13 @@ A command is a line of UTF-8, of up to 1024 bytes. Its reply is `ok …` or `err
 | `line X0 Y0 X1 Y1` | Draws a line. |
 | `arc X Y RADIUS START SWEEP` | Draws an arc around (X, Y). The angles are degrees counterclockwise, from -360 to 360. |
 | `label X Y SIZE TEXT` | Writes the rest of the line, with its baseline starting at (X, Y). Letters are 6 × SIZE cells apart, for a SIZE of 1 to 50. It has ASCII and `°±²×÷πθ−√≠≤≥`. |
-| `finish` | Ends the sheet, and replies when it's drawn and dry. Hanging up ends it too. |
+| `finish` | Ends the sheet, and replies when it's drawn and dry. Hanging up ends it too, but cuts it short. |
 | `status [ID]` | Replies as in `ok drawing accepted=20 buffered=12 drawn=7 pen_changes=2 wet=310`. `wet` counts cells. |
 | `fetch [ID]` | For a finished sheet, replies `ok WIDTH HEIGHT` and then its rows, from the top. A cell is `.` if it's blank, `k` for black, or else its color's first letter. |
 
 Without an ID, `status` and `fetch` are about the connection's latest sheet. The word after a status's `ok` is `idle`, `changing_pen`, `waiting_for_ink`, `drawing`, `drying` or `finished`.
+
+**Cut short.** If a sheet ends in any way other than by the server carrying out its `finish`, its status ends with ` cut_short=yes` from then on. That happens if its client hangs up, is silent for 10 minutes or sends a line that's too long. Such a sheet is still drawn, becomes `finished`, can be fetched and is kept for its hour.
 
 **Numbers.** A coordinate or a radius means the decimal that you wrote, as in `-1.5` or `15e-1`, and all of its digits count, for sizes from 1e-323 to 1e308. One under about 2.5e-324 counts as 0. One over about 1.8e308 is refused as `bad_arguments`, and so is a scale whose ends are further apart than that. A line's ends and a label's starting point go to the nearest cell, and a half goes to the right, or up. An arc of radius 0 is a dot at its center. Other arcs stay within a cell of the true curve, and one whose radius is over 1e12 cells is refused as `too_far`.
 
@@ -86,6 +88,7 @@ These are proved, for every input. None of them says that the server can't panic
 - A stroke gets `ok` only if it was accepted, and then gets it once. It gets at most one `pause`, and only if the buffer is full.
 - A connection only draws on a sheet that it opened. An ended sheet takes no more strokes. Opening, drawing on, ending or looking at one sheet leaves all the others alone.
 - `finish` only replies `ok`, and `fetch` only gives out a sheet, once that has ended and is drawn and dry. The fetched grid has, in each cell's place, the letter of the last accepted stroke through it.
+- A sheet only ends without being marked as cut short by a `finish` from the connection that opened it, so every earlier stroke has been accepted or refused. Once `finish` is carried out, the sheet is never marked, even if its client doesn't wait. A mark is never removed, and a marked sheet's status ends with it.
 - No sheet is discarded while it's open, or for an hour after that.
 
 Those about connections are proved for one connection, and those about sheets for one change. They rely on Stet's `shared_state` to keep each change once and in turn, and to store the sheets faithfully. A reply counts as given once it's handed to the listener, so a client that hangs up may have strokes drawn whose `ok` it never saw.
@@ -94,8 +97,8 @@ Those about connections are proved for one connection, and those about sheets fo
 - Parsing, reading a number's text as its exact value, and which numbers, scales, arcs and labels are accepted.
 - The shapes of letters, and that a traced arc is within a cell of the true curve. That's compared at many scales, and for circles of any radius up to the limit.
 - That grouping saves pen changes, and never takes more than drawing in order would. Also the count of pen changes.
-- That a new sheet has the size and the settings that it should, and that hanging up ends it, even during a pause. Also that nobody else can end it, and that its id is long.
-- That plotters are given the clock's time, that they draw at the same pace however often anyone looks, that a client waits no longer than it has to, and the text of a status and of a refusal.
+- That a new sheet has the size and the settings that it should, and that losing its connection cuts it short, even during a pause. Also that nobody else can end it, and that its id is long.
+- That plotters are given the clock's time, that they draw at the same pace however often anyone looks, that a client waits no longer than it has to, and the text of a refusal and the rest of a status, including that an unmarked sheet's has no `cut_short`.
 - The limits on sheets, and that old ones are discarded. test/load.py runs the built server with 30 students at once and 1000 of the largest sheets. test/memory.py runs it until `open` is refused for lack of memory, and then fills every open sheet's buffer. It also connects until the reply is `busy`, and checks that one address that takes all it can get leaves room for others.
 
 **Checked as it runs:** that a stroke's cells are on the paper, that a plotter's time never goes back, and that a new sheet's id isn't in use.

@@ -25,6 +25,10 @@ claim never uses plotter.Plotter.accept except [State.draw]
 claim never uses State.draw except [talk.offer]
 claim never uses talk.offer except [talk.Session.answer]
 
+// Only a client's `finish` ends a sheet without marking it as cut short.
+claim never uses State.end except [talk.Session.run]
+claim never uses talk.Session.run except [talk.Session.answer]
+
 // The exit code is 2 for a bad option, and 1 for any other failure.
 fn main() {
   Options { listen: address, speed } = cli.read<Options>("plotter")

@@ -51,7 +51,7 @@ test "the plotter waits for wet ink, and a sheet isn't finished until it's dry" 
     close("ann")
     wait(3s)
     expect send("teacher", "status {id}\n")
-      == "ok waiting_for_ink accepted=2 buffered=0 drawn=1 pen_changes=2 wet=2\n"
+      == "ok waiting_for_ink accepted=2 buffered=0 drawn=1 pen_changes=2 wet=2 cut_short=yes\n"
 
     wait(3s)
     expect send("teacher", "status {id}\n").starts_with("ok drying ")
@@ -261,7 +261,7 @@ test "a client that hangs up while it's paused has its sheet finished, waiting s
     close("ann")
     wait(10s)
     expect send("teacher", "status {id}\n")
-      == "ok finished accepted=18 buffered=0 drawn=18 pen_changes=1 wet=0\n"
+      == "ok finished accepted=18 buffered=0 drawn=18 pen_changes=1 wet=0 cut_short=yes\n"
     expect send("teacher", "fetch {id}\n") == "ok 20 1\n{"k".repeat(18)}..\n"
   })
 }
@@ -276,7 +276,7 @@ test "a paused client that hangs up with more on the way leaves no gap in its sh
 
     // The first write to a closed socket succeeds, so the server finds out one stroke later.
     expect send("teacher", "status {id}\n")
-      == "ok finished accepted=19 buffered=0 drawn=19 pen_changes=1 wet=0\n"
+      == "ok finished accepted=19 buffered=0 drawn=19 pen_changes=1 wet=0 cut_short=yes\n"
     expect send("teacher", "fetch {id}\n") == "ok 60 1\n{"k".repeat(19)}{".".repeat(41)}\n"
   })
 }

@@ -24,7 +24,8 @@ type Sheet {
   plotter: Plotter,
   source: u64,  // stands for the address that opened it
   opened_at: MonotonicTime,
-  ended_at: MonotonicTime? = none,  // when its client said that no more strokes are coming
+  ended_at: MonotonicTime? = none,  // when it stopped taking strokes
+  is_cut_short: Bool = false,       // whether it ended without a `finish`
 }
 
 fn Sheet.is_finished(self) -> Bool { @ended_at is not none and @plotter.is_done() }
@@ -48,6 +49,14 @@ pub type State { speed: Speed, sheets: Table<Text, Sheet> = Table() }
     }
   }
 
+  // There are only two ways for a sheet to end, and nothing else adds or removes a mark.
+  claim every method except [end, cut_short, discard_old_sheets, sheet, visit_tables] {
+    every id: Text {
+      @has_ended(id) == (old self).has_ended(id)
+        and @is_cut_short(id) == (old self).is_cut_short(id)
+    }
+  }
+
 // The strokes that a sheet has accepted, in order, or none if there's no such sheet.
 spec fn State.strokes_of(self, id: Str) -> [Stroke]? { (try @sheets.get(id)).plotter.all_accepted }
 
@@ -57,6 +66,10 @@ spec fn State.is_open(self, id: Str) -> Bool {
 
 spec fn State.has_ended(self, id: Str) -> Bool {
   @sheets.get(id) is some(sheet) and sheet.ended_at is not none
+}
+
+spec fn State.is_cut_short(self, id: Str) -> Bool {
+  @sheets.get(id) is some(sheet) and sheet.is_cut_short
 }
 
 // Whether the sheet has ended, and all of its strokes are drawn and dry.
@@ -85,7 +98,7 @@ pub fn new(speed: Speed) -> SharedState<State> {
 // Either the request is done, or it's worth making again after this long.
 pub type Attempt = done | wait(Duration)
 
-pub data Status { progress: Progress, is_finished: Bool }
+pub data Status { progress: Progress, is_finished: Bool, is_cut_short: Bool }
 
 // Returns how many bytes have to be free for this address to open a sheet. That's what the new
 // sheet and the other open ones could still need, and half as much as the address already has. So
@@ -155,11 +168,27 @@ pub fn State.draw(edit self, id: Str, stroke: Stroke, now: MonotonicTime) -> Att
   if sheet.plotter.accept(stroke) { :done } else { wait_for_next_step(sheet.plotter, speed) }
 }
 
-// Says that no more strokes are coming. Those in the buffer are still drawn.
+// Says that the client has sent all of its strokes. Those in the buffer are still drawn.
 pub fn State.end(edit self, id: Str, now: MonotonicTime) {
   claim @differs_only_in(id, old self) and @sheets.get(id)?.ended_at == now
+  claim @is_cut_short(id) == (old self).is_cut_short(id)
 
   @sheets.at_to_edit(id).ended_at = now
+}
+
+// Ends and marks a sheet whose client didn't end it. One that has already ended stays as it is.
+pub fn State.cut_short(edit self, id: Str, now: MonotonicTime) {
+  claim @differs_only_in(id, old self)
+  claim if (old self).is_open(id) {
+    @is_cut_short(id) and @sheets.get(id)?.ended_at == now
+  } else {
+    identical(@sheets.get(id), (old self).sheets.get(id))
+  }
+
+  edit sheet = @sheets.at_to_edit(id)
+  if sheet.ended_at is not none { return }
+  sheet.ended_at = now
+  sheet.is_cut_short = true
 }
 
 pub fn State.check_finished(edit self, id: Str, now: MonotonicTime) -> Attempt {
@@ -179,11 +208,17 @@ fn wait_for_next_step(machine: Plotter, speed: Speed) -> Attempt {
 pub fn State.status(edit self, id: Str, now: MonotonicTime) -> Status {
   claim @differs_only_in(id, old self) and succeeds == @has_caught_up(id, now)
   claim if succeeds {
-    result.is_finished == @has_finished(id) and result.progress == @sheets.at(id).plotter.progress()
+    result.is_finished == @has_finished(id)
+      and result.is_cut_short == @is_cut_short(id)
+      and result.progress == @sheets.at(id).plotter.progress()
   }
 
   edit sheet = @sheet(id, now)
-  Status { progress: sheet.plotter.progress(), is_finished: sheet.is_finished() }
+  Status {
+    progress: sheet.plotter.progress(),
+    is_finished: sheet.is_finished(),
+    is_cut_short: sheet.is_cut_short,
+  }
 }
 
 pub fn State.finished_paper(edit self, id: Str, now: MonotonicTime) -> Frozen<Paper> {

@@ -25,11 +25,11 @@ pub const options: listener.Options = listener.Options {
 }
 
 // The right to draw on a sheet, which only the connection that opened it has. However that
-// connection ends, this is dropped, and the sheet is finished with the strokes that it has.
-unique type OpenSheet { id: Text, view: View, pen: Color = :black } cleanup end_sheet(id)
+// connection ends, this is dropped, and the sheet is cut short unless `finish` has ended it.
+unique type OpenSheet { id: Text, view: View, pen: Color = :black } cleanup cut_short(id)
 
-fn end_sheet(id: Str) {
-  shared_state.change(Shared, (state, _) => state.end(id, Clock.monotonic()))
+fn cut_short(id: Str) {
+  shared_state.change(Shared, (state, _) => state.cut_short(id, Clock.monotonic()))
 }
 
 // What a connection remembers between commands.
@@ -157,6 +157,9 @@ fn Session.run(edit self, edit connection: Connection, request: Command) -> Text
         == (if succeeds and request is :window(window) { window } else { before.view.window })
   }
 
+  // Only my own `finish` ends my sheet as a whole one.
+  claim before State.end(_, id) { request is :finish and (old self).sheet?.id == id }
+
   // `finish` waits for the sheet, and `fetch` is about the one that I named, or else my latest.
   claim if succeeds and request is :finish { Session.finish returned _ }
   claim if succeeds and request is :fetch(id) {
@@ -236,8 +239,13 @@ fn Session.finish(edit self, edit connection: Connection) {
   claim before State.check_finished(_, id) { (old self).sheet?.id == id }
   claim if succeeds { @sheet is none and last State.check_finished returned :done }
 
+  // My sheet is ended as a whole one, even if I hang up before the reply.
+  claim if (old self).sheet is some(sheet) { State.end(id: sheet.id) returned _ }
+  claim before State.end(_) { State.cut_short never called }
+
   id = copy @open_sheet().id
-  @sheet = none  // Its cleanup ends the sheet.
+  shared_state.change(Shared, (state, _) => state.end(id, Clock.monotonic()))
+  @sheet = none
   loop {
     attempt = shared_state.change(Shared, (state, _) => state.check_finished(id, Clock.monotonic()))
     :wait(time) = attempt else return
@@ -251,11 +259,18 @@ fn wait(edit connection: Connection, time: Duration) {
 }
 
 fn status(id: Str) -> Text {
+  claim before State.status(_, asked) { asked == id }
+  claim if succeeds {
+    last State.status returned report
+      and (result.ends_with(" cut_short=yes\n") or not report.is_cut_short)
+  }
+
   report = shared_state.change(Shared, (state, _) => state.status(id, Clock.monotonic()))
   progress = report.progress
   activity = if report.is_finished { "finished" } else { progress.activity.name }
+  ending = if report.is_cut_short { " cut_short=yes" } else { "" }
   "ok {activity} accepted={progress.accepted} buffered={progress.buffered} drawn={progress.drawn}"
-    + " pen_changes={progress.pen_changes} wet={progress.wet_cells}\n"
+    + " pen_changes={progress.pen_changes} wet={progress.wet_cells}{ending}\n"
 }
 
 fn fetch(edit connection: Connection, id: Str) -> Text {

@@ -101,6 +101,22 @@ def long_session():
     assert replies[-1] == "ok finished accepted=20000 buffered=0 drawn=20000 pen_changes=1 wet=0"
 
 
+def hang_ups():
+    """On a real socket, a last `finish` arrives together with the news that the client has gone."""
+    for last_words, mark in [(b"finish\n", ""), (b"", " cut_short=yes"), (b"#" * 2000, " cut_short=yes")] * 10:
+        with socket.create_connection(("127.0.0.1", PORT), timeout=120, source_address=("127.0.0.3", 0)) as client:
+            client.sendall(b"open 5 1\nline 0 0 1 0\n")
+            with client.makefile() as replies:
+                sheet = replies.readline().split()[1]
+                assert replies.readline() == "ok\n"
+            client.sendall(last_words)
+
+        deadline = time.monotonic() + 60
+        while not (status := talk([f"status {sheet}"])[0]).startswith("ok finished "):
+            assert time.monotonic() < deadline and (mark or "cut_short" not in status), status
+        assert status == "ok finished accepted=1 buffered=0 drawn=1 pen_changes=1 wet=0" + mark, status
+
+
 def most_sheets():
     """The tests above have used 134 of this address's 1000 sheets."""
     commands = ["open 500 500"] + ["line 0 0 499 499"] * 16
@@ -114,7 +130,7 @@ command = [os.environ["PROGRAM"], "--listen", f"127.0.0.1:{PORT}", "--speed", "1
 server = subprocess.Popen(command, stdout=subprocess.PIPE)
 try:
     assert server.stdout.readline().startswith(b"listening on")
-    for check in [example, whole_class, largest_strokes, longest_numbers, long_session, most_sheets]:
+    for check in [example, whole_class, largest_strokes, longest_numbers, long_session, hang_ups, most_sheets]:
         began = time.monotonic()
         check()
         print(f"{check.__name__}: {time.monotonic() - began:.1f} s")
