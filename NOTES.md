@@ -16,6 +16,7 @@
 9. Once I've opened a sheet, a mistyped command costs me only that line.
 10. Where two of my strokes of different colors cross, on a cell or between cells, the one that I sent later is drawn later.
 11. A finished sheet that isn't marked as cut short has every stroke that I sent for it, apart from those that were refused.
+12. A panic while old sheets are being discarded doesn't stop the server, which would lose every sheet.
 
 ## Other rules
 - Each sheet has a simulated plotter of its own, so no student waits for another.

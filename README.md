@@ -99,11 +99,10 @@ Those about connections are proved for one connection, and those about sheets fo
 - That grouping saves pen changes, and never takes more than drawing in order would. Also the count of pen changes.
 - That a new sheet has the size and the settings that it should, and that losing its connection cuts it short, even during a pause. Also that nobody else can end it, and that its id is long.
 - That plotters are given the clock's time, that they draw at the same pace however often anyone looks, that a client waits no longer than it has to, and the text of a refusal and the rest of a status, including that an unmarked sheet's has no `cut_short`.
+- That the server and its sheets survive a panic while it discards old ones.
 - The limits on sheets, and that old ones are discarded. test/load.py runs the built server with 30 students at once and 1000 of the largest sheets. test/memory.py runs it until `open` is refused for lack of memory, and then fills every open sheet's buffer. It also connects until the reply is `busy`, and checks that one address that takes all it can get leaves room for others.
 
 **Checked as it runs:** that a stroke's cells are on the paper, that a plotter's time never goes back, and that a new sheet's id isn't in use.
-
-**Neither proved nor tested:** that the server survives a panic while it discards old sheets.
 
 ## The code
 

@@ -2,6 +2,7 @@
 // race can be repeated.
 import codec
 import decimal
+import sim
 import tasks
 import server/scenarios { checkpoint, close, send_sigterm, wait, write_bytes, write_bytes_until }
 
@@ -416,6 +417,49 @@ test "a sheet is kept for as long as it's open, and then for an hour" with scena
     expect send("teacher", "fetch {id}\n") == "ok 1 1\n.\n"
     wait(3m)
     expect send("teacher", "fetch {id}\n").starts_with("error no_such_sheet ")
+  })
+}
+
+type Fuse { is_lit: Bool = false }
+
+fn Fuse.light(edit self) { @is_lit = true }
+fn Fuse.put_out(edit self) -> Bool { replace(edit @is_lit, false) }
+
+shared port Trap = Fuse { light, put_out }
+
+// Once the trap is lit, the next task that reads this clock panics.
+type TrappedClock {}
+
+TrappedClock is Clock {
+  forward now, monotonic_micros
+
+  fn monotonic(self) -> MonotonicTime {
+    if Trap.put_out() { panic("the trap went off") }
+    Clock.monotonic()
+  }
+}
+
+fn main_with_trap() -> u8 {
+  with Clock = TrappedClock {} { main() }
+}
+
+test "a panic while old sheets are discarded loses no sheet, and they're discarded later"
+    with scenarios, Trap = Fuse {} {
+  sim.allow_panics(1)
+  scenarios.run(main_with_trap, settings: ["--listen", "127.0.0.1:8090"], () => {
+    id = open("ann", 5, 1)
+    expect_ok("ann", "line 0 0 1 0\n")
+
+    // While the clients are quiet, the clock is only read for discarding.
+    since = checkpoint()
+    Trap.light()
+    wait(90s)
+    expect since.was_logged("couldn't discard old sheets")
+    expect plot("ann", "line 3 0 4 0\n") == "ok\nok\nok 5 1\nkk.kk\n"
+
+    wait(62m)
+    expect send("teacher", "fetch {id}\n").starts_with("error no_such_sheet ")
+    expect since.exit_codes().is_empty()
   })
 }
 
