@@ -1,8 +1,7 @@
 # Notes
 
 ## Open questions
-1. Should a full server discard finished sheets early? Today each is kept for its hour, and `open` is refused. So two addresses can use up all 2,000 in under a second, and one runaway script can use up the share of a school that's behind one address. Discarding the oldest would let everyone draw, but a teacher could lose a sheet before fetching it.
-2. Will most students share one address? Today one address gets about two thirds of the memory, which with 1 GB is 136 of the largest sheets open at once, out of 203. For a server that's used by one school through one address, the rest is wasted, and the share could be a setting.
+None.
 
 ## Rules that must always hold
 1. The pen never marks outside my clipping window.
@@ -24,6 +23,7 @@
 - Sheets are kept only in memory, so a restart loses them.
 - A pen change takes 1 s, and picking up the first pen counts as one. A stroke takes 10 ms, and 4 ms for each cell. All of its ink is wet from its start until 3 s after its end. Travel with the pen up takes no time.
 - The pen is kept while it has a buffered stroke that can go first, even if that means waiting for ink. Then it's changed for the oldest stroke's pen. So a stroke may wait for as long as another pen's keep coming.
+- Strokes of one color may change places, even if they overlap.
 - The stroke that's being drawn takes no room in the buffer.
 - A stroke that's clipped away entirely is accepted and counted as drawn, but needs no pen change.
 - The scale follows the window: after a new `window`, the same coordinates span that one. Strokes that were already accepted keep their place.
@@ -33,6 +33,6 @@
 - If a client hangs up, strokes that it had sent and that weren't yet answered may be accepted too, in order and with no gaps, until the server notices. So a `finish` that it sent behind a pause may or may not be reached, and if it isn't, the sheet is cut short.
 - A last line with no newline is ignored, since part of it may be missing. That goes for `finish` too.
 - A client that's silent for 10 minutes is disconnected, which cuts its sheet short.
-- A sheet is discarded an hour after it's ended. The server keeps 2,000, and 1,000 for one address, or fewer if memory is short. The largest take about 3 MB each.
+- A sheet is discarded an hour after it's ended, and never early to make room. The server keeps 2,000, and 1,000 for one address, or fewer if memory is short. The largest take about 3 MB each.
 - `open` is refused as `too_many_sheets` unless there's memory for every open sheet to fill its buffer, at 3 MB each. So a stroke is never refused for lack of memory.
 - To open a sheet, an address has to leave free half as much memory as its own sheets have, so it gets about two thirds at most. Once three quarters of the places for connections are taken, an address that has half of the places, or 2,000, gets `busy`.
