@@ -134,8 +134,7 @@ proof fn overtaking_is_safe(strokes: [Stroke], at: Int, cell: Cell) {
   }
 }
 
-// Nor does it change the order of two strokes that cross, so long as it crosses none that it
-// passes.
+// Drawing a stroke first, if it crosses none that it passes, keeps every crossing pair in order.
 proof fn overtaking_keeps_order(strokes: [Stroke], at: Int, a: Stroke, b: Stroke) {
   require 0 <= at < strokes.size and crosses(a, b)
   require every i in 0..at { not crosses(strokes[i], strokes[at]) }
@@ -144,17 +143,11 @@ proof fn overtaking_keeps_order(strokes: [Stroke], at: Int, a: Stroke, b: Stroke
     copies_of(a, b, [strokes[at]]) + copies_of(a, b, strokes[..at] + strokes[at + 1..]),
   )
 
-  passed = copies_of(a, b, strokes[..at])
-  moved = copies_of(a, b, [strokes[at]])
-  rest = copies_of(a, b, strokes[at + 1..])
-  prove identical(strokes, strokes[..at] + [strokes[at]] + strokes[at + 1..])
-  prove identical(copies_of(a, b, strokes), passed + moved + rest)
-  prove identical(copies_of(a, b, strokes[..at] + strokes[at + 1..]), passed + rest)
   prove crosses(b, a)
-  if moved.size > 0 {
-    prove identical(moved, [strokes[at]])
-    prove every stroke in passed { identical(stroke, strokes[at]) }
-    prove identical(passed + moved, moved + passed)
+
+  // If it's one of the two, it doesn't pass the other, so it only passes copies of itself.
+  if not copies_of(a, b, [strokes[at]]).is_empty() {
+    prove every passed in copies_of(a, b, strokes[..at]) { identical(passed, strokes[at]) }
   }
 }
 
