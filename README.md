@@ -83,7 +83,7 @@ These are proved, for every input. None of them says that the server can't panic
 **Sheets and connections**
 - Each command gets just one reply, apart from `pause`, before the next line is read, unless the connection ends first.
 - The parser is given each line as it was read, apart from a byte order mark at the start of the first.
-- A line that the parser refuses changes nothing. Once a connection has opened a sheet, no reply to a command makes the server hang up.
+- A line that the parser refuses changes nothing. Once a connection has opened a sheet, the server goes on reading after such a line, unless the reply can't be sent.
 - A shape that the parser and the view accept is offered to the connection's open sheet, with the pen, window and scale that were last chosen for it, and is never offered again once it's accepted.
 - A stroke gets `ok` only if it was accepted, and then gets it once. It gets at most one `pause`, and only if the buffer is full.
 - A connection only draws on a sheet that it opened. An ended sheet takes no more strokes. Opening, drawing on, ending or looking at one sheet leaves all the others alone.

@@ -49,14 +49,14 @@ pub fn handle_connection(edit connection: Connection) {
 
   claim never uses Connection.send except [Session.answer]
 
-  // No reply is followed by hanging up on a client that has opened a sheet.
+  // Once a client has opened a sheet, the connection lasts until reading or answering fails.
   claim if succeeds { Session.open never returned _ }
+  claim if fails { Connection.read_line failed or Session.answer failed }
 
   var session = Session {}, is_first_line = true
   loop {
     invariant is_first_line == (Connection.read_line.calls.size == 0)
     invariant Session.answer.calls.size == Connection.read_line.calls.size
-
     invariant (session.latest_id is not none) == (Session.open returned _)
 
     // This is why nobody else can draw on my sheet.
@@ -97,8 +97,13 @@ fn Session.answer(edit self, edit connection: Connection, line: Str) -> Bool {
     result == (@latest_id is not none or not command.parse(line) fails :unknown_command)
   }
 
-  // A line that can't be parsed changes nothing.
+  // A line that can't be parsed changes nothing, and answering it only fails if sending does.
   claim if command.parse(line) fails { identical(self, old self) and Session.run never called }
+  claim if succeeds {
+    command.parse(line) succeeds or shared_state.change never called
+  }
+
+  claim if fails { command.parse(line) succeeds or Connection.send failed }
 
   // The only way to get a sheet is to open it.
   claim if @sheet is some(sheet) { (old self).sheet?.id == sheet.id or was_opened(sheet.id) }
