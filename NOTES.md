@@ -16,6 +16,8 @@ None.
 10. Where two of my strokes of different colors cross, on a cell or between cells, the one that I sent later is drawn later.
 11. A finished sheet that isn't marked as cut short has every stroke that I sent for it, apart from those that were refused.
 12. A panic while old sheets are being discarded doesn't stop the server, which would lose every sheet.
+13. My graph has no ink where the curve isn't, so no false line crosses an asymptote, a jump or a gap.
+14. Inside the window, my graph is just what I'd get without clipping.
 
 ## Other rules
 - Each sheet has a simulated plotter of its own, so no student waits for another.
@@ -29,10 +31,14 @@ None.
 - The scale follows the window: after a new `window`, the same coordinates span that one. Strokes that were already accepted keep their place.
 - A scale may run backward, which mirrors lines and arcs. If the axes are scaled differently, a circle comes out as an ellipse. Letters are never mirrored or stretched.
 - A line or a label with a point whose cell is more than 1,000,000,000 cells from the paper's corner, along either axis, is refused as `too_far`. An arc that reaches that far is either refused or drawn correctly, depending on where that part lies.
+- Every point of a graph's curve is less than a cell from ink along each axis, apart from detail narrower than a millionth of a column, and an unbroken stretch is a chain of cells that touch. Each column where the formula has a value has its nearest cell, and only that one if the curve is no steeper than a diagonal.
+- A graph is one stroke, and is never `too_far`. It's `too_detailed` if it has over 10,000 cells after clipping, or can't be traced with a fixed amount of work.
+- Names in a formula may run together, so `xsin(x)` and `2pix` are products, and `exp(x)` is wrong at its `p`. A decimal may end with its point, as a coordinate may.
+- A formula ends at the first `from` that's a word by itself. If both the formula and the range are wrong, the reply is `bad_formula`. So is a `graph` with no formula.
 - Each sheet starts with the black pen, the whole window and no scale. A connection has one open sheet at a time.
 - If a client hangs up, strokes that it had sent and that weren't yet answered may be accepted too, in order and with no gaps, until the server notices. So a `finish` that it sent behind a pause may or may not be reached, and if it isn't, the sheet is cut short.
 - A last line with no newline is ignored, since part of it may be missing. That goes for `finish` too.
 - A client that's silent for 10 minutes is disconnected, which cuts its sheet short.
 - A sheet is discarded an hour after it's ended, and never early to make room. The server keeps 2,000, and 1,000 for one address, or fewer if memory is short. The largest take about 3 MB each.
-- `open` is refused as `too_many_sheets` unless there's memory for every open sheet to fill its buffer, at 3 MB each. So a stroke is never refused for lack of memory.
+- `open` is refused as `too_many_sheets` unless there's memory for every open sheet to fill its buffer with the largest graphs. So a stroke is never refused for lack of memory.
 - To open a sheet, an address has to leave free half as much memory as its own sheets have, so it gets about two thirds at most. Once three quarters of the places for connections are taken, an address that has half of the places, or 2,000, gets `busy`.
