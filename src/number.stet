@@ -41,6 +41,16 @@ pub fn Number.read(word: Str) -> Number? {
   }
 }
 
+// Reads a decimal of any size that has only digits and a point, such as "2" or ".5".
+pub fn Number.read_plain(word: Str) -> Number? {
+  (whole, rest) = word.cut('.')
+  fraction = rest else ""
+  Number {
+    numerator: (try big.Nat.parse_decimal(whole + fraction)).to_integer(),
+    denominator: Integer.from_int(10).pow(fraction.size),
+  }
+}
+
 pub fn Number.is_zero(self) -> Bool { @numerator.is_zero() }
 
 pub fn Number.is_negative(self) -> Bool { @numerator.sign() * @denominator.sign() < 0 }

@@ -28,3 +28,10 @@ test "a half rounds up, whatever the signs" {
     expect Number.whole(dividend).over(Number.whole(divisor)).round() == nearest
   }
 }
+
+test "a plain decimal keeps all of its digits, however large or small it is" {
+  large = Number.read_plain("1{"0".repeat(400)}") else panic("that's a decimal")
+  small = Number.read_plain(".{"0".repeat(399)}4") else panic("that's a decimal")
+  expect Number.whole(12).over(small).over(large).round() == 3
+  expect Number.read_plain(each("", ".", "-1", "+1", "1e3", "1.2.3")) is none
+}
