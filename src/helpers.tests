@@ -1,4 +1,7 @@
 // Helpers that several modules' tests share.
+import math
+import random
+import ./formula { Formula, Function }
 import ./geometry { Cell, Window }
 import ./number { Number }
 import ./view { Point }
@@ -26,4 +29,52 @@ pub fn picture(cells: Set<Cell>, window: Window) -> List<Text> {
 // A window from (0, 0), with this many columns and rows.
 pub fn window_of(width: Int, height: Int) -> Window {
   Window { left: 0, bottom: 0, right: width - 1, top: height - 1 }
+}
+
+// Works out a formula in floats, straight from its definition. NaN stands for no value, and also
+// for one that's too large.
+pub fn plain_value(formula: Formula, x: F64) -> F64 {
+  value = match formula {
+    :number(number) => number.to_float() else F64.nan()
+    :x => x
+    :pi => math.pi
+    :e => 1.0.exp()
+    :negative(inner) => -plain_value(inner, x)
+    :call(function, inner) => {
+      a = plain_value(inner, x)
+      match function {
+        :sqrt => a.sqrt()
+        :cbrt => a.cbrt()
+        :abs => a.abs()
+        :sin => a.sin()
+        :cos => a.cos()
+        :tan => a.tan()
+        :ln => a.ln()
+        :log => a.log10()
+      }
+    }
+    :operation(operator, left, right) => {
+      (a, b) = (plain_value(left, x), plain_value(right, x))
+      match operator {
+        :plus => a + b
+        :minus => a - b
+        :times => a * b
+        :over => a / b
+        :power => if a.is_nan() or b.is_nan() or (a == 0.0 and b <= 0.0) { F64.nan() } else { a.pow(b) }
+      }
+    }
+  }
+
+  if value.is_finite() { value } else { F64.nan() }
+}
+
+// Returns the text of a formula, with at most this many levels of operations.
+pub fn random_formula(edit rng: random.Rng, depth: Int) -> Text {
+  if depth == 0 or rng.below(8) == 0 {
+    return ["x", "x", "x", "x", "2", "3", "0.7", "1.31"][rng.below(8)]
+  }
+
+  inner = random_formula(edit rng, depth - 1)
+  if rng.below(5) < 2 { return "{Function.all[rng.below(Function.all.size)].name}({inner})" }
+  "({inner}{["+", "-", "*", "/", "^", "*-", "^-"][rng.below(7)]}{random_formula(edit rng, depth - 1)})"
 }

@@ -1,0 +1,89 @@
+import random
+import ./bounds { Extent }
+import ./helpers { plain_value, random_formula }
+import ./real { Real }
+
+fn bounds_of(text: Str, low: F64, high: F64, terms: Size = 2) -> Bounds? {
+  range = Interval { low: Real.from_float(low), high: Real.from_float(high) }
+  Program.new(formula.parse(text, 1)).bounds(range, terms)
+}
+
+test "a formula has no value where any part has none" {
+  text = each(
+    "1/(x-x)",
+    "0*(1/0)",
+    "1/(x+abs(x))",
+    "sqrt(x)",
+    "ln(x)",
+    "log(0)",
+    "0^x",
+    "0^0",
+    "x^0.5",
+    "x^(1/3)",
+    "x^(x/9)",
+    "sqrt(x)^0",
+  )
+  expect bounds_of(text, -2.0, -1.0) is none
+}
+
+test "a range is only called unbroken if it is" {
+  (text, extent) = each(
+    ("x^3 + x^101 + cbrt(x) + abs(x)^0.5 + 2^x + tan(x) + 0^(x+2)", Extent.whole),
+    ("(x-2)^-3 + (x-2)^0", :whole),
+    ("sqrt(x) + ln(0.5-x)", :stretch),
+    ("x^-0.5", :stretch),
+    ("sqrt(x^2-0.25)", :patchy),
+    ("ln(abs(x))", :patchy),
+    ("0*(1/x)", :patchy),
+    ("x^0", :patchy),
+    ("x^-2", :patchy),
+    ("(-2)^x", :patchy),
+    ("abs(x)^x", :patchy),
+    ("tan(2x)", :patchy),
+    ("sin(abs(x)/x)", :patchy),
+  )
+  expect bounds_of(text, -1.0, 1.0)?.extent == extent
+}
+
+test "a negative number has whole powers, whose signs alternate" {
+  (text, value) =
+    each(("x^2", 4.0), ("x^-1", -0.5), ("x^0", 1.0), ("x^101/2^100", -2.0), ("x^x", 0.25))
+  expect bounds_of(text, -2.0, -2.0)?.value().low.to_float().is_near(value, 1e-15) == true
+}
+
+test "with enough terms, parts that cancel leave almost nothing" {
+  found = bounds_of("(x-1)^3 - (x^3-3x^2+3x-1)", 0.0, 9.0, 5) else panic("it has a value")
+  expect found.value().abs().high.to_float() < 1e-30
+}
+
+test "any formula's values and slopes are within its bounds" (seed: u64) {
+  var rng = random.new(seed)
+  text = random_formula(edit rng, 3)
+  low = F64(rng.below(33) - 16) / 4.0
+  width = [0.001, 0.25, 1.0, 4.0][rng.below(4)]
+  found = bounds_of(text, low, low + width, 1 + rng.below(series.max_terms))
+
+  parsed = formula.parse(text, 1)
+  for _ in 0..20 {
+    (x, step) = (low + width * (0.01 + 0.9 * rng.float()), width * 0.05)
+    (y, next) = (plain_value(parsed, x), plain_value(parsed, x + step))
+
+    // Floats can't be trusted where the least change in x matters.
+    error = 1e-9 * (1.0 + y.abs() + next.abs())
+    is_steady = [x, x + step].all(at => {
+      (plain_value(parsed, at + 1e-12) - plain_value(parsed, at)).abs() < error / 10.0
+    })
+
+    if not is_steady { continue }
+
+    Bounds { series, extent } = found else panic("{text} has a value at {x}")
+    expect is_within(y, series.value(), error)
+    if extent is not :patchy {
+      expect is_within((next - y) / step, series.slope(), error / step)
+    }
+  }
+}
+
+fn is_within(value: F64, range: Interval, error: F64) -> Bool {
+  range.low.to_float() - error <= value <= range.high.to_float() + error
+}
