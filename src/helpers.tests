@@ -32,16 +32,17 @@ pub fn window_of(width: Int, height: Int) -> Window {
 }
 
 // Works out a formula in floats, straight from its definition. NaN stands for no value, and also
-// for one that's too large.
-pub fn plain_value(formula: Formula, x: F64) -> F64 {
+// for one that's too large. A nudge adds that relative error to each part that isn't whole, which
+// shows how far the answer can be trusted.
+pub fn plain_value(formula: Formula, x: F64, nudge: F64 = 0.0) -> F64 {
   value = match formula {
     :number(number) => number.to_float() else F64.nan()
     :x => x
     :pi => math.pi
     :e => 1.0.exp()
-    :negative(inner) => -plain_value(inner, x)
+    :negative(inner) => -plain_value(inner, x, nudge)
     :call(function, inner) => {
-      a = plain_value(inner, x)
+      a = plain_value(inner, x, nudge)
       match function {
         :sqrt => a.sqrt()
         :cbrt => a.cbrt()
@@ -54,7 +55,7 @@ pub fn plain_value(formula: Formula, x: F64) -> F64 {
       }
     }
     :operation(operator, left, right) => {
-      (a, b) = (plain_value(left, x), plain_value(right, x))
+      (a, b) = (plain_value(left, x, nudge), plain_value(right, x, nudge))
       match operator {
         :plus => a + b
         :minus => a - b
@@ -65,7 +66,7 @@ pub fn plain_value(formula: Formula, x: F64) -> F64 {
     }
   }
 
-  if value.is_finite() { value } else { F64.nan() }
+  if value.is_finite() { value * (1.0 + if value == value.round() { 0.0 } else { nudge }) } else { F64.nan() }
 }
 
 // Returns the text of a formula, with at most this many levels of operations.

@@ -75,6 +75,26 @@ pub fn Number.times(self, whole: Int) -> Number {
   Number { numerator: @numerator.mul_int(whole), denominator: @denominator }
 }
 
+pub fn Number.product(self, other: Number) -> Number {
+  Number {
+    numerator: @numerator.mul(other.numerator),
+    denominator: @denominator.mul(other.denominator),
+  }
+}
+
+pub fn Number.power(self, exponent: Int) -> Number {
+  base = if exponent < 0 { Number.whole(1).over(self) } else { self }
+  Number {
+    numerator: base.numerator.pow(exponent.abs()),
+    denominator: base.denominator.pow(exponent.abs()),
+  }
+}
+
+// Returns how many bits it takes to write.
+pub fn Number.bit_length(self) -> Int {
+  @numerator.magnitude.bit_length() + @denominator.magnitude.bit_length()
+}
+
 pub fn Number.over(self, other: Number) -> Number {
   require not other.is_zero()
 

@@ -1,8 +1,9 @@
 // A formula as a list of steps, which are run on a range of x to find its bounds there.
 import ./bounds { Bounds }
-import ./formula { Formula, Function }
+import ./formula { Formula, Operator }
 import ./interval { Interval }
 import ./number { Number }
+import ./real { Real }
 import ./series { Series }
 
 // A step names earlier ones by their positions, and the last gives the answer.
@@ -20,13 +21,66 @@ type Step =
   | sin(Size)
   | cos(Size)
   | ln(Size)
+  | guess_zero(Size)
+  | guess_whole(Size)
 
-pub type Program { steps: List<Step> = [] }
+// No bounds can show that sin(pi) is exactly 0, and so that it can't be divided by. Where that
+// decides whether there's a value, a part that can't be told from 0, or from a whole power, is
+// taken to be just that. This guess is made for parts with no x, and if `guesses_at_x`, for all.
+pub type Program { guesses_at_x: Bool, steps: List<Step> = [] }
 
-pub fn Program.new(formula: Formula) -> Program {
-  var program = Program {}
-  _ = program.compile(formula)
+pub fn Program.new(formula: Formula, guesses_at_x: Bool = false) -> Program {
+  var program = Program { guesses_at_x }
+  _ = program.compile(simplified(formula))
   program
+}
+
+// Works out each part that's a fraction exactly, so that there's no need to guess.
+fn simplified(formula: Formula) -> Formula {
+  match formula {
+    :number(_) | :x | :pi | :e => formula
+    :negative(inner) => {
+      part = simplified(inner)
+      if part is :number(number) { :number(number.times(-1)) } else { :negative(part) }
+    }
+    :call(function, inner) => :call(function, simplified(inner))
+    :operation(operator, left, right) => {
+      (first, second) = (simplified(left), simplified(right))
+      if (first, second) is (:number(a), :number(b))
+          and exact_result(operator, a, b) is some(number) {
+        :number(number)
+      } else {
+        :operation(operator, first, second)
+      }
+    }
+  }
+}
+
+// Longer fractions would be slow, so they're left to be rounded.
+const max_exact_bits = 8000
+
+fn exact_result(operator: Operator, a: Number, b: Number) -> Number? {
+  if a.bit_length() + b.bit_length() > max_exact_bits { return none }
+  match operator {
+    :plus => a.minus(b.times(-1))
+    :minus => a.minus(b)
+    :times => a.product(b)
+    :over => if b.is_zero() { none } else { a.over(b) }
+    :power => {
+      count = try whole_value(b)
+      limit = max_exact_bits / a.bit_length()
+      if a.is_zero() or not (-limit <= count <= limit) { none } else { a.power(count) }
+    }
+  }
+}
+
+fn has_x(formula: Formula) -> Bool {
+  match formula {
+    :x => true
+    :number(_) | :pi | :e => false
+    :negative(inner) | :call(_, inner) => has_x(inner)
+    :operation(_, left, right) => has_x(left) or has_x(right)
+  }
 }
 
 fn Program.add(edit self, step: Step) -> Size {
@@ -51,20 +105,34 @@ fn Program.compile(edit self, formula: Formula) -> Size {
     :operation(:plus, left, right) => :sum(@compile(left), @compile(right))
     :operation(:minus, left, right) => :sum(@compile(left), @add(:negative(@compile(right))))
     :operation(:times, left, right) => :product(@compile(left), @compile(right))
-    :operation(:over, left, right) => :quotient(@compile(left), @compile(right))
-    :operation(:power, left, right) => :power(@compile(left), @compile(right))
-    :call(:sqrt, inner) => :power(@compile(inner), @add(:constant(half)))
-    :call(:cbrt, inner) => :cbrt(@compile(inner))
+    :operation(:over, left, right) => :quotient(@compile(left), @critical(right))
+    :operation(:power, left, right) => {
+      (base, exponent) = (@critical(left), @compile(right))
+      :power(base, if @may_guess(right) { @add(:guess_whole(exponent)) } else { exponent })
+    }
+    :call(:sqrt, inner) => :power(@critical(inner), @add(:constant(half)))
+    :call(:cbrt, inner) => :cbrt(@critical(inner))
     :call(:abs, inner) => :abs(@compile(inner))
     :call(:sin, inner) => :sin(@compile(inner))
     :call(:cos, inner) => :cos(@compile(inner))
     :call(:tan, inner) => {
       angle = @compile(inner)
-      :quotient(@add(:sin(angle)), @add(:cos(angle)))
+      (sin, cos) = (@add(:sin(angle)), @add(:cos(angle)))
+      :quotient(sin, if @may_guess(formula) { @add(:guess_zero(cos)) } else { cos })
     }
-    :call(:ln, inner) => :ln(@compile(inner))
-    :call(:log, inner) => :quotient(@add(:ln(@compile(inner))), @add(:constant(interval.ln_10)))
+    :call(:ln, inner) => :ln(@critical(inner))
+    :call(:log, inner) => :quotient(@add(:ln(@critical(inner))), @add(:constant(interval.ln_10)))
   })
+}
+
+fn Program.may_guess(self, part: Formula) -> Bool {
+  part is not :number(_) and (@guesses_at_x or not has_x(part))
+}
+
+// Compiles a part for which it matters whether it's exactly 0.
+fn Program.critical(edit self, part: Formula) -> Size {
+  at = @compile(part)
+  if @may_guess(part) { @add(:guess_zero(at)) } else { at }
 }
 
 fn whole_value(number: Number) -> Int? {
@@ -127,5 +195,17 @@ fn Step.run(self, earlier: [Bounds], range: Interval, terms: Size) -> Bounds? {
     :sin(a) => earlier[a].map(series => series.sin_cos().0)
     :cos(a) => earlier[a].map(series => series.sin_cos().1)
     :ln(a) => earlier[a].ln()
+    :guess_zero(a) =>
+      guess(earlier[a], if earlier[a].value().has_zero() { real.zero } else { none })
+    :guess_whole(a) => guess(earlier[a], earlier[a].value().first_whole())
   }
+}
+
+// Wide bounds only mean that the digits were lost, so they're no ground for a guess.
+fn guess(found: Bounds, value: Real?) -> Bounds {
+  if value is some(exact) and found.value().width().to_float() < 1e-18 {
+    return found.map(series => Series.constant(Interval.of(exact), series.terms.size))
+  }
+
+  found
 }

@@ -1,6 +1,6 @@
 import random
 import ./bounds { Extent }
-import ./helpers { plain_value, random_formula }
+import ./helpers { exact, plain_value, random_formula }
 import ./real { Real }
 
 fn bounds_of(text: Str, low: F64, high: F64, terms: Size = 2) -> Bounds? {
@@ -51,6 +51,33 @@ test "a negative number has whole powers, whose signs alternate" {
   expect bounds_of(text, -2.0, -2.0)?.value().low.to_float().is_near(value, 1e-15) == true
 }
 
+test "a part with no x that's exactly 0, or a pole, is taken for one" {
+  text = each("1/(0.1+0.2-0.3)", "x/sin(pi)", "tan(pi/2)", "ln(sqrt(2)^2-2)", "cos(pi/2)^-x")
+  expect bounds_of(text, 1.0, 2.0) is none
+  expect bounds_of("sqrt(sin(pi)) + (-x)^(0.1*30) + (-x)^log(100)", 1.0, 2.0)?.extent == :whole
+}
+
+test "a part that's only close to 0, or to a whole power, isn't" {
+  expect bounds_of(each("sqrt(1-(1+10^-400))", "sqrt(-e^-999)"), 1.0, 2.0) is none
+  expect bounds_of("1/(1+10^-400-1) + tan(1.57079632679489661923)", 1.0, 2.0)?.extent == :whole
+
+  text = each("(-x)^(2+10^-400)", "1/sin(10^50)", "1/(10^50+pi-10^50)")
+  expect bounds_of(text, 1.0, 2.0)?.extent == :patchy
+}
+
+test "the same guess can be made at one x" {
+  x = Interval.from_number(exact("0.3"))
+  (text, extent) = each(
+    ("sqrt(0.09-x^2)", some(Extent.whole)),
+    ("(-2)^(10x)", some(:whole)),
+    ("1/cbrt(x-0.3)", none),
+    ("tan(5pi x)", none),
+  )
+  parsed = formula.parse(text, 1)
+  expect Program.new(parsed).bounds(x, 1)?.extent == :patchy
+  expect Program.new(parsed, guesses_at_x: true).bounds(x, 1)?.extent == extent
+}
+
 test "with enough terms, parts that cancel leave almost nothing" {
   found = bounds_of("(x-1)^3 - (x^3-3x^2+3x-1)", 0.0, 9.0, 5) else panic("it has a value")
   expect found.value().abs().high.to_float() < 1e-30
@@ -68,10 +95,10 @@ test "any formula's values and slopes are within its bounds" (seed: u64) {
     (x, step) = (low + width * (0.01 + 0.9 * rng.float()), width * 0.05)
     (y, next) = (plain_value(parsed, x), plain_value(parsed, x + step))
 
-    // Floats can't be trusted where the least change in x matters.
+    // Floats can't be trusted where the least error matters.
     error = 1e-9 * (1.0 + y.abs() + next.abs())
     is_steady = [x, x + step].all(at => {
-      (plain_value(parsed, at + 1e-12) - plain_value(parsed, at)).abs() < error / 10.0
+      (plain_value(parsed, at, 1e-13) - plain_value(parsed, at)).abs() < error / 10.0
     })
 
     if not is_steady { continue }
