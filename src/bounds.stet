@@ -9,7 +9,7 @@ pub type Extent =
   | stretch  // at most in one unbroken stretch
   | patchy   // There may be poles, jumps and gaps.
 
-// The operations below return none if there's certainly no value anywhere in the range.
+// The operations below return none if there's certainly no stretch with a value in the range.
 pub data Bounds { series: Series, extent: Extent }
 
 pub fn Bounds.whole(take series: Series) -> Bounds { Bounds { series, extent: :whole } }
@@ -69,6 +69,10 @@ pub fn Bounds.power(self, exponent: Bounds) -> Bounds? {
   // Zero only has powers over 0.
   zero_has_value = power.low.is_positive()
   if base.low.is_negative() and power.first_whole() is some(whole) {
+    // An exponent that keeps moving is only whole at single points, which are too narrow to count.
+    is_moving = power.low != power.high and not exponent.series.slope().has_zero()
+    if is_moving and base.high.is_negative() { return none }
+
     size = raised(@series.abs(), exponent.series)
     if power.low != power.high { return Bounds { series: either_sign(size), extent: :patchy } }
 

@@ -1,6 +1,8 @@
 // Parses one line of the protocol.
 import ./arc { Angle }
+import ./curve { Span }
 import ./font { LetterSize }
+import ./formula
 import ./geometry { Coordinate, Window }
 import ./number { Number }
 import ./paper { Color, Side }
@@ -33,6 +35,7 @@ pub fn parse(line: Str) -> Command? {
     "line" => parse_line(arguments)
     "arc" => parse_arc(arguments)
     "label" => parse_label(line, arguments)
+    "graph" => parse_graph(line, arguments)
     "finish" => if arguments.is_empty() { :finish } else { none }
     "status" => if arguments.size <= 1 { :status(arguments.first()) } else { none }
     "fetch" => if arguments.size <= 1 { :fetch(arguments.first()) } else { none }
@@ -88,6 +91,22 @@ fn parse_label(line: Str, arguments: [Str]) -> Command? {
   for word in ["label", x, y, size] { text = text[word.size..].trim_start() }
 
   :draw(:label(try parse_point(x, y), try LetterSize.of(try size.to_int()), text))
+}
+
+// The formula is all that's between the verb and the word `from`, or the end of the line.
+fn parse_graph(line: Str, arguments: [Str]) -> Command? {
+  formula_words = arguments.find_where(word => word == "from") else arguments.size
+  text = line.trim_start()["graph".size..]
+  var rest = text
+  for word in arguments[..formula_words] { rest = rest.trim_start()[word.size..] }
+
+  // Only spaces and the verb come before it, so those bytes are characters.
+  parsed = formula.parse(text[..text.size - rest.size], line.size - text.size + 1)
+  if formula_words == arguments.size { return :draw(:graph(parsed, none)) }
+
+  [_, a, "to", b] = arguments[formula_words..] else return none
+  span = Span { from: try Number.read(a), to: try Number.read(b) }
+  if span.from.minus(span.to).is_negative() { :draw(:graph(parsed, span)) } else { none }
 }
 
 fn parse_point(x: Str, y: Str) -> Point? { Point { x: try Number.read(x), y: try Number.read(y) } }

@@ -36,8 +36,47 @@ test "a label's text is the rest of the line" {
   expect parse("label 0 0 {each("1", "0 a", "51 a", "a")}") fails :bad_arguments
 }
 
+test "a graph has a formula, and may have a range whose ends are in order" {
+  expect parse("graph y = x") == Command.draw(:graph(:x, none))
+  expect parse(" graph\tx  from -1.5 to 2e1 ")
+    == Command.draw(:graph(:x, Span { from: exact("-1.5"), to: exact("2e1") }))
+
+  range =
+    each("", "3", "3 to", "3 to 1", "1 to 1.0", "1 2", "1 till 2", "1 to 2 3", "0 to pi", "−1 to 1")
+  expect parse("graph x from {range}") fails :bad_arguments
+}
+
+test "a mistake in a formula is counted from the start of its line" {
+  (line, at) = each(
+    ("  graph  x2", 11),
+    ("graph π+  from 1 to 2", 9),
+    ("graph x2 from 2 to 1", 8),
+    ("graph x to 2", 9),
+    ("graph xfrom 1 to 2", 8),
+    ("graph ", 6),
+  )
+  _ = parse(line) catch formula.Mistake(mistake) {
+    expect mistake.at == at
+    return
+  }
+
+  panic("that isn't a formula")
+}
+
 test "no line makes the parser panic" (words: List<Text>, space: Char) {
-  verb = each("open", "window", "scale", "pen", "line", "arc", "label", "label 1 2 3", "status")
+  verb = each(
+    "open",
+    "window",
+    "scale",
+    "pen",
+    "line",
+    "arc",
+    "label",
+    "label 1 2 3",
+    "status",
+    "graph",
+    "graph x from",
+  )
   _ = parse("{space}{verb} {words.join("{space}")}") catch _ { none }
 }
 

@@ -108,7 +108,6 @@ fn tokenize(text: Str, first: Int) -> List<(Token, Int)> {
   }
 }
 
-// The length of a line limits how deep this recurses.
 type Parser { tokens: List<(Token, Int)>, next: Size = 0 }
 
 fn Parser.peek(self) -> read Token { @tokens[@next].0 }
@@ -124,6 +123,7 @@ fn Parser.mistake(self, expected: Expected) -> Mistake {
 }
 
 fn Parser.sum(edit self) -> Formula {
+  // allow(may-not-terminate): Each level takes a token, and a line has only 1024 bytes.
   var formula = @product()
   while @peek() is :operator(operator) and operator is :plus | :minus {
     @next += 1

@@ -26,6 +26,27 @@ pub fn picture(cells: Set<Cell>, window: Window) -> List<Text> {
   rows
 }
 
+// Returns the groups of cells that touch by sides or corners.
+pub fn pieces(cells: [(Int, Int)]) -> List<List<(Int, Int)>> {
+  var left = Set.of(cells), found = List<List<(Int, Int)>>()
+  for start in cells {
+    if not left.swap_remove(start) { continue }
+    var piece: List<(Int, Int)> = [start], next = 0
+    while next < piece.size {
+      (x, y) = piece[next]
+      next += 1
+      for i in 0..9 {
+        neighbor = (x - 1 + i % 3, y - 1 + i / 3)
+        if left.swap_remove(neighbor) { piece.push(neighbor) }
+      }
+    }
+
+    found.push(piece)
+  }
+
+  found
+}
+
 // A window from (0, 0), with this many columns and rows.
 pub fn window_of(width: Int, height: Int) -> Window {
   Window { left: 0, bottom: 0, right: width - 1, top: height - 1 }
@@ -61,12 +82,20 @@ pub fn plain_value(formula: Formula, x: F64, nudge: F64 = 0.0) -> F64 {
         :minus => a - b
         :times => a * b
         :over => a / b
-        :power => if a.is_nan() or b.is_nan() or (a == 0.0 and b <= 0.0) { F64.nan() } else { a.pow(b) }
+        :power => if a.is_nan() or b.is_nan() or (a == 0.0 and b <= 0.0) {
+          F64.nan()
+        } else {
+          a.pow(b)
+        }
       }
     }
   }
 
-  if value.is_finite() { value * (1.0 + if value == value.round() { 0.0 } else { nudge }) } else { F64.nan() }
+  if value.is_finite() {
+    value * (1.0 + if value == value.round() { 0.0 } else { nudge })
+  } else {
+    F64.nan()
+  }
 }
 
 // Returns the text of a formula, with at most this many levels of operations.
@@ -76,6 +105,9 @@ pub fn random_formula(edit rng: random.Rng, depth: Int) -> Text {
   }
 
   inner = random_formula(edit rng, depth - 1)
-  if rng.below(5) < 2 { return "{Function.all[rng.below(Function.all.size)].name}({inner})" }
+  if rng.below(5) < 2 {
+    return "{Function.all[rng.below(Function.all.size)].name}({inner})"
+  }
+
   "({inner}{["+", "-", "*", "/", "^", "*-", "^-"][rng.below(7)]}{random_formula(edit rng, depth - 1)})"
 }

@@ -46,6 +46,13 @@ pub fn Interval.width(self) -> Real { @high.plus(@low.negated(), :up) }
 // The ends have to be finite.
 pub fn Interval.middle(self) -> Real { @low.plus(@high, :down).scaled(-1, :down) }
 
+// Returns a number near the middle that has few digits, so that arithmetic on it is often exact.
+pub fn Interval.short_middle(self) -> Real {
+  if @low == @high { return @low }
+  places = 8 - @width().binary_digits()
+  @middle().scaled(places, :down).round(:down).scaled(-places, :down)
+}
+
 pub fn Interval.hull(self, other: Interval) -> Interval {
   Interval { low: @low.min(other.low), high: @high.max(other.high) }
 }
@@ -93,8 +100,9 @@ fn Interval.scaled(self, count: Int) -> Interval {
 // Zero is left out, since it has no reciprocal.
 pub fn Interval.reciprocal(self) -> Interval {
   if @is_zero() or @has_both_signs() { return everything }
-  if @low.is_negative() { return @negated().reciprocal().negated() }
-  Interval { low: @high.reciprocal(:down), high: @low.reciprocal(:up) }
+  size = @abs()
+  inverse = Interval { low: size.high.reciprocal(:down), high: size.low.reciprocal(:up) }
+  if @low.is_negative() { inverse.negated() } else { inverse }
 }
 
 pub fn Interval.exp(self) -> Interval {
@@ -178,9 +186,9 @@ fn ln_at(x: Real) -> Interval {
 }
 
 const inverse_factorials: List<Real> = List.filled_by(32, n => {
-  var factorial = Number.whole(1)
-  for factor in 1..=n { factorial = factorial.times(factor) }
-  Real.from_number(Number.whole(1).over(factorial), :down)
+  var inverse = Number.whole(1)
+  for factor in 1..=n { inverse = inverse.over(Number.whole(factor)) }
+  Real.from_number(inverse, :down)
 })
 
 // Returns the sum of t^k / (first + k * stride)!, for every k. The size of t is at most 0.35 with a

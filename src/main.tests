@@ -5,6 +5,7 @@ import decimal
 import sim
 import tasks
 import server/scenarios { checkpoint, close, send_sigterm, wait, write_bytes, write_bytes_until }
+import ./helpers { pieces }
 
 fn with_server(scenario: fn()) {
   scenarios.run(main, settings: ["--listen", "127.0.0.1:8090"], scenario)
@@ -153,7 +154,10 @@ test "a label is placed by the scale, and clipped like anything else" with scena
 // Plots the commands on a new sheet, and returns the marked cells as (column, row), in order.
 fn marked_cells(width: Int, height: Int, commands: Str) -> List<(Int, Int)> {
   _ = open("ann", width, height)
-  replies = plot("ann", commands)
+  cells_of(plot("ann", commands), height)
+}
+
+fn cells_of(replies: Str, height: Int) -> List<(Int, Int)> {
   expect not replies.contains("error")
 
   var cells = List<(Int, Int)>()
@@ -203,6 +207,142 @@ test "y = x + 1, from a table in steps of 0.1, is a clean diagonal" with scenari
     lines = List.filled_by(200, i => "line {points[i]} {points[i + 1]}\n").join("")
     expect marked_cells(101, 101, "scale -10 -10 10 10\n{lines}")
       == List.filled_by(96, i => (i, i + 5))
+  })
+}
+
+test "a graph is one stroke" with scenarios {
+  with_server(() => {
+    _ = open("ann", 7, 5)
+    expect plot("ann", "scale -3 0 3 4\ngraph y = abs(x)\n")
+      == "ok\nok\nok\nok 7 5\n.......\nk.....k\n.k...k.\n..k.k..\n...k...\n"
+    expect send("ann", "status\n") == "{one_line_drawn}\n"
+  })
+}
+
+test "a formula is worked out as it is in school" with scenarios {
+  with_server(() => {
+    rows = [
+      ("-2²+5", 1),
+      ("2sin(π/6)", 1),
+      ("2^3^2/256", 2),
+      ("-cbrt(-8)", 2),
+      ("log(1000)", 3),
+      ("6×2^-1", 3),
+      ("6÷2(1+2)−5", 4),
+    ]
+    for (formula, row) in rows {
+      expect marked_cells(5, 5, "graph {formula}\n") == List.filled_by(5, x => (x, row))
+    }
+
+    expect marked_cells(5, 5, "graph 1/2x\n") == [(0, 0), (1, 1), (2, 1), (3, 2), (4, 2)]
+    expect marked_cells(5, 5, "graph 1 from 1 to 3\n") == [(1, 1), (2, 1), (3, 1)]
+  })
+}
+
+fn standard_graph(formula: Str, scale: Str = "-10 -10 10 10") -> List<(Int, Int)> {
+  marked_cells(201, 201, "scale {scale}\ngraph {formula}\n")
+}
+
+fn rows_of(cells: [(Int, Int)]) -> List<Int> { Set.of(cells.map(cell => cell.1)).keys().sorted() }
+
+test "nothing joins the two sides of a pole" with scenarios {
+  with_server(() => {
+    sides = pieces(standard_graph("1/(x-2.03)", each("-10 -10 10 10", "10 -10 -10 10")))
+    expect sides.map(rows_of).sorted()
+      == [List.filled_by(100, row => row), List.filled_by(100, row => 101 + row)]
+  })
+}
+
+test "tan(x) has seven pieces, and nothing joins the two sides of a jump" with scenarios {
+  with_server(() => {
+    expect pieces(standard_graph("tan(x)")).size == 7
+    expect rows_of(standard_graph("abs(x-0.03)/(x-0.03)")) == [90, 110]
+  })
+}
+
+test "a graph goes right up to a hole, or to where its values end" with scenarios {
+  with_server(() => {
+    expect standard_graph("(x^2-1)/(x-1)") == standard_graph("x+1")
+
+    semicircle = standard_graph("sqrt(25.3-x^2)")
+    expect pieces(semicircle).size == 1 and semicircle.has((50, 100)) and semicircle.has((150, 100))
+
+    logarithm = standard_graph(each("ln(x)", "log(x)"))
+    expect pieces(logarithm).size == 1 and logarithm[0] == (100, 0)
+  })
+}
+
+test "a graph with huge values or none is accepted" with scenarios {
+  with_server(() => {
+    steep = standard_graph("e^(x^4)")
+    expect pieces(steep).size == 1 and rows_of(steep)[0] == 110
+
+    expect standard_graph("sqrt(-1-x^2)") == []
+    expect send("ann", "status\n")
+      == "ok finished accepted=1 buffered=0 drawn=1 pen_changes=0 wet=0\n"
+  })
+}
+
+test "a window only clips a graph" with scenarios {
+  with_server(() => {
+    wave = "graph 30+25sin(x/3)\n"
+    clipped = marked_cells(60, 60, "window 10 20 50 40\n{wave}")
+    expect clipped == marked_cells(60, 60, wave).filter(((x, y)) => 10 <= x <= 50 and 20 <= y <= 40)
+    expect pieces(clipped).size == 5
+  })
+}
+
+test "a wrong graph is refused, and costs only its own line" with scenarios {
+  with_server(() => {
+    _ = open("ann", 5, 5)
+    for (formula, at) in [("2x+*3", 10), ("x2", 8), ("sin x", 11), ("(x+1", 11), ("π×t", 9)] {
+      expect send("ann", "graph {formula}\n").starts_with("error bad_formula at {at} a")
+    }
+
+    for range in ["3 to 1", "3"] {
+      expect send("ann", "graph x from {range}\n").starts_with("error bad_arguments ")
+    }
+
+    expect send("ann", "status\n").starts_with("ok idle accepted=0 ")
+    expect send("bob", "graph x2\ngraph x\n").lines()[1].starts_with("error no_sheet ")
+  })
+}
+
+test "a window that's one cell wide or high only takes a graph if there's no scale" with scenarios {
+  with_server(() => {
+    _ = open("ann", 3, 3)
+    window = each("window 1 0 1 2", "window 0 1 2 1")
+    expect send("ann", "{window}\ngraph x\nscale 0 0 1 1\ngraph x\n")
+      .starts_with("ok\nok\nok\nerror bad_arguments ")
+    expect plot("ann", "") == "ok\nok 3 3\n...\n.k.\n...\n"
+  })
+}
+
+test "a graph with too many cells is refused, and the sheet carries on" with scenarios {
+  with_server(() => {
+    _ = open("ann", 500, 500)
+    reply = write_bytes_until("ann", "scale -10 -1 10 1\ngraph sin(1000x)\n", 1m, so_far => {
+      so_far.bytes().contains("error")
+    })
+
+    expect reply.bytes().starts_with("ok\nerror too_detailed ")
+    expect pieces(cells_of(plot("ann", "graph sin(2x)\n"), 500)).size == 1
+  })
+}
+
+test "a graph that's halfway between two rows goes up, as a line does" with scenarios {
+  with_server(() => {
+    shape = each("graph 0", "line -10 0 10 0")
+    expect marked_cells(500, 500, "scale -10 -10 10 10\n{shape}\n")
+      == List.filled_by(500, x => (x, 250))
+  })
+}
+
+test "graphs that cross between cells are drawn in the order sent" with scenarios {
+  with_server(() => {
+    expect plot_blue_then_red("graph x from 0 to 3", "graph 3-x from 0 to 3")
+      .ends_with("r..b........\n.rb.........\n.br.........\nb..r........\n")
+    expect send("ann", "status\n").contains(" pen_changes=3 ")
   })
 }
 

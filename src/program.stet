@@ -146,15 +146,18 @@ const half: Interval = Interval.whole(2).reciprocal()
 const max_multiplied = 64
 
 fn Program.multiply(edit self, base: Size, count: Int) -> Size {
+  require count >= 1
+
   if count == 1 { return base }
   square = @add(:square(@multiply(base, count / 2)))
   if count % 2 == 0 { square } else { @add(:product(square, base)) }
 }
 
-// Returns none if there's certainly no value for any x in the range. More terms take longer, and
+// Returns none if there's no value in the range, apart from single points of a power such as
+// (-2)^x. More terms take longer, and
 // give closer bounds where parts of the formula cancel. It takes two to bound the slope.
 pub fn Program.bounds(self, range: Interval, terms: Size) -> Bounds? {
-  center = Interval.of(range.middle())
+  center = Interval.of(range.short_middle())
   centers = if terms > 1 { @run(center, terms - 1, [], interval.zero) } else { [] }
   @run(range, terms, centers, range.minus(center)).get(@steps.size - 1)
 }
@@ -170,7 +173,7 @@ fn Program.run(
   var found = List<Bounds>()
   for at, step in @steps {
     var next = step.run(found, range, terms) else break
-    if next.extent is :whole and centers.get(at) is some(center) {
+    if step.can_cancel() and next.extent is :whole and centers.get(at) is some(center) {
       next.series.narrow(center.series, offsets)
     }
 
@@ -178,6 +181,10 @@ fn Program.run(
   }
 
   found
+}
+
+fn Step.can_cancel(self) -> Bool {
+  self is :sum(_, _) | :product(_, _) | :quotient(_, _) | :power(_, _)
 }
 
 fn Step.run(self, earlier: [Bounds], range: Interval, terms: Size) -> Bounds? {
@@ -208,4 +215,26 @@ fn guess(found: Bounds, value: Real?) -> Bounds {
   }
 
   found
+}
+
+// Returns about how much work `bounds` takes.
+pub fn Program.work(self, terms: Size) -> Int {
+  @steps.sum(step => {
+    narrowing = if step.can_cancel() { 3 * terms } else { 0 }
+    step.work(terms) + if terms > 1 { step.work(terms - 1) + narrowing } else { 0 }
+  })
+}
+
+// The unit is about the time for one product of intervals and one sum. The figures are measured.
+fn Step.work(self, terms: Size) -> Int {
+  product = terms * (terms + 1) / 2
+  match self {
+    :constant(_) | :x | :negative(_) | :guess_zero(_) | :guess_whole(_) => 1 + terms / 8
+    :sum(_, _) => 1 + terms / 2
+    :square(_) | :product(_, _) | :abs(_) => 1 + product
+    :quotient(_, _) => 3 + terms + product
+    :sin(_) | :cos(_) => 35 + 3 * terms + 2 * product
+    :ln(_) => 50 + 3 * terms + product
+    :power(_, _) | :cbrt(_) => 90 + 5 * terms + 3 * product
+  }
 }

@@ -37,7 +37,7 @@ test "a range is only called unbroken if it is" {
     ("0*(1/x)", :patchy),
     ("x^0", :patchy),
     ("x^-2", :patchy),
-    ("(-2)^x", :patchy),
+    ("(-2)^(x^2)", :patchy),
     ("abs(x)^x", :patchy),
     ("tan(2x)", :patchy),
     ("sin(abs(x)/x)", :patchy),
@@ -76,6 +76,10 @@ test "the same guess can be made at one x" {
   parsed = formula.parse(text, 1)
   expect Program.new(parsed).bounds(x, 1)?.extent == :patchy
   expect Program.new(parsed, guesses_at_x: true).bounds(x, 1)?.extent == extent
+}
+
+test "a negative number's powers are only single points, if the exponent keeps moving" {
+  expect bounds_of(each("(-2)^x", "x^(1/x)"), -3.0, -0.01) is none
 }
 
 test "with enough terms, parts that cancel leave almost nothing" {

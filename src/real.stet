@@ -58,18 +58,21 @@ inline fn rounded(value: i128, exponent: Int, direction: Direction) -> Real {
   if value == 0 { return zero }
 
   excess = bit_length(value) - precision
-  var mantissa = if excess > 0 { shifted(value, excess, direction) } else { value << -excess }
-  var scale = exponent + excess
-  if mantissa.abs() == i128(1) << precision {
-    mantissa /= 2
-    scale += 1
+  mantissa = if excess > 0 { shifted(value, excess, direction) } else { value << -excess }
+  normalized(mantissa, exponent + excess, direction)
+}
+
+// The mantissa has the right number of bits, unless rounding has carried into one more.
+inline fn normalized(mantissa: i128, exponent: Int, direction: Direction) -> Real {
+  has_carried = mantissa.abs() == i128(1) << precision
+  value = if has_carried {
+    Real { mantissa: mantissa >> 1, exponent: exponent + 1 }
+  } else {
+    Real { mantissa, exponent }
   }
 
-  if scale.abs() <= max_exponent {
-    Real { mantissa, exponent: scale }
-  } else {
-    out_of_range(value > 0, scale > 0, direction)
-  }
+  if -max_exponent <= value.exponent <= max_exponent { return value }
+  out_of_range(mantissa > 0, exponent > 0, direction)
 }
 
 fn out_of_range(is_positive: Bool, is_large: Bool, direction: Direction) -> Real {
@@ -146,11 +149,26 @@ pub fn Real.times(self, other: Real, direction: Direction) -> Real {
     return if @is_negative() == other.is_negative() { infinity } else { infinity.negated() }
   }
 
-  (a, b) = (i128(Int(@mantissa >> 60)), i128(Int(@mantissa & low_bits)))
-  (c, d) = (i128(Int(other.mantissa >> 60)), i128(Int(other.mantissa & low_bits)))
-  middle = a * d + b * c + shifted(b * d, 60, direction)
-  product = ((a * c) << 4) + shifted(middle, 56, direction)
-  rounded(product, @exponent + other.exponent + 116, direction)
+  // The sizes are multiplied in halves of 60 bits, and the product's last 119 bits are dropped.
+  ((a, b), (c, d)) = (@halves(), other.halves())
+  middle = a * d + b * c + ((b * d) >> 60)
+  product = 2 * a * c + (middle >> 59)
+  excess = Int.wrap(product >> precision) & 1
+  dropped = ((b * d) & low_bits) | (middle & (low_bits >> 1)) | (product & excess)
+
+  is_negative = @is_negative() != other.is_negative()
+  goes_away = dropped != 0 and is_negative == (direction is :down)
+  size = (product >> excess) + if goes_away { 1 } else { 0 }
+  normalized(
+    if is_negative { -size } else { size },
+    @exponent + other.exponent + 119 + excess,
+    direction,
+  )
+}
+
+inline fn Real.halves(self) -> (i128, i128) {
+  size = @mantissa.abs()
+  (u64.wrap(size >> 60) & low_bits, u64.wrap(size) & low_bits)
 }
 
 // The reciprocal of zero is infinity, and that of an infinity is zero.

@@ -8,6 +8,7 @@ pub table Refusal | advice: Str {
   off_paper       | "the window has to be on the paper"
   unknown_letter  | "the plotter can't write one of those letters"
   too_far         | "that point is too far from the paper"
+  too_detailed    | "that graph has too much detail, so try a smaller part of it"
   not_finished    | "the sheet isn't finished yet"
   no_such_sheet   | "no sheet has that id"
   too_many_sheets | "there's no room for another sheet, so try later"

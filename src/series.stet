@@ -99,7 +99,7 @@ pub fn Series.narrow(edit self, center: Series, offsets: Interval) {
   @terms[0] = @terms[0].overlap(rest)
 }
 
-pub const max_terms = 12
+pub const max_terms = 17
 
 // 1, 1/2, 1/3 and so on
 const fractions: List<Interval> = List.filled_by(max_terms, k => Interval.whole(k + 1).reciprocal())
@@ -120,7 +120,10 @@ fn integral(value: Interval, rates: [Interval]) -> Series {
 
 fn product_term(a: [Interval], b: [Interval], k: Int) -> Interval {
   var sum = interval.zero
-  for j in 0..k + 1 { sum = sum.plus(a[j].times(b[k - j])) }
+  for j in 0..k + 1 {
+    if not a[j].is_zero() and not b[k - j].is_zero() { sum = sum.plus(a[j].times(b[k - j])) }
+  }
+
   sum
 }
 

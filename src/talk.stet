@@ -6,6 +6,7 @@ import tasks
 import server/config
 import server/listener { Connection }
 import ./command { Command }
+import ./formula { Mistake }
 import ./paper { Color, Side }
 import ./refusal { Refusal }
 import ./state { Attempt, Shared, State }
@@ -138,11 +139,14 @@ fn Session.answer(edit self, edit connection: Connection, line: Str) -> Bool {
     is_pause_or_error(sent) or any Session.run returned reply { sent == reply.bytes }
   }
 
-  request = command.parse(line) catch refusal {
-    connection.send(refusal.reply())
+  request = command.parse(line) catch why {
+    connection.send(match why {
+      Refusal(refusal) => refusal.reply()
+      Mistake(mistake) => mistake.reply()
+    })
 
     // Until it has opened a sheet, the client may be speaking some other protocol.
-    return refusal != :unknown_command or @latest_id is not none
+    return why is not Refusal(:unknown_command) or @latest_id is not none
   }
 
   reply = @run(edit connection, request else return true) catch Refusal(refusal) { refusal.reply() }

@@ -1,7 +1,10 @@
 // Turns shapes in a client's coordinates into strokes on the paper.
 import ./arc { Angle, Ellipse }
+import ./curve { Curve, Span }
 import ./font { LetterSize }
+import ./formula { Formula }
 import ./geometry { Cell, Coordinate, Segment, Window }
+import ./graph
 import ./number { Number, rounds_to }
 import ./paper { Color }
 import ./refusal { Refusal }
@@ -13,6 +16,7 @@ pub type Shape =
   | line(from: Point, to: Point)
   | arc(center: Point, radius: Number, start: Angle, sweep: Angle)
   | label(anchor: Point, size: LetterSize, text: Text)
+  | graph(formula: Formula, xs: Span?)
 
 // The client's coordinates for the window's bottom left and top right cells. Either axis may run
 // backward, which mirrors the drawing.
@@ -154,7 +158,21 @@ fn View.outline(self, shape: Shape) -> List<Segment> {
     :arc(center, radius, start, sweep) =>
       arc.outline(@ellipse(center, radius), start, sweep, @paper_bounds)
     :label(anchor, size, text) => font.outline(text, @cell_at(anchor), size)
+    :graph(formula, xs) =>
+      graph.trace(@curve(formula, xs), @window).map(cell => Segment { from: cell, to: cell })
   }
+}
+
+fn View.curve(self, formula: Formula, xs: Span?) -> Curve {
+  Window { left, bottom, right, top } = @window
+  if @scale is not none and (left == right or bottom == top) { fail Refusal.bad_arguments }
+
+  // These depend on where points land, and not on which window and scale put them there.
+  zero = @on_paper(Point { x: Number.whole(0), y: Number.whole(0) })
+  unit = @stretch(Number.whole(1))
+  step = Number.whole(1).over(unit.x)
+  row: Formula = :operation(:plus, :number(zero.y), :operation(:times, :number(unit.y), formula))
+  Curve.new(row, zero.x.over(unit.x).times(-1), step, xs)
 }
 
 fn View.ellipse(self, center: Point, radius: Number) -> Ellipse {

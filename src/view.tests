@@ -92,7 +92,12 @@ test "a shape with huge or tiny numbers is refused or stays in the window" (
 fn expect_refused_or_in_window(a: Point, b: Point, shape: Shape) {
   if Scale.between(a, b) is none { return }
   stroke = scaled(a, b).stroke(:black, shape) catch refusal {
-    expect refusal == :too_far or (refusal == :unknown_letter and has_unusual_letter(shape))
+    expect if shape is :graph(_, _) {
+      refusal == :too_detailed
+    } else {
+      refusal == :too_far or (refusal == :unknown_letter and has_unusual_letter(shape))
+    }
+
     return
   }
 

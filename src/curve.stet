@@ -1,0 +1,264 @@
+// Says which cells a graph has, with no paper or window in sight.
+//
+// Each half of a column is cut in two again and again, until the formula's bounds show what each
+// piece does. A cell is only inked for a point that was worked out, or for a row that an unbroken
+// piece has to cross between two such points. So nothing is ever drawn across a break.
+import arrays
+import ./formula { Formula }
+import ./geometry { Coordinate, reach }
+import ./interval { Interval }
+import ./number { Number }
+import ./program { Program }
+import ./series
+
+// From one number to another, ends included.
+pub data Span { from: Number, to: Number }
+
+pub type Curve {
+  program: Program,  // gives the row, from x
+  guessing_program: Program,
+  origin: Number,  // x at column 0
+  step: Number,    // from one column's x to the next
+  columns: Span?,  // all of them, if it's none
+}
+
+// The formula gives the row from x, and x is origin + step * column.
+pub fn Curve.new(formula: Formula, origin: Number, step: Number, xs: Span?) -> Curve {
+  Curve {
+    program: Program.new(formula),
+    guessing_program: Program.new(formula, guesses_at_x: true),
+    origin,
+    step,
+    columns: xs.map(span => {
+      (from, to) = (span.from.minus(origin).over(step), span.to.minus(origin).over(step))
+      if step.is_negative() { Span { from: to, to: from } } else { Span { from, to } }
+    }),
+  }
+}
+
+// It's empty if `low` is over `high`.
+pub data Rows { low: Int, high: Int }
+
+const no_rows: Rows = Rows { low: 1, high: 0 }
+
+fn Rows.between(a: Int, b: Int) -> Rows { Rows { low: min(a, b), high: max(a, b) } }
+
+pub fn Rows.has(self, row: Int) -> Bool { @low <= row <= @high }
+
+pub fn Rows.is_empty(self) -> Bool { @low > @high }
+
+pub fn Rows.overlap(self, other: Rows) -> Rows {
+  Rows { low: max(@low, other.low), high: min(@high, other.high) }
+}
+
+// Bounds on the curve's height, in rows.
+data Heights { low: F64, high: F64 }
+
+// Heights are raised by under a billionth of a row, so that an exact half goes up despite rounding.
+const lift = 1.0 / 2147483648.0
+
+// Anything beyond reach is off any paper, so it needn't be told apart.
+fn Heights.of(rows: Interval) -> Heights {
+  limit = F64(reach)
+  Heights {
+    low: rows.low.to_float().clamp(-limit, limit) + lift,
+    high: rows.high.to_float().clamp(-limit, limit) + lift,
+  }
+}
+
+fn row_below(height: F64) -> Int {
+  height.floor().to_int() else panic("a height is within reach")
+}
+
+fn nearest_row(height: F64) -> Int { row_below(height + 0.5) }
+
+// Returns the row to ink for a point that's `offset` columns from its column's center. That's the
+// nearest, unless a curve no steeper than a diagonal could come here from the column's main row.
+// The main row is near enough then, and has to be the only one. A point close to the center gets a
+// little more slack, so that a curve which runs along the edge of a row is quickly settled.
+fn Heights.row(self, offset: F64, main_row: Int?) -> Int {
+  slack = max(offset, 0.25)
+  if main_row is some(row) and nearest_row(@low - slack) <= row <= nearest_row(@high + slack) {
+    return row
+  }
+
+  nearest_row(@high)
+}
+
+// A height is known if it's clear which half of which row it's in.
+type Value = nothing | known(Heights) | unknown(Heights)
+
+fn value_at(program: Program, x: Interval) -> Value {
+  found = program.bounds(x, 1) else return :nothing
+  heights = Heights.of(found.value())
+  is_clear = row_below(2.0 * heights.low) == row_below(2.0 * heights.high)
+  if found.extent is :whole and is_clear { :known(heights) } else { :unknown(heights) }
+}
+
+// What the formula gives at one x, which is `offset` columns from its column's center.
+data Sample { x: Interval, offset: F64, value: Value, is_certain: Bool }
+
+fn Curve.sample(self, x: Interval, offset: F64) -> Sample {
+  value = value_at(@program, x)
+  Sample { x, offset, value, is_certain: value is not :unknown(_) }
+}
+
+// A column's center or edge, or a span's end, may well be just where the curve stops.
+fn Curve.sample_exactly(self, position: Number, center: Number) -> Sample {
+  x = Interval.from_number(@origin.minus(@step.product(position).times(-1)))
+  sample = @sample(x, position.minus(center).to_float()?.abs() else F64.infinity())
+  if sample.is_certain {
+    sample
+  } else {
+    Sample { ..sample, value: value_at(@guessing_program, x) }
+  }
+}
+
+// Returns the sample that's 2^-halvings of the way from one to the other.
+fn Curve.sample_between(self, inner: Sample, outer: Sample, halvings: Int) -> Sample {
+  x = inner.x.middle().plus(outer.x.minus(inner.x).middle().scaled(-halvings, :down), :down)
+  @sample(Interval.of(x), inner.offset + (outer.offset - inner.offset).ldexp(-halvings))
+}
+
+fn Sample.row(self, main_row: Int?) -> Int? {
+  if @value is :known(heights) { heights.row(@offset, main_row) } else { none }
+}
+
+// A part of half a column, from the end that's nearer the center. Its width is in columns.
+data Part { inner: Sample, outer: Sample, width: F64, main_row: Int? }
+
+pub type Fate =
+  | settled   // Its marks are all the ink that it needs.
+  | left_out  // It's too narrow to go on with, so whatever its marks miss is left out.
+  | halved
+
+pub type Piece {
+  part: Part,
+  is_unbroken: Bool = true,
+  pub readonly is_certain: Bool = true,  // that its ink doesn't rest on guesses alone
+  terms: Size,  // how many terms of the formula's series to use on its halves
+  pub readonly rows: Rows,  // all that it could ink, apart from the main row
+  pub readonly marks: [Rows; 2],  // what it inks, unless it's halved
+  pub readonly fate: Fate,
+}
+
+pub fn Piece.width(self) -> F64 { @part.width }
+
+// A piece is halved down to this many columns, which is 6e-8. An unbroken one with a known end is
+// followed much further, so that log(x) goes on down.
+const narrowest_break = 1.0 / 16777216.0
+const narrowest_stretch = 1e-24
+
+fn Curve.piece(self, part: Part, terms: Size) -> Piece {
+  Part { inner, outer, width, main_row } = part
+  found = @program.bounds(inner.x.hull(outer.x), terms)
+    else return Piece { part, terms, rows: no_rows, marks: [no_rows, no_rows], fate: :settled }
+
+  Heights { low, high } = Heights.of(found.value())
+  rows = Rows {
+    low: Heights { low, high: low }.row(inner.offset, main_row),
+    high: Heights { low: high, high }.row(inner.offset, main_row),
+  }
+
+  is_unbroken = found.extent is not :patchy
+  crossed = if is_unbroken and not found.series.slope().has_zero() {
+    part.crossed_rows()
+  } else {
+    none
+  }
+
+  marks = if crossed is some(steady) { [steady, no_rows] } else { part.marks(is_unbroken) }
+  is_whole_story = crossed is not none or marks.any(marked => marked.overlap(rows) == rows)
+
+  // A guess is meant for a single point. One at each end may be covering up a whole stretch that
+  // has no value.
+  is_certain = found.extent is :whole or inner.is_certain or outer.is_certain
+  is_followed = is_unbroken and marks.any(marked => not marked.is_empty())
+  fate: Fate = if is_whole_story and is_certain {
+    :settled
+  } else if width <= (if is_followed { narrowest_stretch } else { narrowest_break }) {
+    :left_out
+  } else {
+    :halved
+  }
+
+  Piece { part, is_unbroken, is_certain, terms, rows, marks, fate }
+}
+
+// A piece that only rises or only falls inks the rows whose middles it crosses, which keeps the
+// line thin. One that it crosses just at an end goes to the piece below.
+fn Part.crossed_rows(self) -> Rows? {
+  (:known(inner), :known(outer)) = (@inner.value, @outer.value) else return none
+  ends = Rows.between(row_below(inner.high), row_below(outer.high))
+  Rows { low: ends.low + 1, high: ends.high }
+}
+
+// Any other piece inks its ends, and if it's unbroken, the rows between them.
+fn Part.marks(self, is_unbroken: Bool) -> [Rows; 2] {
+  ends = [@inner.row(@main_row), @outer.row(@main_row)]
+  if ends is [some(a), some(b)] and (is_unbroken or (a - b).abs() <= 1) {
+    return [Rows.between(a, b), no_rows]
+  }
+
+  arrays.map(ends, end => if end is some(row) { Rows.between(row, row) } else { no_rows })
+}
+
+pub fn Curve.halves(self, piece: Piece) -> (Piece, Piece) {
+  Piece { part, terms, .. } = piece
+  middle = @sample_between(part.inner, part.outer, 1)
+  width = part.width / 2.0
+  var first = @piece(Part { ..part, outer: middle, width }, terms)
+  var second = @piece(Part { ..part, inner: middle, width }, terms)
+
+  // Closing in on one point makes the halves differ. If they don't, the bounds may be too loose.
+  if first.fate is :halved and second.fate is :halved and first.is_unbroken == second.is_unbroken {
+    first.terms = min(terms + 3, series.max_terms)
+    second.terms = first.terms
+  }
+
+  (first, second)
+}
+
+pub data Column {
+  dots: List<Int> = [],  // the rows of its center, and of the span's ends
+  pieces: List<Piece> = [],
+  doubtful: Rows = no_rows,  // where its center is, if that can't be worked out
+}
+
+pub fn Curve.column(self, x: Coordinate) -> Column {
+  center = Number.whole(x)
+  inner = @sample_exactly(@within_span(center), center)
+  var column = Column {}
+  if inner.offset > 0.5 { return column }
+  if inner.value is :unknown(heights) {
+    column.doubtful = Rows { low: nearest_row(heights.low), high: nearest_row(heights.high) }
+  }
+
+  for side in [-1, 1] {
+    edge = Number.whole(2 * x + side).over(Number.whole(2))
+    outer = @sample_exactly(@within_span(edge), center)
+
+    // At a hole, the curve just beside it stands in.
+    main_row = inner.row(none) else @sample_between(inner, outer, 20).row(none)
+    if main_row is some(row) { column.dots.push(row) }
+    if outer.offset < 0.5 and outer.row(main_row) is some(row) { column.dots.push(row) }
+    column.pieces.push(
+      @piece(Part { inner, outer, width: outer.offset - inner.offset, main_row }, 2)
+    )
+  }
+
+  column
+}
+
+fn Curve.within_span(self, position: Number) -> Number {
+  Span { from, to } = @columns else return position
+  if position.minus(from).is_negative() { return from }
+  if to.minus(position).is_negative() { to } else { position }
+}
+
+// These return the most work that `column` and `halves` take.
+pub fn Curve.column_work(self) -> Int { 8 * @program.work(1) + 2 * @program.work(2) }
+
+pub fn Curve.halving_work(self, piece: Piece) -> Int {
+  @program.work(1) + 2 * @program.work(piece.terms)
+}
