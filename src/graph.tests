@@ -35,10 +35,12 @@ fn signs_at(formula: Formula, x: F64) -> Int {
 
   value = plain_value(formula, x)
   if formula is :operation(:power, base, exponent) {
-    // A float can't hold this power, or can't say whether so large an exponent is whole.
-    size = plain_value(exponent, x) * plain_value(base, x).abs().ln()
+    // A float can't hold this power, or can't say whether its exponent is whole.
+    power = plain_value(exponent, x)
+    size = power * plain_value(base, x).abs().ln()
     if size.is_finite() and size.abs() > 300.0 { fail BeyondModel {} }
-    if plain_value(base, x) < 0.0 and plain_value(exponent, x).abs() > 1e9 { fail BeyondModel {} }
+    is_doubtful = power.abs() > 1e9 or 0.0 < (power - power.round()).abs() < 1e-14
+    if plain_value(base, x) < 0.0 and is_doubtful { fail BeyondModel {} }
   }
 
   inner *% 3 +% if value.is_nan() { 0 } else if value > 0.0 { 1 } else { 2 }
@@ -122,8 +124,7 @@ fn Model.expect_rules(self, cells: Set<Cell>, text: Str) {
     near_curve.extend(@tail(spots[i - 1], -1.0) + @tail(spots[i], 1.0))
   }
 
-  // x^x has single points at whole numbers.
-  for x in List.filled_by(21, n => F64(n - 10)) {
+  for x in [@from, @to].filter(end => end.abs() < 99.0) {
     near_curve.extend(@at_x(x, (x - @sheet.x0) / (@sheet.x1 - @sheet.x0) * last).near_cells())
   }
 
