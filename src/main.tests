@@ -338,6 +338,18 @@ test "a graph that's halfway between two rows goes up, as a line does" with scen
   })
 }
 
+test "a full buffer of the largest graphs is drawn, though that outlasts the limit on silence"
+    with scenarios {
+  with_server(() => {
+    _ = open("ann", 100, 100)
+    commands = "graph 999sin(20x)\n".repeat(18) + "finish\nstatus\n"
+    reply = write_bytes_until("ann", commands, 20m, so_far => so_far.bytes().contains("wet="))
+    expect reply.bytes().utf8_lossy()
+      == "ok\n".repeat(17)
+        + "pause\nok\nok\nok finished accepted=18 buffered=0 drawn=18 pen_changes=1 wet=0\n"
+  })
+}
+
 test "graphs that cross between cells are drawn in the order sent" with scenarios {
   with_server(() => {
     expect plot_blue_then_red("graph x from 0 to 3", "graph 3-x from 0 to 3")

@@ -1,5 +1,6 @@
 // Handles one connection: it reads each line, runs it, and sends the reply.
 import codec
+import cores
 import net
 import shared_state
 import tasks
@@ -222,7 +223,7 @@ fn OpenSheet.draw(self, edit connection: Connection, shape: Shape) {
   // A client is paused once for a stroke, and only if it has to wait.
   claim before Connection.send(_) { offer returned :wait(_) and Connection.send never called }
 
-  stroke = @view.stroke(@pen, shape)
+  stroke = @stroke(shape)
   var is_paused = false
   loop {
     invariant is_paused == (Connection.send called)
@@ -232,6 +233,13 @@ fn OpenSheet.draw(self, edit connection: Connection, shape: Shape) {
     is_paused = true
     wait(edit connection, time)
   }
+}
+
+// A graph may take a second, so it's traced on another thread, where it holds up nobody else.
+fn OpenSheet.stroke(self, shape: Shape) -> Stroke {
+  (view, pen) = (@view, @pen)
+  if shape is not :graph(_, _) { return view.stroke(pen, shape) }
+  cores.compute(() => view.stroke(pen, shape)) else fail listener.EndReason.draining
 }
 
 // A change may be worked out on several drafts, but only the last one is kept.

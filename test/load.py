@@ -92,6 +92,39 @@ def longest_numbers():
     assert marks == {(0, 0): "k", (249, 250): "r", (250, 249): "b"}, marks
 
 
+def graph(formula, source="127.0.0.4"):
+    return talk(["open 500 500", "scale -10 -10 10 10", f"graph {formula}"], source)[2]
+
+
+def largest_graphs():
+    """Each fills a band of 20 rows, so the plotter has to compare every cell of every pair."""
+    commands = []
+    for i in range(25):
+        commands += [f"pen {list(PENS)[i % 4]}", f"graph {20 * i + 9.5} + 9.5sin(20x)"]
+    assert plot(commands, 25)[::-1] == ["krgb"[y // 20 % 4] * 500 for y in range(500)]
+
+
+def hardest_formulas():
+    """These are the longest, the deepest and the slowest."""
+    for formula in ["(" * 508 + "x" + ")" * 508, "-" * 1017 + "x", "x" * 1018, "9" * 1018, "9^999/" * 169 + "x"]:
+        assert graph(formula) == "ok", formula
+    for formula in ["1/sin(x)-1/tan(x)", "(1-cos(2x))/sin(x)^2", "1/cos(x)^2-tan(x)^2", "x^(1/x)"]:
+        assert graph(formula) == "ok", formula
+    for formula in ["sin(" * 203 + "x" + ")" * 203, "x^63-" * 200 + "sin(1/x)cos(1/x)"]:
+        assert graph(formula).startswith("error too_detailed "), formula
+    assert graph("(" * 1018).startswith("error bad_formula at 1025 ")
+
+
+def slow_graphs_hold_up_nobody():
+    """These take all the work that's allowed. Meanwhile, another student draws a whole sheet."""
+    with ThreadPoolExecutor(6) as pool:
+        slow = [pool.submit(graph, "sin(1/x)cos(1/x)") for _ in range(6)]
+        time.sleep(0.1)
+        replies = talk(["open 3 1", "graph 0", "finish", "fetch"], "127.0.0.5")
+        assert replies[-1] == "kkk" and not any(reply.done() for reply in slow)
+        assert all(reply.result().startswith("error too_detailed ") for reply in slow)
+
+
 def long_session():
     """What one connection adds to the shared sheets mustn't count against its own memory."""
     commands = ["open 500 500", "line 0 0 499 499", "finish", "fetch"] * 100
@@ -118,9 +151,9 @@ def hang_ups():
 
 
 def most_sheets():
-    """The tests above have used 134 of this address's 1000 sheets."""
+    """The tests above have used 135 of this address's 1000 sheets."""
     commands = ["open 500 500"] + ["line 0 0 499 499"] * 16
-    replies = [talk(commands)[0].split()[:2] for _ in range(867)]
+    replies = [talk(commands)[0].split()[:2] for _ in range(866)]
     assert all(reply[0] == "ok" for reply in replies[:-1])
     assert replies[-1] == ["error", "too_many_sheets"]
     assert talk(["open 1 1"], source="127.0.0.2")[0].startswith("ok "), "another address has room"
@@ -130,7 +163,8 @@ command = [os.environ["PROGRAM"], "--listen", f"127.0.0.1:{PORT}", "--speed", "1
 server = subprocess.Popen(command, stdout=subprocess.PIPE)
 try:
     assert server.stdout.readline().startswith(b"listening on")
-    for check in [example, whole_class, largest_strokes, longest_numbers, long_session, hang_ups, most_sheets]:
+    for check in [example, whole_class, largest_strokes, longest_numbers, largest_graphs, hardest_formulas,
+                  slow_graphs_hold_up_nobody, long_session, hang_ups, most_sheets]:
         began = time.monotonic()
         check()
         print(f"{check.__name__}: {time.monotonic() - began:.1f} s")
