@@ -39,6 +39,6 @@ None.
 - If a client hangs up, strokes that it had sent and that weren't yet answered may be accepted too, in order and with no gaps, until the server notices. So a `finish` that it sent behind a pause may or may not be reached, and if it isn't, the sheet is cut short.
 - A last line with no newline is ignored, since part of it may be missing. That goes for `finish` too.
 - A client that's silent for 10 minutes is disconnected, which cuts its sheet short.
-- A sheet is discarded an hour after it's ended, and never early to make room. The server keeps 2,000, and 1,000 for one address, or fewer if memory is short. The largest take about 3 MB each.
-- `open` is refused as `too_many_sheets` unless there's memory for every open sheet to fill its buffer with the largest graphs. So a stroke is never refused for lack of memory.
-- To open a sheet, an address has to leave free half as much memory as its own sheets have, so it gets about two thirds at most. Once three quarters of the places for connections are taken, an address that has half of the places, or 2,000, gets `busy`.
+- A sheet is discarded an hour after it's ended, and never early to make room. The server keeps 2,000, and 1,000 for one address, or fewer if memory is short. The largest take about 10 MB each.
+- `open` is refused as `too_many_sheets` unless there's memory for every open sheet to fill its buffer with the largest graphs, at 13 MB each. So a stroke is never refused for lack of memory.
+- To open a sheet, an address has to leave free half as much memory as its own sheets have, and if it has any, room for someone else's sheet too. So it gets about two thirds at most. Once three quarters of the places for connections are taken, an address that has half of the places, or 2,000, gets `busy`.

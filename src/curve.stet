@@ -9,7 +9,6 @@ import ./geometry { Coordinate, reach }
 import ./interval { Interval }
 import ./number { Number }
 import ./program { Program }
-import ./series
 
 // From one number to another, ends included.
 pub data Span { from: Number, to: Number }
@@ -212,7 +211,7 @@ pub fn Curve.halves(self, piece: Piece) -> (Piece, Piece) {
 
   // Closing in on one point makes the halves differ. If they don't, the bounds may be too loose.
   if first.fate is :halved and second.fate is :halved and first.is_unbroken == second.is_unbroken {
-    first.terms = min(terms + 3, series.max_terms)
+    first.terms = min(terms + 3, @program.max_terms())
     second.terms = first.terms
   }
 

@@ -217,6 +217,9 @@ fn guess(found: Bounds, value: Real?) -> Bounds {
   found
 }
 
+// A very long formula gets fewer terms, so that its bounds never take more than 3 MB.
+pub fn Program.max_terms(self) -> Size { (10_000 / @steps.size).clamp(2, series.max_terms) }
+
 // Returns about how much work `bounds` takes.
 pub fn Program.work(self, terms: Size) -> Int {
   @steps.sum(step => {

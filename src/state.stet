@@ -12,8 +12,9 @@ const max_sheets = 2_000
 const max_sheets_per_source = 1_000  // A whole school may share one address.
 const time_kept = 1h  // after a sheet is ended. A full buffer only takes minutes to draw.
 
-// In bytes. That's enough for a full buffer of the largest strokes, and those that are still wet.
-const room_for_strokes = 3 << 20
+// In bytes. The largest graph takes half a megabyte. This is enough for a full buffer of those, two
+// that are still wet, and the tracing of the next.
+const room_for_strokes = 13 << 20
 
 // How many times faster than the clock the plotters run.
 pub type Speed = Int where 1 <= it <= 1000
@@ -101,16 +102,17 @@ pub type Attempt = done | wait(Duration)
 pub data Status { progress: Progress, is_finished: Bool, is_cut_short: Bool }
 
 // Returns how many bytes have to be free for this address to open a sheet. That's what the new
-// sheet and the other open ones could still need, and half as much as the address already has. So
-// one address gets about two thirds of the memory at most, and can't shut the others out.
+// sheet and the other open ones could still need. An address that already has sheets also has to
+// leave half as much as it has, and room for someone else's. So one address gets about two thirds
+// of the memory at most, and can't shut the others out.
 pub fn State.room_to_open(self, source: u64) -> Int {
-  var room = room_for_strokes
+  var room = room_for_strokes, held = 0
   @sheets.each((_, sheet) => {
     room += sheet.room_to_grow()
-    if sheet.source == source { room += sheet.room_held() / 2 }
+    if sheet.source == source { held += sheet.room_held() }
   })
 
-  room
+  if held == 0 { room } else { room + held / 2 + room_for_strokes }
 }
 
 pub fn State.open(edit self, id: Str, width: Side, height: Side, source: u64, now: MonotonicTime) {

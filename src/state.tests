@@ -46,23 +46,23 @@ test "a client is told to wait for just as long as it has to, at any speed" {
   expect state.check_finished("a", is_dry - 1ms + rest) is :done
 }
 
-test "a new sheet needs room for the open ones to fill, and half as much as its address has" {
+test "a new sheet needs room for the open ones to fill, and its address has to leave room for others" {
   var state = State { speed: 1 }
   now = Clock.monotonic()
-  expect state.room_to_open(1) == 3 << 20
+  expect state.room_to_open(1) == 13 << 20
 
   state.open("a", 500, 500, 1, now)
-  expect state.room_to_open(2) == 6 << 20
+  expect state.room_to_open(2) == 26 << 20
 
   // What a stroke takes comes out of the room that was set aside, and the paper doesn't.
   row = geometry.Segment { from: Cell { x: 0, y: 0 }, to: Cell { x: 499, y: 0 } }
   expect state.draw("a", Stroke.new(:red, [row], paper.bounds(500, 500)), now) is :done
   stroke_size = 20_100
   paper_size = 516_000
-  expect state.room_to_open(2) == (6 << 20) - stroke_size
-  expect state.room_to_open(1) == state.room_to_open(2) + ((3 << 20) + paper_size) / 2
+  expect state.room_to_open(2) == (26 << 20) - stroke_size
+  expect state.room_to_open(1) == state.room_to_open(2) + (13 << 20) + ((13 << 20) + paper_size) / 2
 
   state.end("a", now)
-  expect state.room_to_open(2) == 3 << 20
-  expect state.room_to_open(1) == (3 << 20) + (stroke_size + paper_size) / 2
+  expect state.room_to_open(2) == 13 << 20
+  expect state.room_to_open(1) == (26 << 20) + (stroke_size + paper_size) / 2
 }

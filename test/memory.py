@@ -1,13 +1,16 @@
 #!/usr/bin/env python3
 # Runs the built server until its memory is short, which a simulated server's never is.
 import contextlib
+import itertools
 import os
 import random
 import socket
 import subprocess
 
 PORT = int(os.environ["PORT"])
-LARGEST_STROKE = "label 0 100 49 BB"  # It has 2,056 cells, just past where a set's memory grows.
+LARGEST_LABEL = "label 0 100 49 BB"  # It has 2,056 cells, just past where a set's memory grows.
+LARGEST_STROKE = "graph 9999sin(9x) from -1 to 19.49"  # It has 10,000 cells, on the largest sheet.
+LONGEST_TRACE = "graph " + "ln(x+9)-ln(x+9)+" * 62 + "x^25-x^25"  # It uses the most memory on the way.
 REFUSAL = "error too_many_sheets there's no room for another sheet, so try later"
 BUSY = "error busy the server is full, so try later"
 
@@ -63,7 +66,7 @@ def open_until_refused():
     return students, student
 
 
-@server(64)
+@server(256)
 def open_sheets_can_fill_their_buffers():
     students, latecomer = open_until_refused()
     assert len(students) >= 10, len(students)
@@ -72,6 +75,12 @@ def open_sheets_can_fill_their_buffers():
     # Whoever got a sheet can fill its buffer with the largest strokes, and so can all the others.
     for student, _ in students:
         student.draw([LARGEST_STROKE] * 17)
+
+    # There's still room for them all to trace one more at once.
+    for student, _ in students:
+        student.socket.sendall(f"{LONGEST_TRACE}\n".encode())
+    for student, _ in students:
+        assert student.replies.readline().startswith("error too_detailed ")
 
     for _, sheet in students:
         assert " accepted=17 " in latecomer.ask(f"status {sheet}")[0]
@@ -113,7 +122,7 @@ def a_runaway_script_leaves_room():
     assert Client(address=2).open(), "one address took all the room"
 
 
-@server(768, speed=1000)
+@server(1536, speed=1000)
 def a_class_can_share_an_address():
     """Thirty students each make ten trial runs on the largest sheets, all at the same time."""
     students = [Client() for _ in range(30)]
@@ -160,11 +169,12 @@ def one_address_leaves_room(megabytes, sheets, strokes, keeps_open):
 
 
 def any_one_address_leaves_room():
-    kinds = ["line 0 0 0 0", "line -9 0 -9 0", "line 0 0 499 499", "arc 80 70 70 0 360", LARGEST_STROKE]
+    kinds = ["line 0 0 0 0", "line -9 0 -9 0", "line 0 0 499 499", "arc 80 70 70 0 360", LARGEST_LABEL]
     cases = [(64, sheets, [stroke], 17, share)
              for sheets in ["1 1", "1 500", "161 141", "500 500"]
-             for stroke in [kinds[0], LARGEST_STROKE]
+             for stroke in [kinds[0], LARGEST_LABEL]
              for share in [0, 1]]
+    cases += [(120, "500 500", [LARGEST_STROKE], 17, share) for share in [0, 1]]  # room for one latecomer
     rng = random.Random(0)
     for _ in range(12):
         sheets = f"{rng.randint(1, 500)} {rng.randint(1, 500)}"
@@ -182,8 +192,16 @@ def any_one_address_leaves_room():
     assert not failures, "\n".join([f"{len(failures)} of {len(cases)} failed", *failures])
 
 
+def a_small_server_leaves_room():
+    """Here half of what one address has is less than a sheet needs, if it keeps its last ones open."""
+    for ended in [6, 12, 18, 36]:
+        count = itertools.count()
+        one_address_leaves_room(64, "500 500", lambda: [], lambda: next(count) >= ended)
+
+
 open_sheets_can_fill_their_buffers()
 a_full_server_keeps_its_students()
 a_runaway_script_leaves_room()
 a_class_can_share_an_address()
 any_one_address_leaves_room()
+a_small_server_leaves_room()
