@@ -5,7 +5,7 @@
 // piece has to cross between two such points. So nothing is ever drawn across a break.
 import arrays
 import ./formula { Formula }
-import ./geometry { Coordinate, reach }
+import ./geometry { Cell, Coordinate, reach }
 import ./interval { Interval }
 import ./number { Number }
 import ./program { Program }
@@ -33,6 +33,20 @@ pub fn Curve.new(formula: Formula, origin: Number, step: Number, xs: Span?) -> C
       if step.is_negative() { Span { from: to, to: from } } else { Span { from, to } }
     }),
   }
+}
+
+// What it means for a cell to be on the graph.
+pub spec fn Curve.has(self, cell: Cell) -> Bool {
+  @column(cell.x) is some(column)
+    and (column.dots.has(cell.y) or any piece in column.pieces { @inks(piece, cell.y) })
+}
+
+pub spec fn Curve.inks(self, piece: Piece, row: Int) -> Bool {
+  decreases piece.halvings_left()
+
+  if not piece.rows.has(row) { return false }
+  (first, second) = @halves(piece) else return piece.marks[0].has(row) or piece.marks[1].has(row)
+  @inks(first, row) or @inks(second, row)
 }
 
 // It's empty if `low` is over `high`.
@@ -124,7 +138,7 @@ fn Sample.row(self, main_row: Int?) -> Int? {
 }
 
 // A part of half a column, from the end that's nearer the center. Its width is in columns.
-data Part { inner: Sample, outer: Sample, width: F64, main_row: Int? }
+data Part { inner: Sample, outer: Sample, width: F64, halvings_left: Size, main_row: Int? }
 
 pub type Fate =
   | settled   // Its marks are all the ink that it needs.
@@ -141,15 +155,17 @@ pub type Piece {
   pub readonly fate: Fate,
 }
 
+pub spec fn Piece.halvings_left(self) -> Int { @part.halvings_left }
+
 pub fn Piece.width(self) -> F64 { @part.width }
 
 // A piece is halved down to this many columns, which is 6e-8. An unbroken one with a known end is
 // followed much further, so that log(x) goes on down.
 const narrowest_break = 1.0 / 16777216.0
-const narrowest_stretch = 1e-24
+const max_halvings = 80
 
 fn Curve.piece(self, part: Part, terms: Size) -> Piece {
-  Part { inner, outer, width, main_row } = part
+  Part { inner, outer, width, halvings_left, main_row } = part
   found = @program.bounds(inner.x.hull(outer.x), terms)
     else return Piece { part, terms, rows: no_rows, marks: [no_rows, no_rows], fate: :settled }
 
@@ -175,7 +191,7 @@ fn Curve.piece(self, part: Part, terms: Size) -> Piece {
   is_followed = is_unbroken and marks.any(marked => not marked.is_empty())
   fate: Fate = if is_whole_story and is_certain {
     :settled
-  } else if width <= (if is_followed { narrowest_stretch } else { narrowest_break }) {
+  } else if halvings_left == 0 or (width <= narrowest_break and not is_followed) {
     :left_out
   } else {
     :halved
@@ -202,12 +218,17 @@ fn Part.marks(self, is_unbroken: Bool) -> [Rows; 2] {
   arrays.map(ends, end => if end is some(row) { Rows.between(row, row) } else { no_rows })
 }
 
-pub fn Curve.halves(self, piece: Piece) -> (Piece, Piece) {
+pub fn Curve.halves(self, piece: Piece) -> (Piece, Piece)? {
+  claim if result is some((first, second)) {
+    max(first.halvings_left(), second.halvings_left()) < piece.halvings_left()
+  }
+
+  if piece.fate is not :halved { return none }
   Piece { part, terms, .. } = piece
   middle = @sample_between(part.inner, part.outer, 1)
-  width = part.width / 2.0
-  var first = @piece(Part { ..part, outer: middle, width }, terms)
-  var second = @piece(Part { ..part, inner: middle, width }, terms)
+  half = Part { ..part, width: part.width / 2.0, halvings_left: part.halvings_left - 1 }
+  var first = @piece(Part { ..half, outer: middle }, terms)
+  var second = @piece(Part { ..half, inner: middle }, terms)
 
   // Closing in on one point makes the halves differ. If they don't, the bounds may be too loose.
   if first.fate is :halved and second.fate is :halved and first.is_unbroken == second.is_unbroken {
@@ -224,11 +245,13 @@ pub data Column {
   doubtful: Rows = no_rows,  // where its center is, if that can't be worked out
 }
 
-pub fn Curve.column(self, x: Coordinate) -> Column {
+// Returns none if the column is outside the span.
+pub fn Curve.column(self, x: Coordinate) -> Column? {
   center = Number.whole(x)
   inner = @sample_exactly(@within_span(center), center)
+  if inner.offset > 0.5 { return none }
+
   var column = Column {}
-  if inner.offset > 0.5 { return column }
   if inner.value is :unknown(heights) {
     column.doubtful = Rows { low: nearest_row(heights.low), high: nearest_row(heights.high) }
   }
@@ -242,7 +265,16 @@ pub fn Curve.column(self, x: Coordinate) -> Column {
     if main_row is some(row) { column.dots.push(row) }
     if outer.offset < 0.5 and outer.row(main_row) is some(row) { column.dots.push(row) }
     column.pieces.push(
-      @piece(Part { inner, outer, width: outer.offset - inner.offset, main_row }, 2)
+      @piece(
+        Part {
+          inner,
+          outer,
+          width: outer.offset - inner.offset,
+          halvings_left: max_halvings,
+          main_row,
+        },
+        2,
+      )
     )
   }
 

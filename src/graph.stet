@@ -16,15 +16,48 @@ type Tracer {
 }
 
 pub fn trace(curve: Curve, window: Window, work: Int = max_work) -> Set<Cell> {
+  // Nothing is marked outside the window, and nothing inside it is moved or left out.
+  claim if succeeds {
+    every cell: Cell { result.has(cell) == (window.has(cell) and curve.has(cell)) }
+  }
+
+  claim if succeeds { result.size <= 10_000 } else { fails :too_detailed }
+
   var tracer = Tracer { work_left: work }
   visible = Rows { low: window.bottom, high: window.top }
   for x in window.left..window.right + 1 {
+    invariant tracer.cells.size <= max_cells
+    invariant every cell: Cell {
+      tracer.cells.has(cell) == (cell.x < x and window.has(cell) and curve.has(cell))
+    }
+
     tracer.spend(curve.column_work())
-    column = curve.column(x)
+    column = curve.column(x) else continue
     if not column.doubtful.overlap(visible).is_empty() { fail Refusal.too_detailed }
 
-    for row in column.dots { tracer.ink(x, visible.overlap(Rows { low: row, high: row })) }
-    for piece in column.pieces {
+    spec before = tracer.cells
+    for at, row in column.dots {
+      invariant tracer.cells.size <= max_cells
+      invariant every cell: Cell {
+        tracer.cells.has(cell)
+          == (before.has(cell)
+            or (cell.x == x and window.has(cell) and column.dots[..at].has(cell.y)))
+      }
+
+      tracer.ink(x, visible.overlap(Rows { low: row, high: row }))
+    }
+
+    spec dotted = tracer.cells
+    for at, piece in column.pieces {
+      invariant tracer.cells.size <= max_cells
+      invariant every cell: Cell {
+        tracer.cells.has(cell)
+          == (dotted.has(cell)
+            or (cell.x == x
+              and window.has(cell)
+              and any done in column.pieces[..at] { curve.inks(done, cell.y) }))
+      }
+
       tracer.left_out = 0.0
       tracer.follow(curve, piece, x, visible)
     }
@@ -36,34 +69,59 @@ pub fn trace(curve: Curve, window: Window, work: Int = max_work) -> Set<Cell> {
 // Adds the piece's ink in the wanted rows. It's skipped if it could add nothing, which is what lets
 // sin(1/x) end.
 fn Tracer.follow(edit self, curve: Curve, piece: Piece, x: Coordinate, wanted: Rows) {
+  claim if succeeds { @cells.size <= max(old @cells.size, max_cells) } else { fails :too_detailed }
+  claim if succeeds {
+    every cell: Cell {
+      @cells.has(cell)
+        == ((old @cells).has(cell)
+          or (cell.x == x and wanted.has(cell.y) and curve.inks(piece, cell.y)))
+    }
+  }
+
   var rows = wanted.overlap(piece.rows)
   while not rows.is_empty() and piece.is_certain and @cells.has(Cell { x, y: rows.low }) {
+    invariant identical(@cells, old @cells) and rows.high == min(wanted.high, piece.rows.high)
+    invariant rows.low >= max(wanted.low, piece.rows.low)
+    invariant every cell: Cell {
+      if cell.x == x and max(wanted.low, piece.rows.low) <= cell.y < rows.low { @cells.has(cell) }
+    }
+
     @spend(1)
     rows.low += 1
   }
 
-  if piece.fate is :halved and not rows.is_empty() {
-    @spend(curve.halving_work(piece))
-    (first, second) = curve.halves(piece)
+  if rows.is_empty() {
+    @left_out = 0.0
+    return
+  }
 
-    // allow(may-not-terminate): Each level halves the width, and a piece of 1e-24 isn't halved.
+  if piece.fate is :halved { @spend(curve.halving_work(piece)) }
+  if curve.halves(piece) is some((first, second)) {
+    // allow(may-not-terminate): A piece is halved at most 80 times.
     @follow(curve, first, x, rows)
     @follow(curve, second, x, rows)
     return
   }
 
   for marked in piece.marks { @ink(x, rows.overlap(marked)) }
-  @left_out = if piece.fate is :left_out and not rows.is_empty() {
-    @left_out + piece.width()
-  } else {
-    0.0
-  }
+  @left_out = if piece.fate is :left_out { @left_out + piece.width() } else { 0.0 }
 
   if @left_out > widest_left_out { fail Refusal.too_detailed }
 }
 
 fn Tracer.ink(edit self, x: Coordinate, rows: Rows) {
+  claim if succeeds { @cells.size <= max_cells } else { fails :too_detailed }
+  claim if succeeds {
+    every cell: Cell {
+      @cells.has(cell) == ((old @cells).has(cell) or (cell.x == x and rows.has(cell.y)))
+    }
+  }
+
   for y in rows.low..rows.high + 1 {
+    invariant every cell: Cell {
+      @cells.has(cell) == ((old @cells).has(cell) or (cell.x == x and rows.low <= cell.y < y))
+    }
+
     @spend(1)
     @cells.add(Cell { x, y })
   }

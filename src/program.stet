@@ -147,6 +147,7 @@ const max_multiplied = 64
 
 fn Program.multiply(edit self, base: Size, count: Int) -> Size {
   require count >= 1
+  decreases count
 
   if count == 1 { return base }
   square = @add(:square(@multiply(base, count / 2)))

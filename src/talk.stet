@@ -120,9 +120,9 @@ fn Session.answer(edit self, edit connection: Connection, line: Str) -> Bool {
       and identical(offered, sheet.view.stroke(sheet.pen, shape))
   }
 
-  // A shape that makes a stroke is always passed on.
+  // A shape that makes a stroke is always passed on, unless a shutdown stops a graph's tracing.
   claim if command.parse(line) returns some(:draw(shape)) and (old self).sheet is some(sheet) {
-    if sheet.view.stroke(sheet.pen, shape) succeeds { offer called }
+    if sheet.view.stroke(sheet.pen, shape) succeeds { offer called or make_stroke returned none }
   }
 
   // It gets `ok` only if it was accepted, and then it gets just that, once.
@@ -132,7 +132,8 @@ fn Session.answer(edit self, edit connection: Connection, line: Str) -> Bool {
     }
   }
 
-  claim if offer returned :done { Connection.send(bytes: "ok\n".bytes).calls.size == 1 }
+  claim before Connection.send(_) { Connection.send(bytes: "ok\n".bytes) never called }
+  claim offer never returned :done or Connection.send(bytes: "ok\n".bytes) called
 
   // Any other command's `ok` is the reply that running it gave.
   claim before Session.run(request: request) { command.parse(line) == request }
@@ -165,6 +166,18 @@ fn Session.run(edit self, edit connection: Connection, request: Command) -> Text
         == (if request is :scale(scale) { some(scale) } else { before.view.scale })
       and after.view.window
         == (if succeeds and request is :window(window) { window } else { before.view.window })
+  }
+
+  claim if @sheet is some(sheet) { (old self).sheet?.id == sheet.id or was_opened(sheet.id) }
+
+  // It sends nothing but a pause, and a shape's `ok` means that it was accepted.
+  claim Connection.send.calls.size == Connection.send(bytes: "pause\n".bytes).calls.size
+  claim before Connection.send(_, sent) { sent == "pause\n".bytes }
+  claim if succeeds { result.starts_with("ok") }
+  claim (offer returned :done) == (succeeds and request is :draw(_))
+  claim if succeeds and request is :draw(_) { result == "ok\n" }
+  claim if request is :draw(shape) and (old self).sheet is some(sheet) {
+    if sheet.view.stroke(sheet.pen, shape) succeeds { offer called or make_stroke returned none }
   }
 
   // Only my own `finish` ends my sheet as a whole one.
@@ -222,11 +235,16 @@ fn Session.open(edit self, width: Side, height: Side, source: u64) -> Text {
 fn OpenSheet.draw(self, edit connection: Connection, shape: Shape) {
   // A client is paused once for a stroke, and only if it has to wait.
   claim before Connection.send(_) { offer returned :wait(_) and Connection.send never called }
+  claim Connection.send.calls.size == Connection.send(bytes: "pause\n".bytes).calls.size
+  claim succeeds == (offer returned :done)
+  claim if @view.stroke(@pen, shape) succeeds { offer called or make_stroke returned none }
 
-  stroke = @stroke(shape)
+  stroke = make_stroke(@view, @pen, shape) else fail listener.EndReason.draining
   var is_paused = false
   loop {
     invariant is_paused == (Connection.send called)
+    invariant Connection.send.calls.size == Connection.send(bytes: "pause\n".bytes).calls.size
+    invariant offer never returned :done
 
     :wait(time) = offer(@id, stroke) else return
     if not is_paused { connection.send("pause\n") }
@@ -236,10 +254,20 @@ fn OpenSheet.draw(self, edit connection: Connection, shape: Shape) {
 }
 
 // A graph may take a second, so it's traced on another thread, where it holds up nobody else.
-fn OpenSheet.stroke(self, shape: Shape) -> Stroke {
-  (view, pen) = (@view, @pen)
+// Returns none if a shutdown stops that.
+fn make_stroke(view: View, pen: Color, shape: Shape) -> Stroke? {
+  claim if succeeds {
+    if result is some(made) {
+      identical(made, view.stroke(pen, shape))
+    } else {
+      shape is :graph(_, _)
+    }
+  }
+
+  claim if fails { view.stroke(pen, shape) fails }
+
   if shape is not :graph(_, _) { return view.stroke(pen, shape) }
-  cores.compute(() => view.stroke(pen, shape)) else fail listener.EndReason.draining
+  cores.compute(() => view.stroke(pen, shape))
 }
 
 // A change may be worked out on several drafts, but only the last one is kept.

@@ -87,6 +87,14 @@ pub fn View.stroke(self, pen: Color, shape: Shape) -> Stroke {
     }
   }
 
+  // A graph is only traced in the window, but there its stroke is the whole curve.
+  claim if shape is :graph(formula, xs) and succeeds {
+    every cell: Cell {
+      if @window.has(cell) { result.cells.has(cell) == @curve(formula, xs).has(cell) }
+    }
+  }
+
+  claim if shape is :graph(_, _) { never fails :too_far }
   claim if succeeds { result.pen == pen }
 
   Stroke.new(pen, @outline(shape), @window)
@@ -149,6 +157,15 @@ fn View.outline(self, shape: Shape) -> List<Segment> {
     }
   }
 
+  claim if shape is :graph(formula, xs) and succeeds {
+    every cell: Cell {
+      (any segment in result { geometry.is_on(cell, segment) })
+        == (@window.has(cell) and @curve(formula, xs).has(cell))
+    }
+  }
+
+  claim if shape is :graph(_, _) { never fails :too_far }
+
   match shape {
     :line(from, to) => [Segment { from: @cell_at(from), to: @cell_at(to) }]
     :arc(center, radius, _, _) if radius.is_zero() => {
@@ -165,7 +182,11 @@ fn View.outline(self, shape: Shape) -> List<Segment> {
 
 fn View.curve(self, formula: Formula, xs: Span?) -> Curve {
   Window { left, bottom, right, top } = @window
-  if @scale is not none and (left == right or bottom == top) { fail Refusal.bad_arguments }
+  if @scale is none {
+    return Curve.new(formula, Number.whole(0), Number.whole(1), xs)
+  }
+
+  if left == right or bottom == top { fail Refusal.bad_arguments }
 
   // These depend on where points land, and not on which window and scale put them there.
   zero = @on_paper(Point { x: Number.whole(0), y: Number.whole(0) })
