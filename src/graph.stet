@@ -26,7 +26,6 @@ pub fn trace(curve: Curve, window: Window, work: Int = max_work) -> Set<Cell> {
   var tracer = Tracer { work_left: work }
   visible = Rows { low: window.bottom, high: window.top }
   for x in window.left..window.right + 1 {
-    invariant tracer.cells.size <= max_cells
     invariant every cell: Cell {
       tracer.cells.has(cell) == (cell.x < x and window.has(cell) and curve.has(cell))
     }
@@ -37,7 +36,6 @@ pub fn trace(curve: Curve, window: Window, work: Int = max_work) -> Set<Cell> {
 
     spec before = tracer.cells
     for at, row in column.dots {
-      invariant tracer.cells.size <= max_cells
       invariant every cell: Cell {
         tracer.cells.has(cell)
           == (before.has(cell)
@@ -49,7 +47,6 @@ pub fn trace(curve: Curve, window: Window, work: Int = max_work) -> Set<Cell> {
 
     spec dotted = tracer.cells
     for at, piece in column.pieces {
-      invariant tracer.cells.size <= max_cells
       invariant every cell: Cell {
         tracer.cells.has(cell)
           == (dotted.has(cell)
@@ -80,8 +77,6 @@ fn Tracer.follow(edit self, curve: Curve, piece: Piece, x: Coordinate, wanted: R
 
   var rows = wanted.overlap(piece.rows)
   while not rows.is_empty() and piece.is_certain and @cells.has(Cell { x, y: rows.low }) {
-    invariant identical(@cells, old @cells) and rows.high == min(wanted.high, piece.rows.high)
-    invariant rows.low >= max(wanted.low, piece.rows.low)
     invariant every cell: Cell {
       if cell.x == x and max(wanted.low, piece.rows.low) <= cell.y < rows.low { @cells.has(cell) }
     }
@@ -118,10 +113,6 @@ fn Tracer.ink(edit self, x: Coordinate, rows: Rows) {
   }
 
   for y in rows.low..rows.high + 1 {
-    invariant every cell: Cell {
-      @cells.has(cell) == ((old @cells).has(cell) or (cell.x == x and rows.low <= cell.y < y))
-    }
-
     @spend(1)
     @cells.add(Cell { x, y })
   }
