@@ -1,7 +1,8 @@
 # Notes
 
 ## Open questions
-None.
+- Two rules for a graph's ink can clash. `abs(x-0.5)+1`, with no scale, has its tip exactly one cell from the only cells that its columns may have, and so isn't near ink. Should it get a cell of its own? For now it doesn't.
+- Should a formula with a part that's 0 over a whole stretch only by an identity, as in `sqrt(sin(x)^2+cos(x)^2-1)` or `1/(abs(x)/x-1)`, count as everyday? No number of digits can tell whether it has a value, so it's refused as `too_detailed`, which keeps rule 13.
 
 ## Rules that must always hold
 1. The pen never marks outside my clipping window.
@@ -33,6 +34,9 @@ None.
 - A line or a label with a point whose cell is more than 1,000,000,000 cells from the paper's corner, along either axis, is refused as `too_far`. An arc that reaches that far is either refused or drawn correctly, depending on where that part lies.
 - Every point of a graph's curve is less than a cell from ink along each axis, apart from detail narrower than a millionth of a column, and an unbroken stretch is a chain of cells that touch. Each column where the formula has a value has its nearest cell, and only that one if the curve is no steeper than a diagonal.
 - A graph is one stroke, and is never `too_far`. It's `too_detailed` if it has over 10,000 cells after clipping, or can't be traced with a fixed amount of work.
+- Where it decides whether a formula has a value, a part that can't be told from 0, a whole exponent or a pole at 36 digits is taken to be one. So `tan(pi/2)` is blank, and `sqrt(0.09-x^2)` has a value at 0.3. That's only done for a part with no x that isn't a plain fraction, and at a column's center or edge or a range's end.
+- A power such as `(-2)^x` only has single points, which are inked if they're at a column's center or a range's end, and may be left out elsewhere.
+- A graph that ends exactly on the edge between two columns may have a cell in both.
 - Names in a formula may run together, so `xsin(x)` and `2pix` are products, and `exp(x)` is wrong at its `p`. A decimal may end with its point, as a coordinate may.
 - A formula ends at the first `from` that's a word by itself. If both the formula and the range are wrong, the reply is `bad_formula`. So is a `graph` with no formula.
 - Each sheet starts with the black pen, the whole window and no scale. A connection has one open sheet at a time.

@@ -1,6 +1,6 @@
 # Classroom Pen Plotter
 
-A simulated pen plotter, for a trial run before a graph goes to the real one. Students stream lines, arcs and labels to it over TCP, in their own coordinates. It scales and clips them to a window, groups the strokes in its small buffer by pen, and waits for wet ink. Anyone with a sheet's id can poll its progress and fetch it as a grid of colors.
+A simulated pen plotter, for a trial run before a graph goes to the real one. Students stream lines, arcs, labels and graphs of formulas to it over TCP, in their own coordinates. It scales and clips them to a window, groups the strokes in its small buffer by pen, and waits for wet ink. Anyone with a sheet's id can poll its progress and fetch it as a grid of colors.
 
 ## Running it
 
@@ -46,6 +46,7 @@ A command is a line of UTF-8, of up to 1024 bytes. Its reply is `ok …` or `err
 | `line X0 Y0 X1 Y1` | Draws a line. |
 | `arc X Y RADIUS START SWEEP` | Draws an arc around (X, Y). The angles are degrees counterclockwise, from -360 to 360. |
 | `label X Y SIZE TEXT` | Writes the rest of the line, with its baseline starting at (X, Y). Letters are 6 × SIZE cells apart, for a SIZE of 1 to 50. It has ASCII and `°±²×÷πθ−√≠≤≥`. |
+| `graph FORMULA [from A to B]` | Draws y = FORMULA for every x, or from A to B, ends included. A and B are coordinates, and A has to be less than B. |
 | `finish` | Ends the sheet, and replies when it's drawn and dry. Hanging up ends it too, but cuts it short. |
 | `status [ID]` | Replies as in `ok drawing accepted=20 buffered=12 drawn=7 pen_changes=2 wet=310`. `wet` counts cells. |
 | `fetch [ID]` | For a finished sheet, replies `ok WIDTH HEIGHT` and then its rows, from the top. A cell is `.` if it's blank, `k` for black, or else its color's first letter. |
@@ -56,11 +57,27 @@ Without an ID, `status` and `fetch` are about the connection's latest sheet. The
 
 **Numbers.** A coordinate or a radius means the decimal that you wrote, as in `-1.5` or `15e-1`, and all of its digits count, for sizes from 1e-323 to 1e308. One under about 2.5e-324 counts as 0. One over about 1.8e308 is refused as `bad_arguments`, and so is a scale whose ends are further apart than that. A line's ends and a label's starting point go to the nearest cell, and a half goes to the right, or up. An arc of radius 0 is a dot at its center. Other arcs stay within a cell of the true curve, and one whose radius is over 1e12 cells is refused as `too_far`.
 
-**Pausing.** Each line, arc or label is one stroke, and its `ok` means that it was accepted. The buffer holds 16. When it's full, the server sends the line `pause`, and the `ok` follows once there's room. Don't send the stroke again. A client that keeps sending loses nothing, as long as it reads its replies.
+**Pausing.** Each line, arc, label or graph is one stroke, and its `ok` means that it was accepted. The buffer holds 16. When it's full, the server sends the line `pause`, and the `ok` follows once there's room. Don't send the stroke again. A client that keeps sending loses nothing, as long as it reads its replies.
 
 **Order.** Strokes of different colors *cross* if they share a cell, or if in some block of two cells by two, one has both cells of one diagonal and the other has both cells of the other. Only the cells that are left after clipping count. Strokes that cross are drawn in the order sent, and others may be reordered to save pen changes.
 
-**Errors.** A refused command changes nothing. The names are `unknown_command`, `bad_arguments`, `no_sheet`, `sheet_is_open`, `off_paper`, `too_far`, `unknown_letter`, `not_finished`, `no_such_sheet` and `too_many_sheets`. After `too_long` or `busy`, the server closes the connection. It also does after `unknown_command`, but only if the connection has never opened a sheet.
+**Errors.** A refused command changes nothing. The names are `unknown_command`, `bad_arguments`, `no_sheet`, `sheet_is_open`, `off_paper`, `too_far`, `unknown_letter`, `bad_formula`, `too_detailed`, `not_finished`, `no_such_sheet` and `too_many_sheets`. After `too_long` or `busy`, the server closes the connection. It also does after `unknown_command`, but only if the connection has never opened a sheet.
+
+## Graphs
+
+    graph y = x² − 4
+    graph 3sin(2x)/x from -2.5 to 7
+
+**Formulas.** One may begin with `y =`. It has plain decimals, `x`, `pi`, `e`, parentheses, `+ - * / ^`, and `sqrt`, `cbrt`, `abs`, `sin`, `cos`, `tan`, `ln` and `log`, which need parentheses. Angles are radians, and `log` is base 10. `−`, `×`, `÷`, `π` and `²` work too. `^` binds tightest, from right to left, then a leading minus, then `*` and `/`, and then `+` and `-`. A `*` may be left out before a name or `(`, so `1/2x` is half of x, and `2e-1` is `2*e - 1`.
+
+A wrong formula gets `error bad_formula at N` and advice. N counts the line's characters from 1, and is the first thing that can't come there, or one past the end of a formula that stops too soon. A wrong range is `bad_arguments`, and so is a graph with a scale in a window that's one cell wide or high.
+
+**The ink.** The pen lifts wherever any part of the formula has no value, and nothing joins the two sides of a pole or a jump. Every inked cell is less than a cell from the curve along each axis, and every point of the curve is that near to ink, apart from detail narrower than a millionth of a column. Each column with a value has the cell nearest to it, where a half goes up, and only that cell if the curve is no steeper than a diagonal. Huge values are just clipped.
+
+**Limits.** A graph is refused as `too_detailed` if:
+- It has over 10,000 cells after clipping.
+- Tracing it takes over 30,000,000 units of work, which is about a second. A unit is about one multiplication and one addition of bounds. A sine is about 40, and a root or a general power about 100. They're counted, and never timed. On the widest sheet, `tan(x)` from -10 to 10 takes under a tenth of the limit. What reaches it is endless detail, as in `sin(1/x)cos(1/x)`, or parts that cancel around dozens of poles.
+- The 36 digits that it's traced with can't show where it is, or whether it has a value, as with `sin(10^50x)` or `sqrt(sin(x)^2+cos(x)^2-1)`.
 
 ## What's proved, and what's tested
 
@@ -71,6 +88,7 @@ These are proved, for every input. None of them says that the server can't panic
 - Any other arc's center and radius are scaled exactly, and only then rounded to floats.
 - A stroke has no cell outside the window that it was sent with, and drawing it colors its own cells and no others.
 - Inside the window, a stroke has exactly the cells of the whole shape, as it would be traced with no window and no paper's edge. So clipping never shifts or drops a part that comes back into view. With no scale, a shape that's accepted in two windows has the same cells wherever they overlap, on sheets of any size.
+- A graph that's accepted has at most 10,000 cells, and no graph is refused as `too_far`. Its whole shape, above, is what the tracer's own rules give with no window. That those follow the formula is only tested.
 
 **The plotter**
 - When it's done, each cell has the color of the last accepted stroke through it, however they were reordered.
@@ -84,7 +102,7 @@ These are proved, for every input. None of them says that the server can't panic
 - Each command gets just one reply, apart from `pause`, before the next line is read, unless the connection ends first.
 - The parser is given each line as it was read, apart from a byte order mark at the start of the first.
 - A line that the parser refuses changes nothing. Once a connection has opened a sheet, the server goes on reading after such a line, unless the reply can't be sent.
-- A shape that the parser and the view accept is offered to the connection's open sheet, with the pen, window and scale that were last chosen for it, and is never offered again once it's accepted.
+- A shape that the parser and the view accept is offered to the connection's open sheet, with the pen, window and scale that were last chosen for it, unless a shutdown stops the tracing of a graph. It's never offered again once it's accepted.
 - A stroke gets `ok` only if it was accepted, and then gets it once. It gets at most one `pause`, and only if the buffer is full.
 - A connection only draws on a sheet that it opened. An ended sheet takes no more strokes. Opening, drawing on, ending or looking at one sheet leaves all the others alone.
 - `finish` only replies `ok`, and `fetch` only gives out a sheet, once that has ended and is drawn and dry. The fetched grid has, in each cell's place, the letter of the last accepted stroke through it.
@@ -96,14 +114,17 @@ Those about connections are proved for one connection, and those about sheets fo
 **Only tested**
 - Parsing, reading a number's text as its exact value, and which numbers, scales, arcs and labels are accepted.
 - The shapes of letters, and that a traced arc is within a cell of the true curve. That's compared at many scales, and for circles of any radius up to the limit.
+- Reading a formula, and all the rules for a graph's ink, including that none is where the curve isn't. The arithmetic is compared with exact fractions and known values, and everyday and random formulas are compared with points worked out in plain floats. Also that a graph is the same in two windows whose scales put points in the same places, which graphs are refused, and that a slow one holds up nobody else.
 - That grouping saves pen changes, and never takes more than drawing in order would. Also the count of pen changes.
 - That a new sheet has the size and the settings that it should, and that losing its connection cuts it short, even during a pause. Also that nobody else can end it, and that its id is long.
 - That plotters are given the clock's time, that they draw at the same pace however often anyone looks, that a client waits no longer than it has to, and the text of a refusal and the rest of a status, including that an unmarked sheet's has no `cut_short`.
 - That the server and its sheets survive a panic while it discards old ones.
-- The limits on sheets, and that old ones are discarded. test/load.py runs the built server with 30 students at once and 1000 of the largest sheets. test/memory.py runs it until `open` is refused for lack of memory, and then fills every open sheet's buffer. It also connects until the reply is `busy`, and checks that one address that takes all it can get leaves room for others.
+- The limits on sheets, and that old ones are discarded. test/load.py runs the built server with 30 students at once and 1000 of the largest sheets. test/memory.py runs it until `open` is refused for lack of memory, and then fills every open sheet's buffer with the largest graphs. It also connects until the reply is `busy`, and checks that one address that takes all it can get leaves room for others.
 
 **Checked as it runs:** that a stroke's cells are on the paper, that a plotter's time never goes back, and that a new sheet's id isn't in use.
 
 ## The code
 
 A line goes from src/talk.stet through command.stet, which parses it, to view.stet, which makes a stroke with the help of number.stet, arc.stet, font.stet and geometry.stet. state.stet holds the sheets, and plotter.stet is the machine. NOTES.md has the rules and the open questions.
+
+For a graph, formula.stet reads the formula, curve.stet says which cells it has, and graph.stet finds those in the window. They rest on bounds on the formula over a range of x, from program.stet, which is built on bounds.stet, series.stet, interval.stet and real.stet, each on the next.

@@ -326,6 +326,13 @@ test "a graph may have 10,000 cells after clipping, and no more" {
   expect view.graph("999sin(20x)") fails :too_detailed
 }
 
+test "tan(x) on the widest sheet takes under a tenth of the work that's allowed" {
+  step = Number.whole(20).over(Number.whole(499))
+  rows_of_tan = formula.parse("249.5 + 24.95tan(x)", 1)
+  tangent = Curve.new(rows_of_tan, Number.whole(-10), step, none)
+  expect trace(tangent, window_of(500, 500), max_work / 10).size > 3000
+}
+
 test "a graph is refused once its work runs out" {
   wave = Curve.new(formula.parse("9sin(9x)", 1), Number.whole(0), Number.whole(1), none)
   expect trace(wave, window_of(10, 10), 100_000).size == 100

@@ -1,4 +1,4 @@
-// One line, arc or label as the plotter sees it: a pen, and the cells that are left after clipping.
+// One shape as the plotter sees it: a pen, and the cells that are left after clipping.
 import ./geometry { Cell, Segment, Window, reach }
 import ./paper { Color }
 
