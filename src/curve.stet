@@ -3,7 +3,6 @@
 // Each half of a column is cut in two again and again, until the formula's bounds show what each
 // piece does. A cell is only inked for a point that was worked out, or for a row that an unbroken
 // piece has to cross between two such points. So nothing is ever drawn across a break.
-import arrays
 import ./formula { Formula }
 import ./geometry { Cell, Coordinate, reach }
 import ./interval { Interval }
@@ -55,6 +54,10 @@ pub data Rows { low: Int, high: Int }
 const no_rows: Rows = Rows { low: 1, high: 0 }
 
 fn Rows.between(a: Int, b: Int) -> Rows { Rows { low: min(a, b), high: max(a, b) } }
+
+fn Rows.only(row: Int?) -> Rows {
+  if row is some(just) { Rows.between(just, just) } else { no_rows }
+}
 
 pub fn Rows.has(self, row: Int) -> Bool { @low <= row <= @high }
 
@@ -210,14 +213,15 @@ fn Part.crossed_rows(self) -> Rows? {
 
 // Any other piece inks its ends, and if it's unbroken, the rows between them.
 fn Part.marks(self, is_unbroken: Bool) -> [Rows; 2] {
-  ends = [@inner.row(@main_row), @outer.row(@main_row)]
-  if ends is [some(a), some(b)] and (is_unbroken or (a - b).abs() <= 1) {
+  (inner, outer) = (@inner.row(@main_row), @outer.row(@main_row))
+  if inner is some(a) and outer is some(b) and (is_unbroken or (a - b).abs() <= 1) {
     return [Rows.between(a, b), no_rows]
   }
 
-  arrays.map(ends, end => if end is some(row) { Rows.between(row, row) } else { no_rows })
+  [Rows.only(inner), Rows.only(outer)]
 }
 
+// Returns none unless the piece is to be halved.
 pub fn Curve.halves(self, piece: Piece) -> (Piece, Piece)? {
   claim if result is some((first, second)) {
     max(first.halvings_left(), second.halvings_left()) < piece.halvings_left()
