@@ -53,8 +53,8 @@ pub fn window_of(width: Int, height: Int) -> Window {
 }
 
 // Works out a formula in floats, straight from its definition. NaN stands for no value, and also
-// for one that's too large. A nudge adds that relative error to each part that isn't whole, which
-// shows how far the answer can be trusted.
+// for one that's too large, or that needs a huge exponent to be whole. A nudge adds that relative
+// error to each part that isn't whole, which shows how far the answer can be trusted.
 pub fn plain_value(formula: Formula, x: F64, nudge: F64 = 0.0) -> F64 {
   value = match formula {
     :number(number) => number.to_float() else F64.nan()
@@ -82,7 +82,10 @@ pub fn plain_value(formula: Formula, x: F64, nudge: F64 = 0.0) -> F64 {
         :minus => a - b
         :times => a * b
         :over => a / b
-        :power => if a.is_nan() or b.is_nan() or (a == 0.0 and b <= 0.0) {
+        :power => if a.is_nan()
+            or b.is_nan()
+            or (a == 0.0 and b <= 0.0)
+            or (a < 0.0 and b.abs() > 1e9) {
           F64.nan()
         } else {
           a.pow(b)
