@@ -1,8 +1,7 @@
 # Notes
 
 ## Open questions
-- Two rules for a graph's ink can clash. `abs(x-0.5)+1`, with no scale, has its tip exactly one cell from the only cells that its columns may have, and so isn't near ink. Should it get a cell of its own? For now it doesn't.
-- Should a formula with a part that's 0 over a whole stretch only by an identity, as in `sqrt(sin(x)^2+cos(x)^2-1)` or `1/(abs(x)/x-1)`, count as everyday? No number of digits can tell whether it has a value, so it's refused as `too_detailed`, which keeps rule 13.
+None.
 
 ## Rules that must always hold
 1. The pen never marks outside my clipping window.
@@ -19,6 +18,8 @@
 12. A panic while old sheets are being discarded doesn't stop the server, which would lose every sheet.
 13. My graph has no ink where the curve isn't, so no false line crosses an asymptote, a jump or a gap.
 14. Inside the window, my graph is just what I'd get without clipping.
+15. A dashed stroke has only cells that the same solid stroke would have.
+16. A gap isn't ink. It leaves what's under it alone, and doesn't count for crossing, wet ink or drawing time.
 
 ## Other rules
 - Each sheet has a simulated plotter of its own, so no student waits for another.
@@ -28,18 +29,20 @@
 - The pen is kept while it has a buffered stroke that can go first, even if that means waiting for ink. Then it's changed for the oldest stroke's pen. So a stroke may wait for as long as another pen's keep coming.
 - Strokes of one color may change places, even if they overlap.
 - The stroke that's being drawn takes no room in the buffer.
-- A stroke that's clipped away entirely is accepted and counted as drawn, but needs no pen change.
+- A stroke that's clipped away entirely, or that lies all in a gap, is accepted and counted as drawn, but needs no pen change.
 - The scale follows the window: after a new `window`, the same coordinates span that one. Strokes that were already accepted keep their place.
 - A scale may run backward, which mirrors lines and arcs. If the axes are scaled differently, a circle comes out as an ellipse. Letters are never mirrored or stretched.
 - A line or a label with a point whose cell is more than 1,000,000,000 cells from the paper's corner, along either axis, is refused as `too_far`. An arc that reaches that far is either refused or drawn correctly, depending on where that part lies.
-- Every point of a graph's curve is less than a cell from ink along each axis, apart from detail narrower than a millionth of a column, and an unbroken stretch is a chain of cells that touch. Each column where the formula has a value has its nearest cell, and only that one if the curve is no steeper than a diagonal.
-- A graph is one stroke, and is never `too_far`. It's `too_detailed` if it has over 10,000 cells after clipping, or can't be traced with a fixed amount of work.
+- Every point of a solid graph's curve is less than a cell from ink along each axis, apart from detail narrower than a millionth of a column, and an unbroken stretch is a chain of cells that touch. Each column where the formula has a value has its nearest cell, and only that one if the curve is no steeper than a diagonal. Where those rules clash, as at the tip of `abs(x-0.5)+1` with no scale, the column has only that cell.
+- A graph is one stroke, and is never `too_far`. It's `too_detailed` if it has over 10,000 cells after clipping, or can't be traced with a fixed amount of work. A formula with a part that's 0 over a whole stretch only by an identity, as in `1/(abs(x)/x-1)`, isn't everyday, and may be refused too.
 - Where it decides whether a formula has a value, a part that can't be told from 0, a whole exponent or a pole at 36 digits is taken to be one. So `tan(pi/2)` is blank, and `sqrt(0.09-x^2)` has a value at 0.3. That's only done for a part with no x that isn't a plain fraction, and at a column's center or edge or a range's end.
 - A power such as `(-2)^x` only has single points, which are inked if they're at a column's center or a range's end, and may be left out elsewhere.
 - A graph that ends exactly on the edge between two columns may have a cell in both.
 - Names in a formula may run together, so `xsin(x)` and `2pix` are products, and `exp(x)` is wrong at its `p`. A decimal may end with its point, as a coordinate may.
 - A formula ends at the first `from` that's a word by itself. If both the formula and the range are wrong, the reply is `bad_formula`. So is a `graph` with no formula.
-- Each sheet starts with the black pen, the whole window and no scale. A connection has one open sheet at a time.
+- A dashed line's pattern is counted from its first point, even if that's outside the window.
+- A dashed arc's or graph's pattern is fixed to the paper, so that no window can move it. Where the curve is no steeper than a diagonal, it has ink in columns 0 to 3 of every 6, and elsewhere in rows 0 to 3 of every 6. So a very short one, or a graph's single point, may have no ink at all.
+- Each sheet starts with the black pen, the solid style, the whole window and no scale. A connection has one open sheet at a time.
 - If a client hangs up, strokes that it had sent and that weren't yet answered may be accepted too, in order and with no gaps, until the server notices. So a `finish` that it sent behind a pause may or may not be reached, and if it isn't, the sheet is cut short.
 - A last line with no newline is ignored, since part of it may be missing. That goes for `finish` too.
 - A client that's silent for 10 minutes is disconnected, which cuts its sheet short.
