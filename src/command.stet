@@ -1,6 +1,7 @@
 // Parses one line of the protocol.
 import ./arc { Angle }
 import ./curve { Span }
+import ./dash { Style }
 import ./font { LetterSize }
 import ./formula
 import ./geometry { Coordinate, Window }
@@ -15,6 +16,7 @@ pub type Command =
   | window(Window)
   | scale(Scale)
   | pen(Color)
+  | style(Style)
   | draw(Shape)
   | finish
   | status(id: Text?)
@@ -32,6 +34,7 @@ pub fn parse(line: Str) -> Command? {
     "window" => parse_window(arguments)
     "scale" => parse_scale(arguments)
     "pen" => parse_pen(arguments)
+    "style" => parse_style(arguments)
     "line" => parse_line(arguments)
     "arc" => parse_arc(arguments)
     "label" => parse_label(line, arguments)
@@ -68,6 +71,11 @@ fn parse_scale(arguments: [Str]) -> Command? {
 fn parse_pen(arguments: [Str]) -> Command? {
   [name] = arguments else return none
   :pen(try Color.from_name(name))
+}
+
+fn parse_style(arguments: [Str]) -> Command? {
+  [name] = arguments else return none
+  :style(try Style.from_name(name))
 }
 
 fn parse_line(arguments: [Str]) -> Command? {

@@ -69,6 +69,7 @@ test "no line makes the parser panic" (words: List<Text>, space: Char) {
     "window",
     "scale",
     "pen",
+    "style",
     "line",
     "arc",
     "label",

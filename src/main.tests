@@ -358,6 +358,72 @@ test "graphs that cross between cells are drawn in the order sent" with scenario
   })
 }
 
+test "a dashed line has four cells of ink and a gap of two, from its first point" with scenarios {
+  with_server(() => {
+    _ = open("ann", 14, 3)
+    expect plot("ann", "style dashed\nline 0 2 13 2\nline 13 1 0 1\nstyle solid\nline 0 0 13 0\n")
+      == "ok\n".repeat(6) + "ok 14 3\nkkkk..kkkk..kk\nkk..kkkk..kkkk\nkkkkkkkkkkkkkk\n"
+    expect send("ann", "status\n")
+      == "ok finished accepted=3 buffered=0 drawn=3 pen_changes=1 wet=0\n"
+
+    expect marked_cells(5, 9, "style dashed\nscale 0 0 1 1\nline 0 0 1 1\n")
+      == [(0, 0), (1, 1), (1, 2), (2, 3), (3, 6), (4, 7), (4, 8)]
+  })
+}
+
+test "a gap leaves what's under it alone" with scenarios {
+  with_server(() => {
+    _ = open("ann", 14, 1)
+    expect plot("ann", "pen red\nline 0 0 13 0\nstyle dashed\npen blue\nline 0 0 13 0\n")
+      .ends_with("ok 14 1\nbbbbrrbbbbrrbb\n")
+  })
+}
+
+test "a line that goes through a gap doesn't cross the dashed one" with scenarios {
+  with_server(() => {
+    (x, pen_changes) = each((4, 2), (3, 3))
+    _ = open("ann", 14, 14)
+    _ = plot(
+      "ann",
+      "pen red\nline 0 13 13 13\npen blue\nstyle dashed\nline 0 5 13 5\n"
+        + "pen red\nstyle solid\nline {x} 0 {x} 9\n",
+    )
+    expect send("ann", "status\n").contains(" pen_changes={pen_changes} ")
+  })
+}
+
+test "a gap takes no time to draw, and isn't wet" with scenarios {
+  with_server(() => {
+    _ = open("ann", 498, 1)
+
+    // After 1 s for the pen, this takes 1.3 s. A solid one would take 2 s.
+    expect_ok("ann", "style dashed\nline 0 0 497 0\n")
+    wait(2500ms)
+    expect send("ann", "status\n")
+      == "ok drying accepted=1 buffered=0 drawn=1 pen_changes=1 wet=332\n"
+  })
+}
+
+test "each sheet starts solid, and only `style` changes that" with scenarios {
+  with_server(() => {
+    expect send("ann", "style dashed\n").starts_with("error no_sheet ")
+    _ = open("ann", 500, 500)
+    expect_ok("ann", "style dashed\n")
+    for mistake in ["style", "style dotted", "style solid 2"] {
+      expect send("ann", "{mistake}\n").starts_with("error bad_arguments ")
+    }
+
+    expect_ok("ann", "line 0 0 6 0\nscale -10 -1 10 1\n")
+    reply = write_bytes_until("ann", "graph sin(4x) from -10 to 10\n", 1m, so_far => {
+      so_far.bytes().contains("\n")
+    })
+
+    expect reply.bytes().starts_with("error too_detailed ")
+    expect cells_of(plot("ann", ""), 500) == [(0, 0), (1, 0), (2, 0), (3, 0), (6, 0)]
+    expect marked_cells(7, 1, "line 0 0 6 0\n").size == 7
+  })
+}
+
 test "only the client that opened a sheet can draw on it, and only until it's finished"
     with scenarios {
   with_server(() => {
@@ -730,11 +796,13 @@ table Typo | line: Str      | error: Str {
   capital  | "Finish"       | "unknown_command"
   no_space | "penred"       | "unknown_command"
   no_color | "pen rde"      | "bad_arguments"
+  no_style | "style dash"   | "bad_arguments"
   too_few  | "line 0 0 3"   | "bad_arguments"
 }
 
 type Action =
   | pen(Ink)
+  | style(is_dashed: Bool)
   | window(left: Spot, bottom: Spot)
   | row(y: Spot)
   | column(x: Spot)
@@ -750,6 +818,7 @@ type Actions = List<(Student, Action)> where it.size <= 16
 data PlainSheet {
   id: Text,
   pen: Ink = :black,
+  is_dashed: Bool = false,
   left: Int = 0,
   bottom: Int = 0,
   strokes: Int = 0,
@@ -760,7 +829,9 @@ data PlainSheet {
 // Paints the cells from (x0, y0) to (x1, y1), and returns the command that does the same.
 fn PlainSheet.line(edit self, x0: Int, y0: Int, x1: Int, y1: Int) -> Text {
   for x in max(x0, @left)..=x1 {
-    for y in max(y0, @bottom)..=y1 { @cells[(x, y)] = @pen }
+    for y in max(y0, @bottom)..=y1 {
+      if not @is_dashed or (x - x0 + y - y0) % 6 < 4 { @cells[(x, y)] = @pen }
+    }
   }
 
   @strokes += 1
@@ -814,6 +885,10 @@ test "two students' sheets agree with plain grids, whatever they do" (actions: A
         :pen(ink) => {
           expect_ok(name, "pen {ink.name}\n")
           sheet.pen = ink
+        }
+        :style(is_dashed) => {
+          expect_ok(name, if is_dashed { "style dashed\n" } else { "style solid\n" })
+          sheet.is_dashed = is_dashed
         }
         :window(left, bottom) => {
           reply = send(name, "window {left} {bottom} {model_side - 1} {model_side - 1}\n")

@@ -14,6 +14,11 @@ pub fn Stroke.new(pen: Color, segments: [Segment], window: Window) -> Stroke {
   Stroke { pen, cells: Frozen.of(geometry.clip(segments, window)) }
 }
 
+// Returns the stroke with only some of its cells.
+pub fn Stroke.filter(self, is_kept: fn(Cell) -> Bool) -> Stroke {
+  Stroke { pen: @pen, cells: Frozen.of(@cells.filter(is_kept)) }
+}
+
 // Returns whether it matters which of the two is drawn last.
 pub fn Stroke.clashes_with(self, other: Stroke) -> Bool {
   claim result == crosses(self, other)

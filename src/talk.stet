@@ -157,11 +157,12 @@ fn Session.answer(edit self, edit connection: Connection, line: Str) -> Bool {
 }
 
 fn Session.run(edit self, edit connection: Connection, request: Command) -> Text {
-  // My pen, window and scale are the ones that I last chose, and a refusal changes none of them.
+  // My pen, style, window and scale are the ones that I last chose, and a refusal changes none.
   claim if (old self).sheet is some(before) and request is not :finish {
     @sheet is some(after)
       and after.id == before.id
       and after.pen == (if request is :pen(color) { color } else { before.pen })
+      and after.view.style == (if request is :style(style) { style } else { before.view.style })
       and after.view.scale
         == (if request is :scale(scale) { some(scale) } else { before.view.scale })
       and after.view.window
@@ -198,6 +199,7 @@ fn Session.run(edit self, edit connection: Connection, request: Command) -> Text
     :window(window) => @open_sheet().view.set_window(window)
     :scale(scale) => @open_sheet().view.scale = scale
     :pen(color) => @open_sheet().pen = color
+    :style(style) => @open_sheet().view.style = style
     :draw(shape) => @open_sheet().draw(edit connection, shape)
     :finish => @finish(edit connection)
   }

@@ -1,6 +1,7 @@
 // Turns shapes in a client's coordinates into strokes on the paper.
 import ./arc { Angle, Ellipse }
 import ./curve { Curve, Span }
+import ./dash { Style }
 import ./font { LetterSize }
 import ./formula { Formula }
 import ./geometry { Cell, Coordinate, Segment, Window }
@@ -49,7 +50,12 @@ fn span(from: Number, to: Number) -> Number? {
 }
 
 // Until there's a scale, a client's coordinates are the paper's.
-pub type View { paper_bounds: Window, pub readonly window: Window, pub scale: Scale? = none }
+pub type View {
+  paper_bounds: Window,
+  pub readonly window: Window,
+  pub scale: Scale? = none,
+  pub style: Style = :solid,
+}
   claim @paper_bounds.encloses(@window)
 
 pub fn View.new(paper_bounds: Window) -> View { View { paper_bounds, window: paper_bounds } }
@@ -97,7 +103,19 @@ pub fn View.stroke(self, pen: Color, shape: Shape) -> Stroke {
   claim if shape is :graph(_, _) { never fails :too_far }
   claim if succeeds { result.pen == pen }
 
-  Stroke.new(pen, @outline(shape), @window)
+  solid = Stroke.new(pen, @outline(shape), @window)
+  if @style is :dashed { @dashes(shape, solid) } else { solid }
+}
+
+// Leaves the gaps out of the shape's solid stroke.
+fn View.dashes(self, shape: Shape, solid: Stroke) -> Stroke {
+  match shape {
+    :line(from, _) => {
+      first = @cell_at(from)
+      solid.filter(cell => dash.inks_line(first, cell))
+    }
+    :arc(_, _, _, _) | :label(_, _, _) | :graph(_, _) => solid
+  }
 }
 
 // With no scale, a shape has the same cells wherever two windows overlap, on sheets of any size.
