@@ -58,7 +58,7 @@ fn Ellipse.sides(self, start: Angle, sweep: Angle) -> List<Side> {
 
   first = min(start, start + sweep)
   last = max(start, start + sweep)
-  corner = @radius.y.abs().atan2(@radius.x.abs()).to_degrees()
+  corner = @corner().to_degrees()
 
   var sides = List<Side>()
   for half_turns in -4..=4 {
@@ -75,6 +75,19 @@ fn Ellipse.sides(self, start: Angle, sweep: Angle) -> List<Side> {
   }
 
   sides
+}
+
+// Returns the angle, in radians, at which the right side meets the top.
+fn Ellipse.corner(self) -> F64 { @radius.y.abs().atan2(@radius.x.abs()) }
+
+// Returns whether a cell of the ellipse is on its left or right side. That's judged along the
+// longer axis, since a thin ellipse may be less than a cell across the other.
+pub fn Ellipse.is_steep_at(self, cell: Cell) -> Bool {
+  if @radius.x.abs() >= @radius.y.abs() {
+    (F64(cell.x) - @center.x).abs() > @radius.x.abs() * @corner().cos()
+  } else {
+    (F64(cell.y) - @center.y).abs() < @radius.y.abs() * @corner().sin()
+  }
 }
 
 fn Ellipse.cell_at(self, degrees: F64) -> Cell {

@@ -15,3 +15,9 @@ fn is_ink(step: Int) -> Bool { step.floor_mod(dash_length + gap_length) < dash_l
 pub fn inks_line(first: Cell, cell: Cell) -> Bool {
   is_ink(max((cell.x - first.x).abs(), (cell.y - first.y).abs()))
 }
+
+// A curve has one cell in each row where it's steep, and one in each column elsewhere. Counting
+// along it would take the parts that are off the paper, so those rows and columns set the pattern.
+pub fn inks_curve(cell: Cell, is_steep: Bool) -> Bool {
+  is_ink(if is_steep { cell.y } else { cell.x })
+}

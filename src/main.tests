@@ -404,6 +404,27 @@ test "a gap takes no time to draw, and isn't wet" with scenarios {
   })
 }
 
+test "a dashed curve has many pieces, and only cells of the solid one" with scenarios {
+  with_server(() => {
+    (shape, fewest) = ("arc 0 0 8 0 360", 45)
+    solid = Set.of(marked_cells(201, 201, "scale -10 -10 10 10\n{shape}\n"))
+    dashed = marked_cells(201, 201, "scale -10 -10 10 10\nstyle dashed\n{shape}\n")
+    expect pieces(dashed).size >= fewest
+    expect dashed.all(cell => solid.has(cell)) and 100 * dashed.size >= 40 * solid.size
+  })
+}
+
+test "labels and arcs of radius 0 are always solid" with scenarios {
+  with_server(() => {
+    var shapes = List.filled_by(6, n => "arc {n} {n} 0 0 360")
+    shapes.push("label 1 4 2 y<x")
+    for shape in shapes {
+      solid = marked_cells(40, 20, "{shape}\n")
+      expect not solid.is_empty() and marked_cells(40, 20, "style dashed\n{shape}\n") == solid
+    }
+  })
+}
+
 test "each sheet starts solid, and only `style` changes that" with scenarios {
   with_server(() => {
     expect send("ann", "style dashed\n").starts_with("error no_sheet ")

@@ -114,6 +114,10 @@ fn View.dashes(self, shape: Shape, solid: Stroke) -> Stroke {
       first = @cell_at(from)
       solid.filter(cell => dash.inks_line(first, cell))
     }
+    :arc(center, radius, _, _) if not radius.is_zero() => {
+      ellipse = @ellipse(center, radius)
+      solid.filter(cell => dash.inks_curve(cell, ellipse.is_steep_at(cell)))
+    }
     :arc(_, _, _, _) | :label(_, _, _) | :graph(_, _) => solid
   }
 }
