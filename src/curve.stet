@@ -119,9 +119,13 @@ fn Curve.sample(self, x: Interval, offset: F64) -> Sample {
   Sample { x, offset, value, is_certain: value is not :unknown(_) }
 }
 
+fn Curve.x_at(self, position: Number) -> Interval {
+  Interval.from_number(@origin.minus(@step.product(position).times(-1)))
+}
+
 // A column's center or edge, or a span's end, may well be just where the curve stops.
 fn Curve.sample_exactly(self, position: Number, center: Number) -> Sample {
-  x = Interval.from_number(@origin.minus(@step.product(position).times(-1)))
+  x = @x_at(position)
   sample = @sample(x, position.minus(center).to_float()?.abs() else F64.infinity())
   if sample.is_certain {
     sample
@@ -283,6 +287,23 @@ pub fn Curve.column(self, x: Coordinate) -> Column? {
   }
 
   column
+}
+
+// Returns the rows in which the column's ink is taken to be no steeper than a diagonal. One point
+// is enough to judge by: ink that it misjudges is beside a break, or a change from flat to steep.
+// That point is an odd fraction off center, where a hole or a slope that just touches 1 is rare.
+pub fn Curve.flat_rows(self, x: Coordinate) -> Rows {
+  position = @within_span(Number.whole(251).over(Number.whole(1009)).plus(x))
+  found = @program.bounds(Interval.of(@x_at(position).short_middle()), 2) else return no_rows
+
+  // A diagonal is flat in every column, however its slope was rounded.
+  rise = found.series.slope().times(Interval.from_number(@step))
+  if rise.minus(interval.within_one).has_zero() {
+    Heights { low, high } = Heights.of(found.value())
+    Rows { low: row_below(high), high: row_below(low) + 1 }
+  } else {
+    no_rows
+  }
 }
 
 fn Curve.within_span(self, position: Number) -> Number {

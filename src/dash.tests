@@ -1,7 +1,8 @@
 import random
 import ./command
+import ./formula
 import ./geometry { Window }
-import ./helpers { pieces, point, window_of }
+import ./helpers { pieces, plain_value, point, random_formula, window_of }
 import ./view { Scale, View }
 
 // Returns the shape's cells, in the order of their columns and then their rows.
@@ -64,18 +65,28 @@ fn is_clear_of(cell: (Int, Int), places: [(F64, F64)]) -> Bool {
     and places.all(place => (F64(x) - place.0).hypot(F64(y) - place.1) > 6.0)
 }
 
-// Returns the ends of a path, and the places where it passes between flat and steep.
+// Returns the ends of a path, and where it breaks, turns back while it's steep, or passes between
+// flat and steep. A point with no value has a NaN.
 fn uneven_places(path: [(F64, F64)]) -> List<(F64, F64)> {
-  is_steep = List.filled_by(path.size - 1, i => {
-    (path[i + 1].1 - path[i].1).abs() > (path[i + 1].0 - path[i].0).abs()
+  headings = List.filled_by(path.size - 1, i => {
+    (run, rise) = (path[i + 1].0 - path[i].0, path[i + 1].1 - path[i].1)
+    if rise.is_nan() {
+      "none"
+    } else if rise.abs() <= run.abs() + 1e-11 {
+      "flat"
+    } else if rise > 0.0 {
+      "up"
+    } else {
+      "down"
+    }
   })
 
   var places: List<(F64, F64)> = [path[0], path[path.size - 1]]
-  for i in 1..is_steep.size {
-    if is_steep[i] != is_steep[i - 1] { places.push(path[i]) }
+  for i in 1..headings.size {
+    if headings[i] != headings[i - 1] { places.push(path[i]) }
   }
 
-  places
+  places.filter(place => not place.1.is_nan())
 }
 
 test "an arc's dashes are even, however it's stretched or mirrored" (seed: u64) {
@@ -110,4 +121,93 @@ test "a huge arc's dashes are even, at any slope" {
   half = (200.0 / radius).to_degrees()
   view = View.new(window_of(last + 1, last + 1))
   expect view.expect_even("arc {x} {y} {radius} {degrees - half} {2.0 * half}", []) >= 35
+}
+
+// A scale with (0, 0) near the middle of the sheet. A negative length mirrors its axis.
+data Axes { width: F64, height: F64, shift: F64 = 0.0 }
+
+const all_axes: [Axes; 4] = [
+  Axes { width: 12.0, height: 12.0 },
+  Axes { width: -20.0, height: 20.0, shift: 0.37 },
+  Axes { width: 7.0, height: -7.0, shift: 0.0291 },
+  Axes { width: 16.0, height: 7.0, shift: -0.5 },
+]
+
+// Finds where a graph may be uneven from points in plain floats, and checks the rest of it.
+fn Axes.expect_even(self, text: Str) -> Int {
+  (x0, y0) = (@shift - @width / 2.0, -@height / 2.0)
+  var view = View.new(window_of(last + 1, last + 1))
+  view.scale = Scale.between(point(x0, y0), point(x0 + @width, y0 + @height))
+
+  parsed = formula.parse(text, 1)
+  path = List.filled_by(64 * last, i => {
+    column = (F64(i) + 0.3) / 64.0
+    (column, (plain_value(parsed, x0 + @width * column / F64(last)) - y0) / @height * F64(last))
+  })
+
+  view.expect_even("graph {text}", uneven_places(path))
+}
+
+test "an everyday graph's dashes are even" {
+  text = each(
+    "0.3",
+    "x",
+    "0.05-x",
+    "0.99x",
+    "1.01x",
+    "-1.5x+0.25",
+    "1000x",
+    "x^2-1",
+    "x^3-3x",
+    "x+x^3",
+    "x+1/x",
+    "2abs(x)-1",
+    "1/x",
+    "1/x^2",
+    "(x^2-1)/(x-1)",
+    "(x^3-3x^2+3x-1)/(x-1)^2",
+    "sqrt(9-x^2)",
+    "sqrt(x^2-1)",
+    "sqrt(abs(x)-x)+3x",
+    "cbrt(x)",
+    "2^x",
+    "ln(x)",
+    "3sin(2x)",
+    "tan(x)",
+    "sin(x)/x",
+  )
+  expect each(all_axes[0], all_axes[1], all_axes[2], all_axes[3]).expect_even(text) >= 4
+}
+
+// Where two arms touch, a dash of each makes one piece. So this looks at the rows themselves.
+test "both arms of a narrow V or pole have their gaps in the same rows" {
+  view = View.new(window_of(last + 1, last + 1))
+  middle = each(60.0, 60.25, 64.0, 64.5)
+  line = each("graph 20abs(x-{middle})", "graph 10/(x-{middle})^2-5")
+  expect view.cells(:dashed, line) == view.cells(:solid, line).filter(cell => cell.1 % 6 < 4)
+}
+
+test "a spike that's far narrower than a column is dashed by rows" {
+  view = View.new(window_of(last + 1, last + 1))
+  spike = "graph 10+100e^(-(10^6(x-{each(60.0, 60.3, 64.0, 64.3)}))^2)"
+  expect view.expect_even(spike, [(60.0, 10.0), (64.0, 10.0)]) >= 55
+}
+
+test "a dashed graph is refused just when the solid one is, and has only its cells" (seed: u64) {
+  set_time_limit(120s)
+  var rng = random.new(seed)
+  line = "graph {random_formula(edit rng, 3)}"
+  var view = View.new(window_of(31, 31))
+  view.scale = Scale.between(point(-3.0, -3.0), point(3.0, 3.0))
+  solid = view.cells(:solid, line) catch _ {
+    expect view.cells(:dashed, line) fails :too_detailed
+    return
+  }
+
+  expect Set.of(solid).has_all(Set.of(view.cells(:dashed, line)))
+}
+
+test "a graph's gaps count toward its 10,000 cells" {
+  expect View.new(window_of(100, 100)).cells(:dashed, "graph 999sin(20x)").size == 6800
+  expect View.new(window_of(137, 73)).cells(:dashed, "graph 999sin(20x)") fails :too_detailed
 }

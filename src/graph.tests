@@ -1,6 +1,7 @@
 // These check the ticket's rules for ink against points that are worked out in plain floats.
 import random
 import ./command
+import ./dash { Style }
 import ./formula { Formula }
 import ./helpers { exact, pieces, plain_value, point, random_formula, window_of }
 import ./number { Number }
@@ -16,8 +17,9 @@ fn View.graph(self, text: Str) -> Set<Cell> {
   copy @stroke(:black, shape).cells
 }
 
-fn Sheet.graph(self, text: Str) -> Set<Cell> {
+fn Sheet.graph(self, text: Str, style: Style = :solid) -> Set<Cell> {
   var view = View.new(window_of(@side, @side))
+  view.style = style
   view.scale = Scale.between(point(@x0, @y0), point(@x1, @y1))
   view.graph(text)
 }
@@ -253,13 +255,15 @@ test "inside any window, a graph is just what it is without one" (seed: u64, ins
   set_time_limit(120s)
   var rng = random.new(seed)
   text = random_formula(edit rng, 3)
-  whole = sheets[0].graph(text) catch _ { return }
+  style = each(Style.all)
+  whole = sheets[0].graph(text, style) catch _ { return }
 
   // Each scale has two cells to a unit, with (0, 0) in the middle of the sheet.
   [left, bottom, right, top] = insets
   window = Window { left: 2 * left, bottom: 2 * bottom, right: 40 - 2 * right, top: 40 - 2 * top }
   var view = View.new(window_of(41, 41))
   view.set_window(window)
+  view.style = style
   view.scale =
     Scale.between(point(F64(left - 10), F64(bottom - 10)), point(F64(10 - right), F64(10 - top)))
   expect view.graph(text) == whole.filter(cell => window.has(cell))

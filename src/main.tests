@@ -404,9 +404,25 @@ test "a gap takes no time to draw, and isn't wet" with scenarios {
   })
 }
 
+test "a straight graph's dashes and gaps are even, however steep it is" with scenarios {
+  with_server(() => {
+    graph = each("2 from -9 to 9", "x from -9 to 9", "-0.3x from -9 to 9", "20x from -0.4 to 0.4")
+    solid = standard_graph(graph)
+    dashed = marked_cells(201, 201, "scale -10 -10 10 10\nstyle dashed\ngraph {graph}\n")
+    expect dashed.all(cell => solid.has(cell))
+
+    inner = solid[7..solid.size - 7]  // Each of these rises or is flat, so its cells are in order.
+    for (is_dash, length) in [(true, 4), (false, 2)] {
+      for piece in pieces(solid.filter(cell => dashed.has(cell) == is_dash)) {
+        expect piece.size == length or not piece.any(cell => inner.has(cell))
+      }
+    }
+  })
+}
+
 test "a dashed curve has many pieces, and only cells of the solid one" with scenarios {
   with_server(() => {
-    (shape, fewest) = ("arc 0 0 8 0 360", 45)
+    (shape, fewest) = each(("graph x^2-4 from -3.5 to 3.5", 25), ("arc 0 0 8 0 360", 45))
     solid = Set.of(marked_cells(201, 201, "scale -10 -10 10 10\n{shape}\n"))
     dashed = marked_cells(201, 201, "scale -10 -10 10 10\nstyle dashed\n{shape}\n")
     expect pieces(dashed).size >= fewest

@@ -118,7 +118,14 @@ fn View.dashes(self, shape: Shape, solid: Stroke) -> Stroke {
       ellipse = @ellipse(center, radius)
       solid.filter(cell => dash.inks_curve(cell, ellipse.is_steep_at(cell)))
     }
-    :arc(_, _, _, _) | :label(_, _, _) | :graph(_, _) => solid
+    :graph(formula, xs) => {
+      // This work isn't counted, so it refuses nothing. It's less than the tracing took.
+      curve = @curve(formula, xs)
+      left = @window.left
+      flat_rows = List.filled_by(@window.right - left + 1, i => curve.flat_rows(left + i))
+      solid.filter(cell => dash.inks_curve(cell, not flat_rows[cell.x - left].has(cell.y)))
+    }
+    :arc(_, _, _, _) | :label(_, _, _) => solid
   }
 }
 
