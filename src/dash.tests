@@ -8,9 +8,7 @@ import ./view { Scale, View }
 // Returns the shape's cells, in the order of their columns and then their rows.
 fn View.cells(self, style: Style, line: Str) -> List<(Int, Int)> {
   some(:draw(shape)) = command.parse(line) else panic("that isn't a shape: {line}")
-  var view = self
-  view.style = style
-  view.stroke(:black, shape).cells.map(cell => (Int(cell.x), Int(cell.y))).sorted()
+  @stroke(:black, shape, style).cells.map(cell => (Int(cell.x), Int(cell.y))).sorted()
 }
 
 type Near = Int where 0 <= it <= 40

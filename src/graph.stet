@@ -63,6 +63,28 @@ pub fn trace(curve: Curve, window: Window, work: Int = max_work) -> Set<Cell> {
   tracer.cells
 }
 
+// Returns those of the curve's cells where it's no steeper than a diagonal. This work isn't
+// counted, so it refuses nothing. It's under half of what tracing counted for the same columns.
+pub fn flat_cells(curve: Curve, cells: Set<Cell>) -> Set<Cell> {
+  claim every cell: Cell {
+    result.has(cell) == (cells.has(cell) and curve.flat_rows(cell.x).has(cell.y))
+  }
+
+  var by_column = Map<Coordinate, Rows>(), flat = Set<Cell>()
+  for cell in cells {
+    invariant every x, rows in by_column { rows == curve.flat_rows(x) }
+    invariant every other: Cell {
+      flat.has(other)
+        == (cells.has(other) and not _rest.has(other) and curve.flat_rows(other.x).has(other.y))
+    }
+
+    if not by_column.has(cell.x) { by_column[cell.x] = curve.flat_rows(cell.x) }
+    if by_column[cell.x].has(cell.y) { flat.add(cell) }
+  }
+
+  flat
+}
+
 // Adds the piece's ink in the wanted rows. It's skipped if it could add nothing, which is what lets
 // sin(1/x) end.
 fn Tracer.follow(edit self, curve: Curve, piece: Piece, x: Coordinate, wanted: Rows) {

@@ -12,16 +12,15 @@ data Sheet { side: Int, x0: F64, y0: F64, x1: F64, y1: F64 }
 
 const standard: Sheet = Sheet { side: 201, x0: -10.0, y0: -10.0, x1: 10.0, y1: 10.0 }
 
-fn View.graph(self, text: Str) -> Set<Cell> {
+fn View.graph(self, text: Str, style: Style = :solid) -> Set<Cell> {
   some(:draw(shape)) = command.parse("graph {text}") else panic("that isn't a graph: {text}")
-  copy @stroke(:black, shape).cells
+  copy @stroke(:black, shape, style).cells
 }
 
 fn Sheet.graph(self, text: Str, style: Style = :solid) -> Set<Cell> {
   var view = View.new(window_of(@side, @side))
-  view.style = style
   view.scale = Scale.between(point(@x0, @y0), point(@x1, @y1))
-  view.graph(text)
+  view.graph(text, style)
 }
 
 // A point of the true curve, in columns and rows. Its row is NaN if there's no value.
@@ -263,10 +262,9 @@ test "inside any window, a graph is just what it is without one" (seed: u64, ins
   window = Window { left: 2 * left, bottom: 2 * bottom, right: 40 - 2 * right, top: 40 - 2 * top }
   var view = View.new(window_of(41, 41))
   view.set_window(window)
-  view.style = style
   view.scale =
     Scale.between(point(F64(left - 10), F64(bottom - 10)), point(F64(10 - right), F64(10 - top)))
-  expect view.graph(text) == whole.filter(cell => window.has(cell))
+  expect view.graph(text, style) == whole.filter(cell => window.has(cell))
 }
 
 fn column_of(cells: Set<Cell>, x: Int) -> List<Int> {

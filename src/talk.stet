@@ -7,6 +7,7 @@ import tasks
 import server/config
 import server/listener { Connection }
 import ./command { Command }
+import ./dash { Style }
 import ./formula { Mistake }
 import ./paper { Color, Side }
 import ./refusal { Refusal }
@@ -28,7 +29,8 @@ pub const options: listener.Options = listener.Options {
 
 // The right to draw on a sheet, which only the connection that opened it has. However that
 // connection ends, this is dropped, and the sheet is cut short unless `finish` has ended it.
-unique type OpenSheet { id: Text, view: View, pen: Color = :black } cleanup cut_short(id)
+unique type OpenSheet { id: Text, view: View, pen: Color = :black, style: Style = :solid }
+  cleanup cut_short(id)
 
 fn cut_short(id: Str) {
   shared_state.change(Shared, (state, _) => state.cut_short(id, Clock.monotonic()))
@@ -117,12 +119,14 @@ fn Session.answer(edit self, edit connection: Connection, line: Str) -> Bool {
       and command.parse(line) returns some(:draw(shape))
       and (old self).sheet is some(sheet)
       and id == sheet.id
-      and identical(offered, sheet.view.stroke(sheet.pen, shape))
+      and identical(offered, sheet.view.stroke(sheet.pen, shape, sheet.style))
   }
 
   // A shape that makes a stroke is always passed on, unless a shutdown stops a graph's tracing.
   claim if command.parse(line) returns some(:draw(shape)) and (old self).sheet is some(sheet) {
-    if sheet.view.stroke(sheet.pen, shape) succeeds { offer called or make_stroke returned none }
+    if sheet.view.stroke(sheet.pen, shape, sheet.style) succeeds {
+      offer called or make_stroke returned none
+    }
   }
 
   // It gets `ok` only if it was accepted, and then it gets just that, once.
@@ -162,7 +166,7 @@ fn Session.run(edit self, edit connection: Connection, request: Command) -> Text
     @sheet is some(after)
       and after.id == before.id
       and after.pen == (if request is :pen(color) { color } else { before.pen })
-      and after.view.style == (if request is :style(style) { style } else { before.view.style })
+      and after.style == (if request is :style(style) { style } else { before.style })
       and after.view.scale
         == (if request is :scale(scale) { some(scale) } else { before.view.scale })
       and after.view.window
@@ -178,7 +182,9 @@ fn Session.run(edit self, edit connection: Connection, request: Command) -> Text
   claim (offer returned :done) == (succeeds and request is :draw(_))
   claim if succeeds and request is :draw(_) { result == "ok\n" }
   claim if request is :draw(shape) and (old self).sheet is some(sheet) {
-    if sheet.view.stroke(sheet.pen, shape) succeeds { offer called or make_stroke returned none }
+    if sheet.view.stroke(sheet.pen, shape, sheet.style) succeeds {
+      offer called or make_stroke returned none
+    }
   }
 
   // Only my own `finish` ends my sheet as a whole one.
@@ -199,7 +205,7 @@ fn Session.run(edit self, edit connection: Connection, request: Command) -> Text
     :window(window) => @open_sheet().view.set_window(window)
     :scale(scale) => @open_sheet().view.scale = scale
     :pen(color) => @open_sheet().pen = color
-    :style(style) => @open_sheet().view.style = style
+    :style(style) => @open_sheet().style = style
     :draw(shape) => @open_sheet().draw(edit connection, shape)
     :finish => @finish(edit connection)
   }
@@ -239,9 +245,9 @@ fn OpenSheet.draw(self, edit connection: Connection, shape: Shape) {
   claim before Connection.send(_) { offer returned :wait(_) and Connection.send never called }
   claim Connection.send.calls.size == Connection.send(bytes: "pause\n".bytes).calls.size
   claim succeeds == (offer returned :done)
-  claim if @view.stroke(@pen, shape) succeeds { offer called or make_stroke returned none }
+  claim if @view.stroke(@pen, shape, @style) succeeds { offer called or make_stroke returned none }
 
-  stroke = make_stroke(@view, @pen, shape) else fail listener.EndReason.draining
+  stroke = make_stroke(@view, @pen, shape, @style) else fail listener.EndReason.draining
   var is_paused = false
   loop {
     invariant is_paused == (Connection.send called)
@@ -257,19 +263,19 @@ fn OpenSheet.draw(self, edit connection: Connection, shape: Shape) {
 
 // A graph may take a second, so it's traced on another thread, where it holds up nobody else.
 // Returns none if a shutdown stops that.
-fn make_stroke(view: View, pen: Color, shape: Shape) -> Stroke? {
+fn make_stroke(view: View, pen: Color, shape: Shape, style: Style) -> Stroke? {
   claim if succeeds {
     if result is some(made) {
-      identical(made, view.stroke(pen, shape))
+      identical(made, view.stroke(pen, shape, style))
     } else {
       shape is :graph(_, _)
     }
   }
 
-  claim if fails { view.stroke(pen, shape) fails }
+  claim if fails { view.stroke(pen, shape, style) fails }
 
-  if shape is not :graph(_, _) { return view.stroke(pen, shape) }
-  cores.compute(() => view.stroke(pen, shape))
+  if shape is not :graph(_, _) { return view.stroke(pen, shape, style) }
+  cores.compute(() => view.stroke(pen, shape, style))
 }
 
 // A change may be worked out on several drafts, but only the last one is kept.

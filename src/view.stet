@@ -50,12 +50,7 @@ fn span(from: Number, to: Number) -> Number? {
 }
 
 // Until there's a scale, a client's coordinates are the paper's.
-pub type View {
-  paper_bounds: Window,
-  pub readonly window: Window,
-  pub scale: Scale? = none,
-  pub style: Style = :solid,
-}
+pub type View { paper_bounds: Window, pub readonly window: Window, pub scale: Scale? = none }
   claim @paper_bounds.encloses(@window)
 
 pub fn View.new(paper_bounds: Window) -> View { View { paper_bounds, window: paper_bounds } }
@@ -67,7 +62,7 @@ pub fn View.set_window(edit self, window: Window) {
   @window = window
 }
 
-pub fn View.stroke(self, pen: Color, shape: Shape) -> Stroke {
+pub fn View.stroke(self, pen: Color, shape: Shape, style: Style = :solid) -> Stroke {
   // Whatever the shape and the scale, the pen stays in the window.
   claim if succeeds {
     every cell in result.cells {
@@ -75,11 +70,13 @@ pub fn View.stroke(self, pen: Color, shape: Shape) -> Stroke {
     }
   }
 
-  // Inside the window, the stroke is exactly the unclipped outline.
+  // Inside the window, the stroke is exactly the unclipped outline, less any gaps.
   claim if succeeds {
     every cell: Cell {
       if @window.has(cell) {
-        result.cells.has(cell) == any segment in @outline(shape) { geometry.is_on(cell, segment) }
+        result.cells.has(cell)
+          == (not @has_gap_at(shape, style, cell)
+            and any segment in @outline(shape) { geometry.is_on(cell, segment) })
       }
     }
   }
@@ -88,7 +85,9 @@ pub fn View.stroke(self, pen: Color, shape: Shape) -> Stroke {
   claim if shape is :arc(center, radius, start, sweep) and not radius.is_zero() and succeeds {
     every cell: Cell {
       if @window.has(cell) {
-        result.cells.has(cell) == arc.is_on(cell, @ellipse(center, radius), start, sweep)
+        result.cells.has(cell)
+          == (not @has_gap_at(shape, style, cell)
+            and arc.is_on(cell, @ellipse(center, radius), start, sweep))
       }
     }
   }
@@ -96,19 +95,50 @@ pub fn View.stroke(self, pen: Color, shape: Shape) -> Stroke {
   // A graph is only traced in the window, but there its stroke is the whole curve.
   claim if shape is :graph(formula, xs) and succeeds {
     every cell: Cell {
-      if @window.has(cell) { result.cells.has(cell) == @curve(formula, xs).has(cell) }
+      if @window.has(cell) {
+        result.cells.has(cell)
+          == (not @has_gap_at(shape, style, cell) and @curve(formula, xs).has(cell))
+      }
     }
   }
 
   claim if shape is :graph(_, _) { never fails :too_far }
   claim if succeeds { result.pen == pen }
 
+  // Whatever the style, it's refused just when its solid outline is, and for the same reason.
+  claim every why: Refusal { (fails why) == (@outline(shape) fails why) }
+
   solid = Stroke.new(pen, @outline(shape), @window)
-  if @style is :dashed { @dashes(shape, solid) } else { solid }
+  if style is :dashed { @dashes(shape, solid) } else { solid }
+}
+
+// Whether the pen is up at this cell of the shape. That's for the last two steps of every six.
+spec fn View.has_gap_at(self, shape: Shape, style: Style, cell: Cell) -> Bool {
+  if style is :solid { return false }
+  match shape {
+    :line(from, _) => any first: Cell {
+      @belongs_in(from, first) and max((cell.x - first.x).abs(), (cell.y - first.y).abs()) % 6 >= 4
+    }
+    :arc(center, radius, _, _) => not radius.is_zero()
+      and @ellipse(center, radius) returns ellipse
+      and (if ellipse.is_steep_at(cell) { cell.y } else { cell.x }).floor_mod(6) >= 4
+    :graph(formula, xs) => @curve(formula, xs) returns curve
+      and (if curve.flat_rows(cell.x).has(cell.y) { cell.x } else { cell.y }).floor_mod(6) >= 4
+    :label(_, _, _) => false
+  }
 }
 
 // Leaves the gaps out of the shape's solid stroke.
 fn View.dashes(self, shape: Shape, solid: Stroke) -> Stroke {
+  claim if succeeds { result.pen == solid.pen }
+  claim if succeeds {
+    every cell: Cell {
+      result.cells.has(cell) == (solid.cells.has(cell) and not @has_gap_at(shape, :dashed, cell))
+    }
+  }
+
+  claim if @outline(shape) succeeds { succeeds }
+
   match shape {
     :line(from, _) => {
       first = @cell_at(from)
@@ -119,26 +149,35 @@ fn View.dashes(self, shape: Shape, solid: Stroke) -> Stroke {
       solid.filter(cell => dash.inks_curve(cell, ellipse.is_steep_at(cell)))
     }
     :graph(formula, xs) => {
-      // This work isn't counted, so it refuses nothing. It's less than the tracing took.
-      curve = @curve(formula, xs)
-      left = @window.left
-      flat_rows = List.filled_by(@window.right - left + 1, i => curve.flat_rows(left + i))
-      solid.filter(cell => dash.inks_curve(cell, not flat_rows[cell.x - left].has(cell.y)))
+      flat = graph.flat_cells(@curve(formula, xs), solid.cells)
+      solid.filter(cell => dash.inks_curve(cell, not flat.has(cell)))
     }
     :arc(_, _, _, _) | :label(_, _, _) => solid
   }
 }
 
 // With no scale, a shape has the same cells wherever two windows overlap, on sheets of any size.
-pub proof fn window_only_clips(a: View, b: View, pen: Color, shape: Shape) {
+pub proof fn window_only_clips(a: View, b: View, pen: Color, shape: Shape, style: Style) {
   require a.scale is none, b.scale is none
-  claim if a.stroke(pen, shape) returns first and b.stroke(pen, shape) returns second {
+  claim if a.stroke(pen, shape, style) returns first
+      and b.stroke(pen, shape, style) returns second {
     every cell: Cell {
       if a.window.has(cell) and b.window.has(cell) {
         first.cells.has(cell) == second.cells.has(cell)
       }
     }
   }
+}
+
+// Dashing a shape never adds a cell, and never decides whether it's refused.
+pub proof fn dashes_only_lift_the_pen(view: View, pen: Color, shape: Shape) {
+  claim if view.stroke(pen, shape, :solid) returns solid
+      and view.stroke(pen, shape, :dashed) returns dashed {
+    every cell in dashed.cells { solid.cells.has(cell) }
+  }
+
+  claim not (view.stroke(pen, shape, :solid) succeeds and view.stroke(pen, shape, :dashed) fails)
+  claim not (view.stroke(pen, shape, :solid) fails and view.stroke(pen, shape, :dashed) succeeds)
 }
 
 // Whether this is the cell nearest to the point, where a half goes to the right, or up.

@@ -91,7 +91,7 @@ test "a shape with huge or tiny numbers is refused or stays in the window" (
 
 fn expect_refused_or_in_window(a: Point, b: Point, shape: Shape) {
   if Scale.between(a, b) is none { return }
-  stroke = scaled(a, b).stroke(:black, shape) catch refusal {
+  stroke = scaled(a, b).stroke(:black, shape, each(Style.all)) catch refusal {
     expect if shape is :graph(_, _) {
       refusal == :too_detailed
     } else {
