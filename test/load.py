@@ -92,8 +92,8 @@ def longest_numbers():
     assert marks == {(0, 0): "k", (249, 250): "r", (250, 249): "b"}, marks
 
 
-def graph(formula, source="127.0.0.4"):
-    return talk(["open 500 500", "scale -10 -10 10 10", f"graph {formula}"], source)[2]
+def graph(formula, source="127.0.0.4", style="solid"):
+    return talk(["open 500 500", "scale -10 -10 10 10", f"style {style}", f"graph {formula}"], source)[3]
 
 
 def largest_graphs():
@@ -113,6 +113,24 @@ def hardest_formulas():
     for formula in ["sin(" * 203 + "x" + ")" * 203, "x^63-" * 200 + "sin(1/x)cos(1/x)"]:
         assert graph(formula).startswith("error too_detailed "), formula
     assert graph("(" * 1018).startswith("error bad_formula at 1025 ")
+
+
+def largest_dashed_strokes():
+    """The graphs of 10,000 cells are steep, so each of their rows is all ink or all gap."""
+    commands = ["style dashed"]
+    for i in range(25):
+        commands += [f"pen {list(PENS)[i % 4]}", f"graph {20 * i + 9.5} + 9.5sin(20x)"]
+    rows = plot(commands, 25)[::-1]
+    for y, row in enumerate(rows):
+        if 2 <= y % 20 < 18:  # The others have the curve's turns.
+            assert row == ("krgb"[y // 20 % 4] if y % 6 < 4 else ".") * 500, y
+
+    rows = plot(["style dashed", "line -1e9 0 1e9 0", "arc 250 -999999999750 1e12 89.99 0.02"], 2)[::-1]
+    assert rows[0] == ("..kkkk" * 84)[:500] and rows[250] == ("kkkk.." * 84)[:500]
+
+    for formula in ["(" * 508 + "x" + ")" * 508, "x" * 1018, "9^999/" * 169 + "x", "1/cos(x)^2-tan(x)^2",
+                    "sin(" * 90 + "x" + ")" * 90]:
+        assert graph(formula, style="dashed") == "ok", formula
 
 
 def slow_graphs_hold_up_nobody():
@@ -151,9 +169,9 @@ def hang_ups():
 
 
 def most_sheets():
-    """The tests above have used 135 of this address's 1000 sheets."""
+    """The tests above have used 137 of this address's 1000 sheets."""
     commands = ["open 500 500"] + ["line 0 0 499 499"] * 16
-    replies = [talk(commands)[0].split()[:2] for _ in range(866)]
+    replies = [talk(commands)[0].split()[:2] for _ in range(864)]
     assert all(reply[0] == "ok" for reply in replies[:-1])
     assert replies[-1] == ["error", "too_many_sheets"]
     assert talk(["open 1 1"], source="127.0.0.2")[0].startswith("ok "), "another address has room"
@@ -164,7 +182,7 @@ server = subprocess.Popen(command, stdout=subprocess.PIPE)
 try:
     assert server.stdout.readline().startswith(b"listening on")
     for check in [example, whole_class, largest_strokes, longest_numbers, largest_graphs, hardest_formulas,
-                  slow_graphs_hold_up_nobody, long_session, hang_ups, most_sheets]:
+                  largest_dashed_strokes, slow_graphs_hold_up_nobody, long_session, hang_ups, most_sheets]:
         began = time.monotonic()
         check()
         print(f"{check.__name__}: {time.monotonic() - began:.1f} s")
