@@ -41,7 +41,8 @@ None.
 - Names in a formula may run together, so `xsin(x)` and `2pix` are products, and `exp(x)` is wrong at its `p`. A decimal may end with its point, as a coordinate may.
 - A formula ends at the first `from` that's a word by itself. If both the formula and the range are wrong, the reply is `bad_formula`. So is a `graph` with no formula.
 - A dashed line's pattern is counted from its first point, even if that's outside the window.
-- A dashed arc's or graph's pattern is fixed to the paper, so that no window can move it. Where the curve is no steeper than a diagonal, it has ink in columns 0 to 3 of every 6, and elsewhere in rows 0 to 3 of every 6. So a very short one, or a graph's single point, may have no ink at all.
+- A dashed arc's or graph's pattern is fixed to the paper, so that no window can move it. Where the curve is no steeper than a diagonal, it has ink in columns 0 to 3 of every 6, and elsewhere in rows 0 to 3 of every 6. So a very short one, or a graph's single point, may have no ink at all. A graph's slope that can't be told from a diagonal's at 36 digits counts as one.
+- Where two stretches of one dashed curve run side by side, as the arms of `20abs(x)` do, their dashes may touch and look like one.
 - Each sheet starts with the black pen, the solid style, the whole window and no scale. A connection has one open sheet at a time.
 - If a client hangs up, strokes that it had sent and that weren't yet answered may be accepted too, in order and with no gaps, until the server notices. So a `finish` that it sent behind a pause may or may not be reached, and if it isn't, the sheet is cut short.
 - A last line with no newline is ignored, since part of it may be missing. That goes for `finish` too.

@@ -43,6 +43,7 @@ A command is a line of UTF-8, of up to 1024 bytes. Its reply is `ok …` or `err
 | `window LEFT BOTTOM RIGHT TOP` | Clips later strokes to these cells, edges included. At first it's the whole sheet. |
 | `scale X0 Y0 X1 Y1` | Puts your point (X0, Y0) at the window's bottom left and (X1, Y1) at its top right. Until then, coordinates are cells. |
 | `pen COLOR` | Picks `black` (the first), `red`, `green`, `blue`, `orange`, `magenta`, `cyan` or `yellow`. |
+| `style STYLE` | Makes later lines, arcs and graphs `dashed`, or `solid` as they are at first. |
 | `line X0 Y0 X1 Y1` | Draws a line. |
 | `arc X Y RADIUS START SWEEP` | Draws an arc around (X, Y). The angles are degrees counterclockwise, from -360 to 360. |
 | `label X Y SIZE TEXT` | Writes the rest of the line, with its baseline starting at (X, Y). Letters are 6 × SIZE cells apart, for a SIZE of 1 to 50. It has ASCII and `°±²×÷πθ−√≠≤≥`. |
@@ -56,6 +57,8 @@ Without an ID, `status` and `fetch` are about the connection's latest sheet. The
 **Cut short.** If a sheet ends in any way other than by the server carrying out its `finish`, its status ends with ` cut_short=yes` from then on. That happens if its client hangs up, is silent for 10 minutes or sends a line that's too long. Such a sheet is still drawn, becomes `finished`, can be fetched and is kept for its hour.
 
 **Numbers.** A coordinate or a radius means the decimal that you wrote, as in `-1.5` or `15e-1`, and all of its digits count, for sizes from 1e-323 to 1e308. One under about 2.5e-324 counts as 0. One over about 1.8e308 is refused as `bad_arguments`, and so is a scale whose ends are further apart than that. A line's ends and a label's starting point go to the nearest cell, and a half goes to the right, or up. An arc of radius 0 is a dot at its center. Other arcs stay within a cell of the true curve, and one whose radius is over 1e12 cells is refused as `too_far`.
+
+**Dashes.** A dashed line has 4 cells of ink and then a gap of 2, over and over, from its first point. An arc or a graph has the same, give or take a cell, but they may begin anywhere. They may be uneven within 6 cells of an end, a break, a sharp turn, or a place where the curve passes between flatter than a diagonal and steeper. Labels and arcs of radius 0 are always solid. A dashed stroke is the solid one with its gaps left out, so it's one stroke, and is refused just when that one is. A gap isn't ink: it covers nothing, crosses nothing, isn't wet and takes no time.
 
 **Pausing.** Each line, arc, label or graph is one stroke, and its `ok` means that it was accepted. The buffer holds 16. When it's full, the server sends the line `pause`, and the `ok` follows once there's room. Don't send the stroke again. A client that keeps sending loses nothing, as long as it reads its replies.
 
@@ -72,10 +75,10 @@ Without an ID, `status` and `fetch` are about the connection's latest sheet. The
 
 A wrong formula gets `error bad_formula at N` and advice. N counts the line's characters from 1, and is the first thing that can't come there, or one past the end of a formula that stops too soon. A wrong range is `bad_arguments`, and so is a graph with a scale in a window that's one cell wide or high.
 
-**The ink.** The pen lifts wherever any part of the formula has no value, and nothing joins the two sides of a pole or a jump. Every inked cell is less than a cell from the curve along each axis, and every point of the curve is that near to ink, apart from detail narrower than a millionth of a column. Each column with a value has the cell nearest to it, where a half goes up, and only that cell if the curve is no steeper than a diagonal. Huge values are just clipped.
+**The ink.** This is for a solid graph. The pen lifts wherever any part of the formula has no value, and nothing joins the two sides of a pole or a jump. Every inked cell is less than a cell from the curve along each axis, and every point of the curve is that near to ink, apart from detail narrower than a millionth of a column. Each column with a value has the cell nearest to it, where a half goes up, and only that cell if the curve is no steeper than a diagonal. Huge values are just clipped.
 
 **Limits.** A graph is refused as `too_detailed` if:
-- It has over 10,000 cells after clipping.
+- It has over 10,000 cells after clipping, counting those in any gaps.
 - Tracing it takes over 30,000,000 units of work, which is about a second. A unit is about one multiplication and one addition of bounds. A sine is about 40, and a root or a general power about 100. They're counted, and never timed. On the widest sheet, `tan(x)` from -10 to 10 takes under a tenth of the limit. What reaches it is endless detail, as in `sin(1/x)cos(1/x)`, or parts that cancel around dozens of poles.
 - The 36 digits that it's traced with can't show where it is, or whether it has a value, as with `sin(10^50x)` or `sqrt(sin(x)^2+cos(x)^2-1)`.
 
@@ -87,8 +90,14 @@ These are proved, for every input. None of them says that the server can't panic
 - A line's ends, a label's starting point and an arc of radius 0 go to the cell nearest to the numbers that were read, with any window and any scale or none, and a half goes to the right, or up. Such a line or arc is only refused as `too_far` if that cell is out of reach. A scale's corners go to the window's.
 - Any other arc's center and radius are scaled exactly, and only then rounded to floats.
 - A stroke has no cell outside the window that it was sent with, and drawing it colors its own cells and no others.
-- Inside the window, a stroke has exactly the cells of the whole shape, as it would be traced with no window and no paper's edge. So clipping never shifts or drops a part that comes back into view. With no scale, a shape that's accepted in two windows has the same cells wherever they overlap, on sheets of any size.
+- Inside the window, a stroke has exactly the cells of the whole shape, as it would be traced with no window and no paper's edge, less the gaps if it's dashed. So clipping never shifts or drops a part that comes back into view. With no scale, a solid or dashed shape that's accepted in two windows has the same cells wherever they overlap, on sheets of any size.
 - A graph that's accepted has at most 10,000 cells, and no graph is refused as `too_far`. Its whole shape, above, is what the tracer's own rules give with no window. That those follow the formula is only tested.
+
+**Dashes**
+- A dashed stroke has only cells of the solid one, and is refused just when that one is.
+- A dashed line leaves out just the last 2 of every 6 steps from its first point, and a label or an arc of radius 0 leaves out nothing.
+- Any other arc, or a graph, leaves out the last 2 of every 6 rows where it's judged to be steep, and of every 6 columns elsewhere. That this judgment is right, and so that its dashes are even, is only tested.
+- A gap's cells aren't in the stroke. So all that's said here of color, crossing, wet ink and time is about the dashes alone.
 
 **The plotter**
 - When it's done, each cell has the color of the last accepted stroke through it, however they were reordered.
@@ -102,7 +111,7 @@ These are proved, for every input. None of them says that the server can't panic
 - Each command gets just one reply, apart from `pause`, before the next line is read, unless the connection ends first.
 - The parser is given each line as it was read, apart from a byte order mark at the start of the first.
 - A line that the parser refuses changes nothing. Once a connection has opened a sheet, the server goes on reading after such a line, unless the reply can't be sent.
-- A shape that the parser and the view accept is offered to the connection's open sheet, with the pen, window and scale that were last chosen for it, unless a shutdown stops the tracing of a graph. It's never offered again once it's accepted.
+- A shape that the parser and the view accept is offered to the connection's open sheet, with the pen, style, window and scale that were last chosen for it, unless a shutdown stops the tracing of a graph. It's never offered again once it's accepted.
 - A stroke gets `ok` only if it was accepted, and then gets it once. It gets at most one `pause`, and only if the buffer is full.
 - A connection only draws on a sheet that it opened. An ended sheet takes no more strokes. Opening, drawing on, ending or looking at one sheet leaves all the others alone.
 - `finish` only replies `ok`, and `fetch` only gives out a sheet, once that has ended and is drawn and dry. The fetched grid has, in each cell's place, the letter of the last accepted stroke through it.
@@ -115,6 +124,7 @@ Those about connections are proved for one connection, and those about sheets fo
 - Parsing, reading a number's text as its exact value, and which numbers, scales, arcs and labels are accepted.
 - The shapes of letters, and that a traced arc is within a cell of the true curve. That's compared at many scales, and for circles of any radius up to the limit.
 - Reading a formula, and all the rules for a graph's ink, including that none is where the curve isn't. The arithmetic is compared with exact fractions and known values, and everyday and random formulas are compared with points worked out in plain floats. Also that a graph is the same in two windows whose scales put points in the same places, which graphs are refused, and that a slow one holds up nobody else.
+- That a dashed arc's or graph's dashes and gaps are even. They're measured on random arcs, huge ones and everyday formulas, away from the places where they may be uneven.
 - That grouping saves pen changes, and never takes more than drawing in order would. Also the count of pen changes.
 - That a new sheet has the size and the settings that it should, and that losing its connection cuts it short, even during a pause. Also that nobody else can end it, and that its id is long.
 - That plotters are given the clock's time, that they draw at the same pace however often anyone looks, that a client waits no longer than it has to, and the text of a refusal and the rest of a status, including that an unmarked sheet's has no `cut_short`.
@@ -125,6 +135,6 @@ Those about connections are proved for one connection, and those about sheets fo
 
 ## The code
 
-A line goes from src/talk.stet through command.stet, which parses it, to view.stet, which makes a stroke with the help of number.stet, arc.stet, font.stet and geometry.stet. state.stet holds the sheets, and plotter.stet is the machine. NOTES.md has the rules and the open questions.
+A line goes from src/talk.stet through command.stet, which parses it, to view.stet, which makes a stroke with the help of number.stet, arc.stet, font.stet, geometry.stet and dash.stet. state.stet holds the sheets, and plotter.stet is the machine. NOTES.md has the rules and the open questions.
 
 For a graph, formula.stet reads the formula, curve.stet says which cells it has, and graph.stet finds those in the window. They rest on bounds on the formula over a range of x, from program.stet, which is built on bounds.stet, series.stet, interval.stet and real.stet, each on the next.
