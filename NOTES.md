@@ -1,7 +1,7 @@
 # Notes
 
 ## Open questions
-None.
+- Is "within 6 cells", where dashes may be uneven, counted along each axis? It's taken to be, so a diagonal step is one cell. In a straight line, the far end of an uneven dash can be about 6.4 away.
 
 ## Rules that must always hold
 1. The pen never marks outside my clipping window.

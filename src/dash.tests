@@ -60,7 +60,7 @@ fn is_clear_of(cell: (Int, Int), places: [(F64, F64)]) -> Bool {
   (x, y) = cell
   min(x, y) > 6
     and max(x, y) < last - 6
-    and places.all(place => (F64(x) - place.0).hypot(F64(y) - place.1) > 6.0)
+    and places.all(place => max((F64(x) - place.0).abs(), (F64(y) - place.1).abs()) > 6.0)
 }
 
 // Returns the ends of a path, and where it breaks, turns back while it's steep, or passes between
