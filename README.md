@@ -91,7 +91,7 @@ These are proved, for every input. None of them says that the server can't panic
 - Any other arc's center and radius are scaled exactly, and only then rounded to floats.
 - A stroke has no cell outside the window that it was sent with, and drawing it colors its own cells and no others.
 - Inside the window, a stroke has exactly the cells of the whole shape, as it would be traced with no window and no paper's edge, less the gaps if it's dashed. So clipping never shifts or drops a part that comes back into view. With no scale, a solid or dashed shape that's accepted in two windows has the same cells wherever they overlap, on sheets of any size.
-- A graph that's accepted has at most 10,000 cells, and no graph is refused as `too_far`. Its whole shape, above, is what the tracer's own rules give with no window. That those follow the formula is only tested.
+- A graph that's accepted has at most 10,000 cells, and no graph is refused as `too_far`. That its cells follow the formula is only tested.
 
 **Dashes**
 - A dashed stroke has only cells of the solid one, and is refused just when that one is.
@@ -103,7 +103,7 @@ These are proved, for every input. None of them says that the server can't panic
 - When it's done, each cell has the color of the last accepted stroke through it, however they were reordered.
 - Any two strokes that cross, on a cell or between cells, are drawn in the order that they were accepted.
 - Every accepted stroke is either in the buffer or has been drawn once. The plotter is never found idle with a stroke in its buffer, and only turns one away when that's full.
-- A stroke that's been taken only waits 1 s if it needs another pen, and for wet ink that it would smear.
+- Once a stroke leaves the buffer, it waits only for a pen change, which takes 1 s, and for wet ink that it would smear. Its time in the buffer has no limit: it may stay for as long as strokes for the pen in use keep coming.
 - A stroke takes 10 ms and 4 ms for each cell, and none starts within 3 s of the end of another color's stroke that it crosses or runs right beside. These times are simulated.
 - It's done just when every stroke has been drawn and has had 3 s to dry. Its counts of `accepted`, `buffered`, `drawn` and `wet` agree with what it has drawn, and when.
 
@@ -111,11 +111,12 @@ These are proved, for every input. None of them says that the server can't panic
 - Each command gets just one reply, apart from `pause`, before the next line is read, unless the connection ends first.
 - The parser is given each line as it was read, apart from a byte order mark at the start of the first.
 - A line that the parser refuses changes nothing. Once a connection has opened a sheet, the server goes on reading after such a line, unless the reply can't be sent.
-- A shape that the parser and the view accept is offered to the connection's open sheet, with the pen, style, window and scale that were last chosen for it, unless a shutdown stops the tracing of a graph. It's never offered again once it's accepted.
+- A stroke goes to the connection's open sheet with the pen, style, window and scale that were last chosen, and is never accepted twice.
+- A line, arc or label that isn't refused is always offered to that sheet. So is a graph, if its tracing runs to the end. That tracing isn't given up, except at a shutdown, is only tested.
 - A stroke gets `ok` only if it was accepted, and then gets it once. It gets at most one `pause`, and only if the buffer is full.
 - A connection only draws on a sheet that it opened. An ended sheet takes no more strokes. Opening, drawing on, ending or looking at one sheet leaves all the others alone.
 - `finish` only replies `ok`, and `fetch` only gives out a sheet, once that has ended and is drawn and dry. The fetched grid has, in each cell's place, the letter of the last accepted stroke through it.
-- A sheet only ends without being marked as cut short by a `finish` from the connection that opened it, so every earlier stroke has been accepted or refused. Once `finish` is carried out, the sheet is never marked, even if its client doesn't wait. A mark is never removed, and a marked sheet's status ends with it.
+- A sheet that ends is marked as cut short, unless the connection that opened it ended it with `finish`. By then, every earlier stroke has been accepted or refused. Once `finish` is carried out, the sheet is never marked, even if its client doesn't wait. A mark is never removed, and a marked sheet's status ends with it.
 - No sheet is discarded while it's open, or for an hour after that.
 
 Those about connections are proved for one connection, and those about sheets for one change. They rely on Stet's `shared_state` to keep each change once and in turn, and to store the sheets faithfully. A reply counts as given once it's handed to the listener, so a client that hangs up may have strokes drawn whose `ok` it never saw.
