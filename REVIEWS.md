@@ -50,6 +50,7 @@ All of it was on the built server.
 - 100 students at once in real time, each with 41 solid, dashed and clipped lines, against a separate plotter. The grids and pen changes agreed, and so did the times, to 0.1 s.
 - 30 full buffers of the largest graphs, 200 clients that never read their fetches, floods of polls and blank lines, resets during a graph, and 200,000 strokes on one sheet. Another client never waited over 15 ms.
 - examples/send.py, with UTF-16, bare CRs, two files joined, and lines at and over the limit.
+- A full server of 2,000 sheets, for 62 minutes of real time. Every ended sheet was kept for its hour and then discarded, and its memory was freed. One that stayed open throughout had all of its strokes.
 
 ### Bugs
 **1. The textbook example of a jump is refused on the standard sheet.**
