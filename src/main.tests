@@ -330,6 +330,14 @@ test "a graph with too many cells is refused, and the sheet carries on" with sce
   })
 }
 
+test "a long formula is drawn on the widest sheet, if its range is small" with scenarios {
+  with_server(() => {
+    sum = List.filled_by(50, n => "{n + 1}^-x").join("+")
+    expect marked_cells(500, 500, "graph {sum} from 2 to 3\n") == [(2, 2), (3, 1)]
+    expect marked_cells(500, 500, "graph {sum} from 600 to 601\n") == []
+  })
+}
+
 test "a graph that's halfway between two rows goes up, as a line does" with scenarios {
   with_server(() => {
     shape = each("graph 0", "line -10 0 10 0")
