@@ -23,6 +23,11 @@ pub fn trace(curve: Curve, window: Window, work: Int = max_work) -> Set<Cell> {
 
   claim if succeeds { result.size <= 10_000 } else { fails :too_detailed }
 
+  // It's never refused for the columns that are outside its range.
+  claim if fails {
+    any x in window.left..window.right + 1 { curve.column(x) is not none }
+  }
+
   var tracer = Tracer { work_left: work }
   visible = Rows { low: window.bottom, high: window.top }
   for x in window.left..window.right + 1 {

@@ -1,6 +1,7 @@
 // These check the ticket's rules for ink against points that are worked out in plain floats.
 import random
 import ./command
+import ./curve { Span }
 import ./dash { Style }
 import ./formula { Formula }
 import ./helpers { exact, pieces, plain_value, point, random_formula, window_of }
@@ -339,4 +340,23 @@ test "a graph is refused once its work runs out" {
   wave = Curve.new(formula.parse("9sin(9x)", 1), Number.whole(0), Number.whole(1), none)
   expect trace(wave, window_of(10, 10), 100_000).size == 100
   expect trace(wave, window_of(10, 10), 10_000) fails :too_detailed
+}
+
+test "paper outside a graph's range makes no difference, however little work is allowed" (
+  seed: u64,
+) {
+  var rng = random.new(seed)
+  parsed = formula.parse(random_formula(edit rng, 3), 1)
+  (left, width) = (rng.below(496), 1 + rng.below(4))
+  xs = Span { from: Number.whole(left), to: Number.whole(left + width) }
+  traced = Curve.new(parsed, Number.whole(0), Number.whole(1), xs)
+
+  work = 1 << rng.below(20)
+  (paper, strip) = (window_of(500, 9), Window { left, bottom: 0, right: left + width, top: 8 })
+  cells = trace(traced, strip, work) catch _ {
+    expect trace(traced, paper, work) fails :too_detailed
+    return
+  }
+
+  expect trace(traced, paper, work) == cells
 }
