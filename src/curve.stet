@@ -123,10 +123,12 @@ fn Curve.x_at(self, position: Number) -> Interval {
   Interval.from_number(@origin.minus(@step.product(position).times(-1)))
 }
 
+fn distance(a: Number, b: Number) -> F64 { a.minus(b).to_float()?.abs() else F64.infinity() }
+
 // A column's center or edge, or a span's end, may well be just where the curve stops.
 fn Curve.sample_exactly(self, position: Number, center: Number) -> Sample {
   x = @x_at(position)
-  sample = @sample(x, position.minus(center).to_float()?.abs() else F64.infinity())
+  sample = @sample(x, distance(position, center))
   if sample.is_certain {
     sample
   } else {
@@ -253,12 +255,13 @@ pub data Column {
   doubtful: Rows = no_rows,  // where its center is, if that can't be worked out
 }
 
-// Returns none if the column is outside the span.
+// Returns none if the column is outside the span, and then the formula isn't worked out at all.
 pub fn Curve.column(self, x: Coordinate) -> Column? {
   center = Number.whole(x)
-  inner = @sample_exactly(@within_span(center), center)
-  if inner.offset > 0.5 { return none }
+  nearest = @within_span(center)
+  if distance(nearest, center) > 0.5 { return none }
 
+  inner = @sample_exactly(nearest, center)
   var column = Column {}
   if inner.value is :unknown(heights) {
     column.doubtful = Rows { low: nearest_row(heights.low), high: nearest_row(heights.high) }

@@ -35,8 +35,8 @@ pub fn trace(curve: Curve, window: Window, work: Int = max_work) -> Set<Cell> {
       tracer.cells.has(cell) == (cell.x < x and window.has(cell) and curve.has(cell))
     }
 
-    tracer.spend(curve.column_work())
     column = curve.column(x) else continue
+    tracer.spend(curve.column_work())
     if not column.doubtful.overlap(visible).is_empty() { fail Refusal.too_detailed }
 
     spec before = tracer.cells
