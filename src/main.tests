@@ -428,6 +428,16 @@ test "a straight graph's dashes and gaps are even, however steep it is" with sce
   })
 }
 
+test "a flat curve's dashes are even, though its exponent is only whole once its x's cancel"
+    with scenarios {
+  with_server(() => {
+    solid = standard_graph("x^(2-x+x)/40")
+    dashed = marked_cells(201, 201, "scale -10 -10 10 10\nstyle dashed\ngraph x^(2-x+x)/40\n")
+    expect solid == standard_graph("x^2/40")
+    expect dashed == solid.filter(cell => cell.0 % 6 < 4)
+  })
+}
+
 test "a dashed curve has many pieces, and only cells of the solid one" with scenarios {
   with_server(() => {
     (shape, fewest) = each(("graph x^2-4 from -3.5 to 3.5", 25), ("arc 0 0 8 0 360", 45))
