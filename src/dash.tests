@@ -131,19 +131,25 @@ const all_axes: [Axes; 4] = [
   Axes { width: 16.0, height: 7.0, shift: -0.5 },
 ]
 
-// Finds where a graph may be uneven from points in plain floats, and checks the rest of it.
-fn Axes.expect_even(self, text: Str) -> Int {
-  (x0, y0) = (@shift - @width / 2.0, -@height / 2.0)
+fn Axes.origin(self) -> (F64, F64) { (@shift - @width / 2.0, -@height / 2.0) }
+
+fn Axes.view(self) -> View {
+  (x0, y0) = @origin()
   var view = View.new(window_of(last + 1, last + 1))
   view.scale = Scale.between(point(x0, y0), point(x0 + @width, y0 + @height))
+  view
+}
 
+// Finds where a graph may be uneven from points in plain floats, and checks the rest of it.
+fn Axes.expect_even(self, text: Str) -> Int {
+  (x0, y0) = @origin()
   parsed = formula.parse(text, 1)
   path = List.filled_by(64 * last, i => {
     column = (F64(i) + 0.3) / 64.0
     (column, (plain_value(parsed, x0 + @width * column / F64(last)) - y0) / @height * F64(last))
   })
 
-  view.expect_even("graph {text}", uneven_places(path))
+  @view().expect_even("graph {text}", uneven_places(path))
 }
 
 test "an everyday graph's dashes are even" {
@@ -175,6 +181,27 @@ test "an everyday graph's dashes are even" {
     "sin(x)/x",
   )
   expect each(all_axes[0], all_axes[1], all_axes[2], all_axes[3]).expect_even(text) >= 4
+}
+
+test "a part that cancels leaves a graph's gaps where they were" (seed: u64) {
+  set_time_limit(120s)
+  var rng = random.new(seed)
+  part = ["x", "3x", "x^2", "(x+1)^3"][rng.below(4)]
+  zero = ["({part}-{part})", "(1-{part}+{part}-1)"][rng.below(2)]
+  terms = [zero, "sqrt{zero}", "cbrt{zero}", "abs{zero}", "abs{zero}^0.7", "(-1)^{zero}-1"]
+  line = "graph " + ["x^(2#)/40", "x^(3#)", "(x-9)^(-1#)", "0.3x#", "3x#", "2sin(x#)"][rng.below(6)]
+  (plain, padded) = (line.replace("#", ""), line.replace("#", "+" + terms[rng.below(6)]))
+
+  view = all_axes[rng.below(4)].view()
+  solid = view.cells(:solid, padded) catch why {
+    expect why is :too_detailed
+    return
+  }
+
+  // A steep stretch may be drawn a cell thicker one way than the other.
+  shared_cells = Set.of(solid).intersection(Set.of(view.cells(:solid, plain)))
+  expect (padded, view.cells(:dashed, padded).filter(cell => shared_cells.has(cell)))
+    == (padded, view.cells(:dashed, plain).filter(cell => shared_cells.has(cell)))
 }
 
 // Where two arms touch, a dash of each makes one piece. So this looks at the rows themselves.
