@@ -297,7 +297,13 @@ pub fn Curve.column(self, x: Coordinate) -> Column? {
 // That point is an odd fraction off center, where a hole or a slope that just touches 1 is rare.
 pub fn Curve.flat_rows(self, x: Coordinate) -> Rows {
   position = @within_span(Number.whole(251).over(Number.whole(1009)).plus(x))
-  found = @program.bounds(Interval.of(@x_at(position).short_middle()), 2) else return no_rows
+  point = Interval.of(@x_at(position).short_middle())
+  var found = @program.bounds(point, 2) else return no_rows
+
+  // Rounding can hide that 2 - x + x is whole, or that the root of x² - x² is level.
+  if found.extent is not :whole or not found.series.slope().width().is_finite() {
+    found = @guessing_program.bounds(point, 2) else return no_rows
+  }
 
   // A diagonal is flat in every column, however its slope was rounded.
   rise = found.series.slope().times(Interval.from_number(@step))

@@ -69,7 +69,7 @@ pub fn trace(curve: Curve, window: Window, work: Int = max_work) -> Set<Cell> {
 }
 
 // Returns those of the curve's cells where it's no steeper than a diagonal. This work isn't
-// counted, so it refuses nothing. It's under half of what tracing counted for the same columns.
+// counted, so it refuses nothing. It's less than tracing counted for the same columns.
 pub fn flat_cells(curve: Curve, cells: Set<Cell>) -> Set<Cell> {
   claim every cell: Cell {
     result.has(cell) == (cells.has(cell) and curve.flat_rows(cell.x).has(cell.y))
