@@ -330,6 +330,28 @@ test "a graph with too many cells is refused, and the sheet carries on" with sce
   })
 }
 
+test "a textbook identity is drawn on the widest sheet" with scenarios {
+  with_server(() => {
+    (identity, row) = each(
+      ("1/sin(x)^2-1/tan(x)^2", 274),
+      ("1/sin(x)^2-cos(x)^2/sin(x)^2", 274),
+      ("tan(x)^2-sin(x)^2-tan(x)^2sin(x)^2", 250),
+      ("1/cos(x)^2-tan(x)^2-1", 250),
+    )
+    expect marked_cells(500, 500, "scale -10 -10 10 10\ngraph {identity}\n")
+      == List.filled_by(500, x => (x, row))
+  })
+}
+
+test "fourth powers that cancel around six poles leave seven pieces" with scenarios {
+  with_server(() => {
+    (side, lowest) = each((201, 110), (101, 55))
+    cells = marked_cells(side, side, "scale -10 -10 10 10\ngraph 1/cos(x)^4-tan(x)^4\n")
+    expect pieces(cells).map(rows_of)
+      == List.filled(7, List.filled_by(side - lowest, row => lowest + row))
+  })
+}
+
 test "a long formula is drawn on the widest sheet, if its range is small" with scenarios {
   with_server(() => {
     sum = List.filled_by(50, n => "{n + 1}^-x").join("+")
