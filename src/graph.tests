@@ -314,6 +314,62 @@ test "parts that cancel or overflow a float leave the plain graph" {
   expect standard.graph(text) == standard.graph(plain)
 }
 
+// Two graphs of one curve needn't have the same cells where it's steep, but neither can stray.
+fn Sheet.expect_same_curve(self, text: Str, plain: Str) {
+  cells = @graph(text) catch _ { panic("{text} is refused, on {self}") }
+  expected = @graph(plain)
+  for (these, those) in [(cells, expected), (expected, cells)] {
+    for cell in these {
+      is_on_edge = min(cell.y, @side - 1 - cell.y) == 0
+      expect (text, cell, is_on_edge or touches(cell, those)) == (text, cell, true)
+    }
+  }
+
+  expect (text, piece_count(cells)) == (text, piece_count(expected))
+}
+
+fn touches(cell: Cell, cells: Set<Cell>) -> Bool {
+  rows(0, 8).any(i => cells.has(Cell { x: cell.x - 1 + i % 3, y: cell.y - 1 + i / 3 }))
+}
+
+fn piece_count(cells: Set<Cell>) -> Int {
+  pieces(cells.map(cell => (Int(cell.x), Int(cell.y)))).size
+}
+
+fn pick(edit rng: random.Rng, choices: [Str]) -> Text { choices[rng.below(choices.size)] }
+
+test "an identity's sides are the same curve, however their ratios are spelled" (seed: u64) {
+  set_time_limit(240s)
+  var rng = random.new(seed)
+
+  // S is the square of a secant and T that of a tangent, or else they're the cosecant's and the
+  // cotangent's. A is the ratio's top, and B is its bottom.
+  secant = pick(edit rng, ["1/B^2", "(1/B)^2", "B^-2", "1/B/B", "1/(B*B)"])
+  (top, bottom, tangents) = [
+    ("sin(X)", "cos(X)", ["tan(X)^2", "tan(X)A/B", "A^2/B^2", "(A/B)^2"]),
+    ("cos(X)", "sin(X)", ["1/tan(X)^2", "tan(X)^-2", "A^2/B^2", "(1/tan(X))^2"]),
+  ][rng.below(2)]
+  (left, right) = [
+    ("S-T", "1"),
+    ("S-1-T", "0"),
+    ("x/2+T-S", "x/2-1"),
+    ("T-A^2-T*A^2", "0"),
+    ("S^2-T^2", "S+T"),
+    ("(S-T)/B", "1/B"),
+    ("sqrt(4S-4T)", "2"),
+  ][rng.below(7)]
+  (tangent, angle) = (pick(edit rng, tangents), pick(edit rng, ["x", "x/2", "x-0.3", "1.5x"]))
+  sides = [left, right].map(
+    side => side
+      .replace("S", "({secant})")
+      .replace("T", "({tangent})")
+      .replace("A", top)
+      .replace("B", bottom)
+      .replace("X", angle)
+  )
+  Sheet { ..standard, side: 101 + rng.below(400) }.expect_same_curve(sides[0], sides[1])
+}
+
 test "a graph that can't be made out is refused, and not guessed at" {
   text =
     each("sqrt(-1+e^(x+100)/(1+e^(x+100)))", "sin(10^50x)", "(x+10^50)-10^50", "(-1)^(2+10^-50)")
