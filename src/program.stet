@@ -83,12 +83,14 @@ fn has_x(formula: Formula) -> Bool {
   }
 }
 
+// A part that the formula repeats has just one step.
 fn Program.add(edit self, step: Step) -> Size {
+  if @steps.find(step) is some(at) { return at }
   @steps.push(step)
   @steps.size - 1
 }
 
-// Returns the position of the formula's step, which is the last one added.
+// Returns the position of the formula's step.
 fn Program.compile(edit self, formula: Formula) -> Size {
   if formula is :operation(:power, base, :number(exponent))
       and whole_value(exponent) is some(count)

@@ -87,6 +87,12 @@ test "with enough terms, parts that cancel leave almost nothing" {
   expect found.value().abs().high.to_float() < 1e-30
 }
 
+test "a part that's repeated is only worked out once" {
+  program = Program.new(formula.parse("tan(x)cos(x)-sin(x)", 1))
+  expect program.steps
+    == [:x, :sin(0), :cos(0), :quotient(1, 2), :product(3, 2), :negative(1), :sum(4, 5)]
+}
+
 test "any formula's values and slopes are within its bounds" (seed: u64) {
   var rng = random.new(seed)
   text = random_formula(edit rng, 3)

@@ -10,7 +10,8 @@ import subprocess
 PORT = int(os.environ["PORT"])
 LARGEST_LABEL = "label 0 100 49 BB"  # It has 2,056 cells, just past where a set's memory grows.
 LARGEST_STROKE = "graph 9999sin(9x) from -1 to 19.49"  # It has 10,000 cells, on the largest sheet.
-LONGEST_TRACE = "graph " + "ln(x+9)-ln(x+9)+" * 62 + "x^25-x^25"  # It uses the most memory on the way.
+# This uses the most memory on the way. Its parts all differ, since a repeated one is only kept once.
+LONGEST_TRACE = "graph " + "".join(f"ln(x+{n})^5-ln({n}+x)^5+" for n in range(10, 55)) + "x^25-(x+0)^25"
 REFUSAL = "error too_many_sheets there's no room for another sheet, so try later"
 BUSY = "error busy the server is full, so try later"
 
