@@ -36,6 +36,13 @@ pub fn Bounds.map(self, operation: fn(Series) -> Series) -> Bounds {
   Bounds { series: operation(@series), extent: @extent }
 }
 
+// The other is for a formula that's equal to this one wherever this one has a value. It may have
+// values elsewhere too, so it never fills in a hole or a gap.
+pub fn Bounds.narrowed_by(self, other: Bounds) -> Bounds {
+  if least(@extent, other.extent) is not :whole { return self }
+  Bounds.whole(@series.overlap(other.series))
+}
+
 pub fn Bounds.plus(self, other: Bounds) -> Bounds {
   Bounds { series: @series.plus(other.series), extent: least(@extent, other.extent) }
 }

@@ -15,6 +15,7 @@ pub data Span { from: Number, to: Number }
 pub type Curve {
   program: Program,  // gives the row, from x
   guessing_program: Program,
+  respelled_program: Program,
   origin: Number,  // x at column 0
   step: Number,    // from one column's x to the next
   columns: Span?,  // all of them, if it's none
@@ -22,9 +23,11 @@ pub type Curve {
 
 // The formula gives the row from x, and x is origin + step * column.
 pub fn Curve.new(formula: Formula, origin: Number, step: Number, xs: Span?) -> Curve {
+  program = Program.new(formula)
   Curve {
-    program: Program.new(formula),
+    program,
     guessing_program: Program.new(formula, guesses_at_x: true),
+    respelled_program: program.respelled(),
     origin,
     step,
     columns: xs.map(span => {
@@ -147,7 +150,14 @@ fn Sample.row(self, main_row: Int?) -> Int? {
 }
 
 // A part of half a column, from the end that's nearer the center. Its width is in columns.
-data Part { inner: Sample, outer: Sample, width: F64, halvings_left: Size, main_row: Int? }
+data Part {
+  inner: Sample,
+  outer: Sample,
+  width: F64,
+  halvings_left: Size,
+  main_row: Int?,
+  is_anchored: Bool,  // that the half column has an end that's certain
+}
 
 pub type Fate =
   | settled   // Its marks are all the ink that it needs.
@@ -173,9 +183,18 @@ pub fn Piece.width(self) -> F64 { @part.width }
 const narrowest_break = 1.0 / 16777216.0
 const max_halvings = 80
 
+const first_terms = 2
+
+// Other spellings take more work, so they wait until the bounds have turned out to be loose. They
+// aren't used between two guesses: they could settle that stretch, and leave the guesses' false ink
+// in a graph that would have been refused.
+fn Curve.program_for(self, part: Part, terms: Size) -> read Program {
+  if terms > first_terms and part.is_anchored { @respelled_program } else { @program }
+}
+
 fn Curve.piece(self, part: Part, terms: Size) -> Piece {
-  Part { inner, outer, width, halvings_left, main_row } = part
-  found = @program.bounds(inner.x.hull(outer.x), terms)
+  Part { inner, outer, width, halvings_left, main_row, .. } = part
+  found = @program_for(part, terms).bounds(inner.x.hull(outer.x), terms)
     else return Piece { part, terms, rows: no_rows, marks: [no_rows, no_rows], fate: :settled }
 
   Heights { low, high } = Heights.of(found.value())
@@ -283,8 +302,9 @@ pub fn Curve.column(self, x: Coordinate) -> Column? {
           width: outer.offset - inner.offset,
           halvings_left: max_halvings,
           main_row,
+          is_anchored: inner.is_certain or outer.is_certain,
         },
-        2,
+        first_terms,
       )
     )
   }
@@ -322,8 +342,8 @@ fn Curve.within_span(self, position: Number) -> Number {
 }
 
 // These return the most work that `column` and `halves` take.
-pub fn Curve.column_work(self) -> Int { 8 * @program.work(1) + 2 * @program.work(2) }
+pub fn Curve.column_work(self) -> Int { 8 * @program.work(1) + 2 * @program.work(first_terms) }
 
 pub fn Curve.halving_work(self, piece: Piece) -> Int {
-  @program.work(1) + 2 * @program.work(piece.terms)
+  @program.work(1) + 2 * @program_for(piece.part, piece.terms).work(piece.terms)
 }

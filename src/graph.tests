@@ -371,8 +371,14 @@ test "an identity's sides are the same curve, however their ratios are spelled" 
 }
 
 test "a graph that can't be made out is refused, and not guessed at" {
-  text =
-    each("sqrt(-1+e^(x+100)/(1+e^(x+100)))", "sin(10^50x)", "(x+10^50)-10^50", "(-1)^(2+10^-50)")
+  text = each(
+    "sqrt(-1+e^(x+100)/(1+e^(x+100)))",
+    "sin(10^50x)",
+    "(x+10^50)-10^50",
+    "(-1)^(2+10^-50)",
+    "sqrt(1/x-1/x-e^-100)",
+    "10^25sqrt(1/x-1/x+e^-100)",
+  )
   expect standard.graph(text) fails :too_detailed
 }
 

@@ -1,4 +1,6 @@
 // A formula as a list of steps, which are run on a range of x to find its bounds there.
+part spelling
+
 import ./bounds { Bounds }
 import ./formula { Formula, Operator }
 import ./interval { Interval }
@@ -23,6 +25,7 @@ type Step =
   | ln(Size)
   | guess_zero(Size)
   | guess_whole(Size)
+  | both(Size, Size)  // the first, narrowed by another spelling of it
 
 // No bounds can show that sin(pi) is exactly 0, and so that it can't be divided by. Where that
 // decides whether there's a value, a part that can't be told from 0, or from a whole power, is
@@ -208,6 +211,7 @@ fn Step.run(self, earlier: [Bounds], range: Interval, terms: Size) -> Bounds? {
     :guess_zero(a) =>
       guess(earlier[a], if earlier[a].value().has_zero() { real.zero } else { none })
     :guess_whole(a) => guess(earlier[a], earlier[a].value().first_whole())
+    :both(a, b) => earlier[a].narrowed_by(earlier[b])
   }
 }
 
@@ -221,7 +225,11 @@ fn guess(found: Bounds, value: Real?) -> Bounds {
 }
 
 // A very long formula gets fewer terms, so that its bounds never take more than 3 MB.
-pub fn Program.max_terms(self) -> Size { (10_000 / @steps.size).clamp(2, series.max_terms) }
+const max_total_terms = 10_000
+
+pub fn Program.max_terms(self) -> Size {
+  (max_total_terms / @steps.size).clamp(2, series.max_terms)
+}
 
 // Returns about how much work `bounds` takes.
 pub fn Program.work(self, terms: Size) -> Int {
@@ -236,7 +244,7 @@ fn Step.work(self, terms: Size) -> Int {
   product = terms * (terms + 1) / 2
   match self {
     :constant(_) | :x | :negative(_) | :guess_zero(_) | :guess_whole(_) => 1 + terms / 8
-    :sum(_, _) => 1 + terms / 2
+    :sum(_, _) | :both(_, _) => 1 + terms / 2
     :square(_) | :product(_, _) | :abs(_) => 1 + product
     :quotient(_, _) => 3 + terms + product
     :sin(_) | :cos(_) => 35 + 3 * terms + 2 * product

@@ -124,3 +124,57 @@ test "any formula's values and slopes are within its bounds" (seed: u64) {
 fn is_within(value: F64, range: Interval, error: F64) -> Bool {
   range.low.to_float() - error <= value <= range.high.to_float() + error
 }
+
+// Returns a formula that uses a few parts many times, so that they often cancel.
+fn repetitive_formula(edit rng: random.Rng, parts: [Str], depth: Int) -> Text {
+  if depth == 0 { return parts[rng.below(parts.size)] }
+
+  inner = repetitive_formula(edit rng, parts, depth - 1)
+  match rng.below(10) {
+    0 => "({inner})^{rng.below(6) - 2}"
+    1 => "{["sqrt", "abs", "ln"][rng.below(3)]}({inner})"
+    n => {
+      other = repetitive_formula(edit rng, parts, rng.below(depth))
+      "({inner}{["+", "+", "-", "-", "*", "*-", "/", "/"][n - 2]}{other})"
+    }
+  }
+}
+
+fn Interval.meets(self, other: Interval) -> Bool {
+  not (@high.is_less(other.low) or other.high.is_less(@low))
+}
+
+test "respelling a formula changes neither its values and slopes, nor where it has them" (
+  seed: u64,
+) {
+  var rng = random.new(seed)
+  kinds = ["x", "(1/x)", "(x-1)", "tan(x)", "cos(x)", "(x-abs(x))", "e^(1/x)", "2^-x", "0^x", "x^x"]
+  (first, second) = (kinds[rng.below(kinds.size)], kinds[rng.below(kinds.size)])
+  text = repetitive_formula(edit rng, [first, first, second, "3"], 4)
+  plain = Program.new(formula.parse(text, 1))
+
+  (low, width) = (F64(rng.below(17) - 8) / 4.0, [1.0 / 1024.0, 0.25, 2.0][rng.below(3)])
+  range = Interval { low: Real.from_float(low), high: Real.from_float(low + width) }
+  found = plain.respelled().bounds(range, 2 + rng.below(8))
+  for eighth in 0..=8 {
+    x = low + width * F64(eighth) / 8.0
+    exact = plain.bounds(Interval.of(Real.from_float(x)), 2) else {
+      expect (text, x, found?.extent == :whole) == (text, x, false)
+      continue
+    }
+
+    // Single points, as of x^x at -1, needn't be in the bounds of a stretch.
+    if exact.extent is not :whole or (x < 0.0 and text.contains("x^x")) { continue }
+    Bounds { series, extent } = found else panic("{text} has a value at {x}")
+    is_slope_right =
+      extent is :patchy or eighth % 8 == 0 or series.slope().meets(exact.series.slope())
+    expect (text, x, series.value().meets(exact.value()), is_slope_right) == (text, x, true, true)
+  }
+}
+
+test "a formula in which nothing cancels takes no more work when it's respelled" {
+  text =
+    each("1/x+1", "sin(x)+sin(3x)/3+sin(5x)/5", "x^2/(x-1)", "1/(1+x^2)+1/(2+x^2)", "1/(1+e^x)")
+  plain = Program.new(formula.parse(text, 1))
+  expect plain.respelled().work(5) == plain.work(5)
+}

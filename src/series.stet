@@ -85,6 +85,11 @@ pub fn Series.sin_cos(self) -> (Series, Series) {
   (Series { terms: sin }, Series { terms: cos })
 }
 
+// The two have to be for the same function.
+pub fn Series.overlap(self, other: Series) -> Series {
+  Series { terms: List.filled_by(@terms.size, k => @terms[k].overlap(other.terms[k])) }
+}
+
 // Narrows the terms by Taylor's theorem, which is what lets x - x come out as 0. The function has
 // to be unbroken over the range. `center` is its series around one x, with one term fewer, and the
 // range is that x plus `offsets`.
