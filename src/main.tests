@@ -330,6 +330,41 @@ test "a graph with too many cells is refused, and the sheet carries on" with sce
   })
 }
 
+// The cells make one piece for each list, from left to right, and it has that list's cells.
+fn expect_pieces(cells: [(Int, Int)], landmarks: List<List<(Int, Int)>>) {
+  found = pieces(cells)
+  expect found.size == landmarks.size
+  for at, piece in found {
+    expect landmarks[at].filter(cell => not piece.has(cell)) == []
+  }
+}
+
+test "the usual example of a jump is drawn" with scenarios {
+  with_server(() => {
+    jump = standard_graph("e^(1/x)/(1+e^(1/x))")
+    expect_pieces(jump, [[(0, 105), (99, 100)], [(101, 110), (200, 105)]])
+    expect jump.filter(cell => cell.0 != 100)
+      == standard_graph("1/(1+e^(-1/x))").filter(cell => cell.0 != 100)
+    expect rows_of(standard_graph("e^(1/x)/(1+e^(1/x)) from 0 to 0.01")) == [110]
+
+    odd = standard_graph("(e^(1/x)-1)/(e^(1/x)+1)")
+    expect_pieces(odd, [[(0, 100), (99, 90)], [(101, 110), (200, 100)]])
+
+    left_half = standard_graph("e^(1/x)/(1+e^(1/x))+0sqrt(-x)")
+    expect left_half == jump.filter(((x, y)) => x <= 100 and y <= 105)
+  })
+}
+
+test "a growth curve is drawn, though it's zoomed far out" with scenarios {
+  with_server(() => {
+    logistic = standard_graph("1000e^(0.5x)/(999+e^(0.5x))", "0 0 10000 1000")
+    expect_pieces(logistic, [List.filled_by(201, x => (x, if x == 0 { 0 } else { 200 }))])
+
+    tanh = standard_graph("(e^x-e^-x)/(e^x+e^-x)", "-1000 -2 1000 2")
+    expect_pieces(tanh, [List.filled_by(201, x => (x, 100 + 50 * (x - 100).sign()))])
+  })
+}
+
 test "a textbook identity is drawn on the widest sheet" with scenarios {
   with_server(() => {
     (identity, row) = each(
