@@ -370,6 +370,34 @@ test "an identity's sides are the same curve, however their ratios are spelled" 
   Sheet { ..standard, side: 101 + rng.below(400) }.expect_same_curve(sides[0], sides[1])
 }
 
+test "a ratio of exponentials is the same curve as its spelling with just one" (seed: u64) {
+  set_time_limit(240s)
+  var rng = random.new(seed)
+  exponent = pick(edit rng, ["1/x", "-2/(x-2.03)", "1/x^2", "tan(x/3)", "500x", "9^6(1.31-x)"])
+  (u, v, ratio) = [
+    ("e^(G)", "1", "e^(G)"),
+    ("0.5^(G)", "1", "0.5^(G)"),
+    ("e^(G)", "e^-(G)", "e^(2(G))"),
+    ("2^(G)", "9^(G)", "(2/9)^(G)"),
+  ][rng.below(4)]
+
+  // Each form is of a fraction that goes from b/d to a/c as u/v grows.
+  (a, b, c, d) = (2 + rng.below(5), -rng.below(5), 1 + rng.below(2), 1 + rng.below(3))
+  fraction = pick(edit rng, ["(N)/(D)", "(D)^-1(N)", "1/(D)*(N)", "{a}*U/(D)+{b}*V/(D)"])
+  form = pick(edit rng, ["F", "F", "x/3+F", "cbrt(99F)", "(F+5)^2/20"])
+  text = form
+    .replace("F", "({fraction})")
+    .replace("N", "{a}*U+{b}*V")
+    .replace("D", "{d}*V+{c}*U")
+    .replace("U", u)
+    .replace("V", v)
+  plain = form.replace("F", "({a}/{c}+({b}-{a * d}/{c})/({c}*{ratio}+{d}))")
+  Sheet { ..standard, side: 101 + rng.below(101) }.expect_same_curve(
+    text.replace("G", exponent),
+    plain.replace("G", exponent),
+  )
+}
+
 test "a graph that can't be made out is refused, and not guessed at" {
   text = each(
     "sqrt(-1+e^(x+100)/(1+e^(x+100)))",
