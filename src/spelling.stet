@@ -1,7 +1,8 @@
 // Adds other spellings of a formula's parts, whose bounds are much closer where huge values cancel.
 //
 // Near a pole, 1/sin² - cos²/sin² is the difference of two huge numbers, and its bounds are as
-// loose as theirs. But (1 - cos²)/sin² has nothing huge in it. So each part is also kept as a
+// loose as theirs. Those of u/(1 + u) are loose too, if u is an exponential that's growing fast.
+// But (1 - cos²)/sin² and 1/(1/u + 1) have nothing huge in them. So each part is also kept as a
 // product of factors, which cancel exactly, and a sum becomes one by taking out the factors that
 // may be huge.
 part of program
@@ -43,8 +44,12 @@ fn Factored.product(a: Factors, b: Factors, count: Int) -> Factored {
   }
 }
 
-// One way to factor the steps. A step that isn't listed is its own only factor.
-type Spelling { factored: Map<Size, Factors> = Map() }
+// One way to factor the steps. Which exponential is the largest depends on x, so there's a spelling
+// for each, and one for where none is large.
+type Spelling {
+  largest: Size? = none,
+  factored: Map<Size, Factors> = Map(),  // A step that isn't here is its own only factor.
+}
 
 fn Spelling.factors(self, at: Size) -> Factors { @factored.get(at) else Factors.of(at) }
 
@@ -61,9 +66,10 @@ const max_respelled_steps = max_total_terms / series.max_terms
 
 // Returns a program for the same formula, whose bounds may be closer but take more work.
 pub fn Program.respelled(self) -> Program {
-  var speller = Speller {}, spelling = Spelling {}, positions = List<Size>()
+  var speller = Speller {}, positions = List<Size>()
+  var spellings: List<Spelling> = [Spelling {}]
   for step in @steps {
-    positions.push(speller.add(step.renumbered(at => positions[at]), edit spelling) catch _ {
+    positions.push(speller.add(step.renumbered(at => positions[at]), edit spellings) catch _ {
       return self
     })
   }
@@ -71,20 +77,36 @@ pub fn Program.respelled(self) -> Program {
   speller.program.only_for(positions[@steps.size - 1])
 }
 
-// Adds the step and any other spelling of it, and returns the position that has the bounds of both.
-fn Speller.add(edit self, step: Step, edit spelling: Spelling) -> Size {
+// Adds the step and any other spellings of it, and returns the position that has all their bounds.
+fn Speller.add(edit self, step: Step, edit spellings: List<Spelling>) -> Size {
   var at = @program.add(step)
 
   // Closer bounds on a constant could change what's guessed about it.
   if @bounds(at).series.slope().is_zero() { return at }
 
-  Factored { factors, cancels } = @factor(step, spelling) else return at
-  if cancels { at = @program.add(:both(at, @program.multiply_out(factors))) }
-  if factors.powers.all((_, power) => power.abs() <= max_multiplied) {
-    spelling.factored[at] = factors
+  // An exponential can only be taken out of a sum if it's never 0.
+  if step is :power(base, _) and not @bounds(base).value().has_zero() {
+    spellings.push(Spelling { ..spellings[0], largest: at })
   }
 
+  found = spellings.map(spelling => @factor(step, spelling))
+  var others = Set<Size>()
+  for factored in found {
+    if factored is some(Factored { factors, cancels: true }) {
+      others.add(@program.multiply_out(factors))
+    }
+  }
+
+  for other in others { at = @program.add(:both(at, other)) }
   if @program.steps.size > max_respelled_steps { fail GaveUp {} }
+
+  for i, factored in found {
+    factors = factored?.factors else continue
+    if factors.powers.all((_, power) => power.abs() <= max_multiplied) {
+      spellings[i].factored[at] = factors
+    }
+  }
+
   at
 }
 
@@ -112,13 +134,13 @@ fn Speller.factor(edit self, step: Step, spelling: Spelling) -> Factored? {
       if low != high or count.abs() > max_multiplied { return none }
       Factored.product(Factors {}, spelling.factors(a), count)
     }
-    :sum(a, b) => @factor_sum(spelling.factors(a), spelling.factors(b))
+    :sum(a, b) => @factor_sum(spelling.factors(a), spelling.factors(b), spelling.largest)
     else => none
   }
 }
 
-fn Speller.factor_sum(edit self, a: Factors, b: Factors) -> Factored? {
-  (huge_in_a, huge_in_b) = (@huge_factors(a), @huge_factors(b))
+fn Speller.factor_sum(edit self, a: Factors, b: Factors, largest: Size?) -> Factored? {
+  (huge_in_a, huge_in_b) = (@huge_factors(a, largest), @huge_factors(b, largest))
   common = huge_in_a.common_multiple(huge_in_b)
   if common.powers.is_empty() { return none }
 
@@ -131,10 +153,15 @@ fn Speller.factor_sum(edit self, a: Factors, b: Factors) -> Factored? {
   }
 }
 
-// Returns the divisors that may be 0.
-fn Speller.huge_factors(edit self, factors: Factors) -> Factors {
+// Returns the largest exponential if it's on top, and the other divisors that may be 0.
+fn Speller.huge_factors(edit self, factors: Factors, largest: Size?) -> Factors {
   var powers = factors.powers
-  powers.retain((at, power) => power < 0 and @bounds(at).value().has_zero())
+  powers.retain((at, power) => if at == largest {
+    power > 0
+  } else {
+    power < 0 and @bounds(at).value().has_zero()
+  })
+
   Factors { powers }
 }
 
