@@ -14,6 +14,10 @@ fn Factors.of(at: Size) -> Factors { Factors { powers: Map.of_pairs([(at, 1)]) }
 
 fn Factors.power_of(self, at: Size) -> Int { @powers.get(at) else 0 }
 
+fn Factors.is_small(self) -> Bool {
+  @powers.size <= max_factors and @powers.all((_, power) => power.abs() <= max_multiplied)
+}
+
 // Multiplies by the other, to the power of `count`.
 fn Factors.times(self, other: Factors, count: Int = 1) -> Factors {
   var powers = @powers
@@ -64,6 +68,10 @@ type GaveUp {}
 // Any more, and there'd be no room for all the terms of their series.
 const max_respelled_steps = max_total_terms / series.max_terms
 
+// Each spelling keeps each step's factors, so these hold that to under 3 MB too.
+const max_exponentials = 6
+const max_factors = 12
+
 // Returns a program for the same formula, whose bounds may be closer but take more work.
 pub fn Program.respelled(self) -> Program {
   var speller = Speller {}, positions = List<Size>()
@@ -85,7 +93,9 @@ fn Speller.add(edit self, step: Step, edit spellings: List<Spelling>) -> Size {
   if @bounds(at).series.slope().is_zero() { return at }
 
   // An exponential can only be taken out of a sum if it's never 0.
-  if step is :power(base, _) and not @bounds(base).value().has_zero() {
+  if step is :power(base, _)
+      and not @bounds(base).value().has_zero()
+      and spellings.size <= max_exponentials {
     spellings.push(Spelling { ..spellings[0], largest: at })
   }
 
@@ -101,8 +111,7 @@ fn Speller.add(edit self, step: Step, edit spellings: List<Spelling>) -> Size {
   if @program.steps.size > max_respelled_steps { fail GaveUp {} }
 
   for i, factored in found {
-    factors = factored?.factors else continue
-    if factors.powers.all((_, power) => power.abs() <= max_multiplied) {
+    if factored?.factors is some(factors) and factors.is_small() {
       spellings[i].factored[at] = factors
     }
   }

@@ -110,6 +110,13 @@ def hardest_formulas():
         assert graph(formula) == "ok", formula
     for formula in ["1/sin(x)-1/tan(x)", "(1-cos(2x))/sin(x)^2", "1/cos(x)^2-tan(x)^2", "x^(1/x)"]:
         assert graph(formula) == "ok", formula
+
+    # These have the most exponentials, the most factors and the highest powers to respell.
+    exponentials = [f"{n}^x" for n in range(2, 170)]
+    for formula in ["*".join(exponentials), "-" * 500 + f"({'*'.join(exponentials[:11])})"]:
+        assert graph(f"{formula} from -1 to 1") == "ok", formula
+    assert graph("(" * 150 + "1/x" + ")^-63" * 150 + " from -1 to 1").startswith("error too_detailed ")
+
     for formula in ["sin(" * 203 + "x" + ")" * 203, "x^63-" * 200 + "sin(1/x)cos(1/x)"]:
         assert graph(formula).startswith("error too_detailed "), formula
     assert graph("(" * 1018).startswith("error bad_formula at 1025 ")
