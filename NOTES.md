@@ -1,7 +1,7 @@
 # Notes
 
 ## Open questions
-- Is "within 6 cells", where dashes may be uneven, counted along each axis? It's taken to be, so a diagonal step is one cell. In a straight line, the far end of an uneven dash can be about 6.4 away.
+- Should a guess also count in the formula's value? It does, as README.md says. So `10^15cbrt(1+e^-100-1)` is drawn at 0, and not at 3.3, though it has a value either way.
 
 ## Rules that must always hold
 1. The pen never marks outside my clipping window.
@@ -16,7 +16,7 @@
 10. Where two of my strokes of different colors cross, on a cell or between cells, the one that I sent later is drawn later.
 11. A finished sheet that isn't marked as cut short has every stroke that I sent for it, apart from those that were refused.
 12. A panic while old sheets are being discarded doesn't stop the server, which would lose every sheet.
-13. My graph has no ink where the curve isn't, so no false line crosses an asymptote, a jump or a gap.
+13. Apart from README.md's rule for guesses, my graph has no ink where the curve isn't, however it's spelled. So no false line crosses an asymptote, a jump or a gap.
 14. Inside the window, my graph is just what I'd get without clipping.
 15. A dashed stroke has only cells that the same solid stroke would have.
 16. A gap isn't ink. It leaves what's under it alone, and doesn't count for crossing, wet ink or drawing time.
@@ -35,7 +35,6 @@
 - A line or a label with a point whose cell is more than 1,000,000,000 cells from the paper's corner, along either axis, is refused as `too_far`. An arc that reaches that far is either refused or drawn correctly, depending on where that part lies.
 - Every point of a solid graph's curve is less than a cell from ink along each axis, apart from detail narrower than a millionth of a column, and an unbroken stretch is a chain of cells that touch. Each column where the formula has a value has its nearest cell, and only that one if the curve is no steeper than a diagonal. Where those rules clash, as at the tip of `abs(x-0.5)+1` with no scale, the column has only that cell.
 - A graph is one stroke, and is never `too_far`. It's `too_detailed` if it has over 10,000 cells after clipping, or can't be traced with a fixed amount of work. A formula with a part that's 0 over a whole stretch only by an identity, as in `1/(abs(x)/x-1)`, isn't everyday, and may be refused too.
-- Where it decides whether a formula has a value, a part that can't be told from 0, a whole exponent or a pole at 36 digits is taken to be one. So `tan(pi/2)` is blank, and `sqrt(0.09-x^2)` has a value at 0.3. That's only done for a part with no x that isn't a plain fraction, and at a column's center or edge or a range's end.
 - A power such as `(-2)^x` only has single points, which are inked if they're at a column's center or a range's end, and may be left out elsewhere.
 - A graph that ends exactly on the edge between two columns may have a cell in both.
 - Names in a formula may run together, so `xsin(x)` and `2pix` are products, and `exp(x)` is wrong at its `p`. A decimal may end with its point, as a coordinate may.

@@ -58,7 +58,7 @@ Without an ID, `status` and `fetch` are about the connection's latest sheet. The
 
 **Numbers.** A coordinate or a radius means the decimal that you wrote, as in `-1.5` or `15e-1`, and all of its digits count, for sizes from 1e-323 to 1e308. One under about 2.5e-324 counts as 0. One over about 1.8e308 is refused as `bad_arguments`, and so is a scale whose ends are further apart than that. A line's ends and a label's starting point go to the nearest cell, and a half goes to the right, or up. An arc of radius 0 is a dot at its center. Other arcs stay within a cell of the true curve, and one whose radius is over 1e12 cells is refused as `too_far`.
 
-**Dashes.** A dashed line has 4 cells of ink and then a gap of 2, over and over, from its first point. An arc or a graph has the same, give or take a cell, but they may begin anywhere. They may be uneven within 6 cells of an end, a break, a sharp turn, or a place where the curve passes between flatter than a diagonal and steeper. Labels and arcs of radius 0 are always solid. A dashed stroke is the solid one with its gaps left out, so it's one stroke, and is refused just when that one is. A gap isn't ink: it covers nothing, crosses nothing, isn't wet and takes no time.
+**Dashes.** A dashed line has 4 cells of ink and then a gap of 2, over and over, from its first point. An arc or a graph has the same, give or take a cell, but they may begin anywhere. They may be uneven within 6 cells, counted along each axis, of an end, a break, a sharp turn, or a place where the curve passes between flatter than a diagonal and steeper. Labels and arcs of radius 0 are always solid. A dashed stroke is the solid one with its gaps left out, so it's one stroke, and is refused just when that one is. A gap isn't ink: it covers nothing, crosses nothing, isn't wet and takes no time.
 
 **Pausing.** Each line, arc, label or graph is one stroke, and its `ok` means that it was accepted. The buffer holds 16. When it's full, the server sends the line `pause`, and the `ok` follows once there's room. Don't send the stroke again. A client that keeps sending loses nothing, as long as it reads its replies.
 
@@ -75,12 +75,21 @@ Without an ID, `status` and `fetch` are about the connection's latest sheet. The
 
 A wrong formula gets `error bad_formula at N` and advice. N counts the line's characters from 1, and is the first thing that can't come there, or one past the end of a formula that stops too soon. A wrong range is `bad_arguments`, and so is a graph with a scale in a window that's one cell wide or high.
 
-**The ink.** This is for a solid graph. The pen lifts wherever any part of the formula has no value, and nothing joins the two sides of a pole or a jump. Every inked cell is less than a cell from the curve along each axis, and every point of the curve is that near to ink, apart from detail narrower than a millionth of a column. Each column with a value has the cell nearest to it, where a half goes up, and only that cell if the curve is no steeper than a diagonal. Huge values are just clipped.
+**The ink.** This is for a solid graph, and apart from the guesses below. The pen lifts wherever any part of the formula has no value, and nothing joins the two sides of a pole or a jump. Every inked cell is less than a cell from the curve along each axis, and every point of the curve is that near to ink, apart from detail narrower than a millionth of a column. Each column with a value has the cell nearest to it, where a half goes up, and only that cell if the curve is no steeper than a diagonal. Huge values are just clipped.
+
+**Guesses.** A graph is traced with 36 digits, and no number of digits can show that `sin(pi)` is exactly 0. So in deciding whether a formula has a value, a part that can't be told from 0, a whole exponent or a pole at 36 digits counts as one. That's how `x^log(100)` keeps both halves, `sqrt(sin(pi))` is the line y = 0 and `tan(pi/2)` is blank.
+- It applies to a divisor, to the base and the exponent of a power, and to what's inside `sqrt`, `cbrt`, `ln`, `log` or `tan`. The base of a plain whole power from 1 to 64 needs no guess. The rest of the formula is then worked out from the guess.
+- For a part with no x, it applies all along the graph. But a plain fraction, such as `1-(1+10^-50)`, is worked out exactly, up to about 1,000 digits.
+- For a part with x, it applies only at a column's center or edge, or a range's end. So `sqrt(0.09-x^2)` has a value at 0.3.
+
+A wrong guess can give **ink where there's no curve**. `sqrt(1-(1+e^-100))` has no value, but is drawn as y = 0, and `x^(2+e^-100)` gets a left half. `sqrt(x-x-10^-50)` has no value either, but gets a dot in most columns. It can also move ink or leave it out: `10^15cbrt(1+e^-100-1)` is drawn at 0, and not at 3.3, and `10^-44/(1+e^-100-1)` is blank. With `e^-50`, which 36 digits can tell from 0 there, nothing is guessed.
+
+So a guess gets `ok`, with no warning. It's only made in those places, and only if the part is known to within 1e-18. Any other doubt about the ink gets `too_detailed`, as below, and nothing is drawn.
 
 **Limits.** A graph is refused as `too_detailed` if:
 - It has over 10,000 cells after clipping, counting those in any gaps.
 - Tracing it takes over 30,000,000 units of work, which is about a second. A unit is about one multiplication and one addition of bounds. A sine is about 40, and a root or a general power about 100. They're counted, and never timed. On the widest sheet, `tan(x)` from -10 to 10 takes under a tenth of the limit. What reaches it is endless detail, as in `sin(1/x)cos(1/x)`, or parts that cancel around dozens of poles.
-- The 36 digits that it's traced with can't show where it is, or whether it has a value, as with `sin(10^50x)` or `sqrt(sin(x)^2+cos(x)^2-1)`.
+- The 36 digits leave a doubt that no guess applies to. They may not show where the curve is, as with `sin(10^50x)`. They may be lost from a part with no x, as in `sqrt(10^50+pi-10^50-pi)`. Or they may not show whether there's a value all along a stretch between columns, as in `sqrt(sin(x)^2+cos(x)^2-1)`.
 
 ## What's proved, and what's tested
 

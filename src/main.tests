@@ -387,6 +387,27 @@ test "fourth powers that cancel around six poles leave seven pieces" with scenar
   })
 }
 
+test "a part that can't be told from 0, a whole exponent or a pole counts as one" with scenarios {
+  with_server(() => {
+    (text, counted_as) = each(
+      ("x^log(100)", "x^2"),
+      ("sqrt(sin(pi))", "0"),
+      ("tan(pi/2)", "1/0"),
+      // These three aren't really so.
+      ("x^(2+e^-100)", "x^2"),
+      ("sqrt(1-(1+e^-100))", "0"),
+      ("10^-44/(1+e^-100-1)", "1/0"),
+    )
+    expect standard_graph(text) == standard_graph(counted_as)
+  })
+}
+
+test "nothing is guessed about a fraction, or a part that 36 digits can tell" with scenarios {
+  with_server(() => {
+    expect standard_graph(each("sqrt(1-(1+e^-50))", "sqrt(1-(1+10^-50))")) == []
+  })
+}
+
 test "a long formula is drawn on the widest sheet, if its range is small" with scenarios {
   with_server(() => {
     sum = List.filled_by(50, n => "{n + 1}^-x").join("+")
