@@ -17,9 +17,10 @@
 11. A finished sheet that isn't marked as cut short has every stroke that I sent for it, apart from those that were refused.
 12. A panic while old sheets are being discarded doesn't stop the server, which would lose every sheet.
 13. Apart from README.md's rule for guesses, my graph has no ink where the curve isn't, however it's spelled. So no false line crosses an asymptote, a jump or a gap.
-14. Inside the window, my graph is just what I'd get without clipping.
+14. Inside the window, my graph is just what I'd get without clipping, solid or dashed.
 15. A dashed stroke has only cells that the same solid stroke would have.
 16. A gap isn't ink. It leaves what's under it alone, and doesn't count for crossing, wet ink or drawing time.
+17. More paper outside a graph's range never gets it refused.
 
 ## Other rules
 - Each sheet has a simulated plotter of its own, so no student waits for another.
@@ -29,13 +30,14 @@
 - The pen is kept while it has a buffered stroke that can go first, even if that means waiting for ink. Then it's changed for the oldest stroke's pen. So a stroke may wait for as long as another pen's keep coming.
 - Strokes of one color may change places, even if they overlap.
 - The stroke that's being drawn takes no room in the buffer.
-- A stroke that's clipped away entirely, or that lies all in a gap, is accepted and counted as drawn, but needs no pen change.
+- A stroke that's clipped away entirely, or that lies all in a gap, is accepted and counted as drawn. It needs no pen change, but still takes its time to dry.
 - The scale follows the window: after a new `window`, the same coordinates span that one. Strokes that were already accepted keep their place.
 - A scale may run backward, which mirrors lines and arcs. If the axes are scaled differently, a circle comes out as an ellipse. Letters are never mirrored or stretched.
 - A line or a label with a point whose cell is more than 1,000,000,000 cells from the paper's corner, along either axis, is refused as `too_far`. An arc that reaches that far is either refused or drawn correctly, depending on where that part lies.
 - Every point of a solid graph's curve is less than a cell from ink along each axis, apart from detail narrower than a millionth of a column, and an unbroken stretch is a chain of cells that touch. Each column where the formula has a value has its nearest cell, and only that one if the curve is no steeper than a diagonal. Where those rules clash, as at the tip of `abs(x-0.5)+1` with no scale, the column has only that cell.
 - A graph is one stroke, and is never `too_far`. It's `too_detailed` if it has over 10,000 cells after clipping, or can't be traced with a fixed amount of work. A formula with a part that's 0 over a whole stretch only by an identity, as in `1/(abs(x)/x-1)`, isn't everyday, and may be refused too.
-- A power such as `(-2)^x` only has single points, which are inked if they're at a column's center or a range's end, and may be left out elsewhere.
+- A power such as `(-2)^x` only has single points, which are inked if they're at a column's center or a range's end, and may be left out elsewhere. So may a logarithm's narrowest tail.
+- A reply may wait for graphs that were sent along with its command.
 - A graph that ends exactly on the edge between two columns may have a cell in both.
 - Names in a formula may run together, so `xsin(x)` and `2pix` are products, and `exp(x)` is wrong at its `p`. A decimal may end with its point, as a coordinate may.
 - A formula ends at the first `from` that's a word by itself. If both the formula and the range are wrong, the reply is `bad_formula`. So is a `graph` with no formula.

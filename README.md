@@ -58,7 +58,7 @@ Without an ID, `status` and `fetch` are about the connection's latest sheet. The
 
 **Numbers.** A coordinate or a radius means the decimal that you wrote, as in `-1.5` or `15e-1`, and all of its digits count, for sizes from 1e-323 to 1e308. One under about 2.5e-324 counts as 0. One over about 1.8e308 is refused as `bad_arguments`, and so is a scale whose ends are further apart than that. A line's ends and a label's starting point go to the nearest cell, and a half goes to the right, or up. An arc of radius 0 is a dot at its center. Other arcs stay within a cell of the true curve, and one whose radius is over 1e12 cells is refused as `too_far`.
 
-**Dashes.** A dashed line has 4 cells of ink and then a gap of 2, over and over, from its first point. An arc or a graph has the same, give or take a cell, but they may begin anywhere. They may be uneven within 6 cells, counted along each axis, of an end, a break, a sharp turn, or a place where the curve passes between flatter than a diagonal and steeper. Labels and arcs of radius 0 are always solid. A dashed stroke is the solid one with its gaps left out, so it's one stroke, and is refused just when that one is. A gap isn't ink: it covers nothing, crosses nothing, isn't wet and takes no time.
+**Dashes.** A dashed line has 4 cells of ink and then a gap of 2, over and over, from its first point. An arc or a graph has the same, give or take a cell, but they may begin anywhere. They may be uneven within 6 cells, counted along each axis, of an end, a break, a sharp turn, or a place where the curve passes between flatter than a diagonal and steeper, or comes very close to a diagonal. Labels and arcs of radius 0 are always solid. A dashed stroke is the solid one with its gaps left out, so it's one stroke, and is refused just when that one is. A gap isn't ink: it covers nothing, crosses nothing, isn't wet and takes no time.
 
 **Pausing.** Each line, arc, label or graph is one stroke, and its `ok` means that it was accepted. The buffer holds 16. When it's full, the server sends the line `pause`, and the `ok` follows once there's room. Don't send the stroke again. A client that keeps sending loses nothing, as long as it reads its replies.
 
@@ -88,8 +88,17 @@ So a guess gets `ok`, with no warning. It's only made in those places, and only 
 
 **Limits.** A graph is refused as `too_detailed` if:
 - It has over 10,000 cells after clipping, counting those in any gaps.
-- Tracing it takes over 30,000,000 units of work, which is about a second. A unit is about one multiplication and one addition of bounds. A sine is about 40, and a root or a general power about 100. They're counted, and never timed. On the widest sheet, `tan(x)` from -10 to 10 takes under a tenth of the limit. What reaches it is endless detail, as in `sin(1/x)cos(1/x)`, or parts that cancel around dozens of poles.
+- Tracing it takes over 30,000,000 units of work, which is about a second. A unit is about one multiplication and one addition of bounds. A sine is about 40, and a root or a general power about 100. They're counted, and never timed. On the widest sheet, `tan(x)` from -10 to 10 takes under a tenth of the limit. Columns outside the graph's range take none.
 - The 36 digits leave a doubt that no guess applies to. They may not show where the curve is, as with `sin(10^50x)`. They may be lost from a part with no x, as in `sqrt(10^50+pi-10^50-pi)`. Or they may not show whether there's a value all along a stretch between columns, as in `sqrt(sin(x)^2+cos(x)^2-1)`.
+
+Parts that cancel are usually traced, as in `1/sin(x)^2-1/tan(x)^2` or `e^(1/x)/(1+e^(1/x))`. These are the kinds of graph that are known to run out of work or digits:
+- Endless detail, as in `sin(1/x)cos(1/x)`.
+- A very long formula over many columns, such as `1^-x+2^-x` and so on to `50^-x`, across the widest sheet.
+- Parts that cancel around dozens of poles. On the widest sheet, `1/sin(x)^2-1/tan(x)^2` is drawn from -75 to 75, and refused from -100 to 100.
+- Parts that cancel so deeply at a pole that the digits are lost, which takes just one pole. That may happen if fourth or higher powers cancel and leave no pole, as in `1/cos(x)^4-tan(x)^4-2tan(x)^2`. It may also happen if a divisor is a sum that touches 0 without crossing it, as in `1/(1-sin(x))+1/(1+sin(x))-2/cos(x)^2`, or is a multiplied-out fifth power.
+- Huge exponentials that cancel, but aren't written alike, as in `e^(2/x)/(1+e^(1/x))^2` or `e^(1/x)e^(-1/x)`, or that only cancel through a root or another function, as in `e^(1/x)/sqrt(1+e^(2/x))`.
+- Exponentials that cancel where their exponents pass about 1e16, as in `e^(1/x^3)/(1+e^(1/x^3))`.
+- Any huge parts that cancel, in a formula with hundreds of operations or over 6 different exponentials.
 
 ## What's proved, and what's tested
 
@@ -101,6 +110,7 @@ These are proved, for every input. None of them says that the server can't panic
 - A stroke has no cell outside the window that it was sent with, and drawing it colors its own cells and no others.
 - Inside the window, a stroke has exactly the cells of the whole shape, as it would be traced with no window and no paper's edge, less the gaps if it's dashed. So clipping never shifts or drops a part that comes back into view. With no scale, a solid or dashed shape that's accepted in two windows has the same cells wherever they overlap, on sheets of any size.
 - A graph that's accepted has at most 10,000 cells, and no graph is refused as `too_far`. That its cells follow the formula is only tested.
+- Tracing never refuses a graph if none of the window's columns is in its range. Finding those columns is only tested, and so is that paper outside the range makes no difference to any other graph.
 
 **Dashes**
 - A dashed stroke has only cells of the solid one, and is refused just when that one is.
@@ -133,7 +143,7 @@ Those about connections are proved for one connection, and those about sheets fo
 **Only tested**
 - Parsing, reading a number's text as its exact value, and which numbers, scales, arcs and labels are accepted.
 - The shapes of letters, and that a traced arc is within a cell of the true curve. That's compared at many scales, and for circles of any radius up to the limit.
-- Reading a formula, and all the rules for a graph's ink, including that none is where the curve isn't. The arithmetic is compared with exact fractions and known values, and everyday and random formulas are compared with points worked out in plain floats. Also that a graph is the same in two windows whose scales put points in the same places, which graphs are refused, and that a slow one holds up nobody else.
+- Reading a formula, and all the rules for a graph's ink, including that none is where the curve isn't. The arithmetic is compared with exact fractions and known values, and everyday and random formulas are compared with points worked out in plain floats. Identities and ratios of exponentials, in many spellings, are compared with their plain forms. Also that a graph is the same in two windows whose scales put points in the same places, which graphs are refused, and that a slow one holds up nobody else.
 - That a dashed arc's or graph's dashes and gaps are even. They're measured on random arcs, huge ones and everyday formulas, away from the places where they may be uneven.
 - That grouping saves pen changes, and never takes more than drawing in order would. Also the count of pen changes.
 - That a new sheet has the size and the settings that it should, and that losing its connection cuts it short, even during a pause. Also that nobody else can end it, and that its id is long.
@@ -147,4 +157,4 @@ Those about connections are proved for one connection, and those about sheets fo
 
 A line goes from src/talk.stet through command.stet, which parses it, to view.stet, which makes a stroke with the help of number.stet, arc.stet, font.stet, geometry.stet and dash.stet. state.stet holds the sheets, and plotter.stet is the machine. NOTES.md has the rules and the open questions.
 
-For a graph, formula.stet reads the formula, curve.stet says which cells it has, and graph.stet finds those in the window. They rest on bounds on the formula over a range of x, from program.stet, which is built on bounds.stet, series.stet, interval.stet and real.stet, each on the next.
+For a graph, formula.stet reads the formula, curve.stet says which cells it has, and graph.stet finds those in the window. They rest on bounds on the formula over a range of x, from program.stet, which is built on bounds.stet, series.stet, interval.stet and real.stet, each on the next. spelling.stet adds other spellings of a formula's parts, whose bounds are closer where huge values cancel.
