@@ -3,6 +3,7 @@ import math
 import random
 import ./formula { Formula, Function }
 import ./geometry { Cell, Window }
+import ./interval { Interval }
 import ./number { Number }
 import ./view { Point }
 
@@ -10,6 +11,10 @@ pub fn exact(word: Str) -> Number { Number.read(word) else panic("that isn't a n
 
 // The point whose coordinates are the decimals that these print as.
 pub fn point(x: F64, y: F64) -> Point { Point { x: exact("{x}"), y: exact("{y}") } }
+
+pub fn meet(a: Interval, b: Interval) -> Bool {
+  not (a.high.is_less(b.low) or b.high.is_less(a.low))
+}
 
 // Draws the window's cells as rows of text, from the top down.
 pub fn picture(cells: Set<Cell>, window: Window) -> List<Text> {

@@ -1,12 +1,8 @@
 import random
-import ./helpers { exact }
+import ./helpers { exact, meet }
 
 fn Interval.encloses(self, inner: Interval) -> Bool {
   not (inner.low.is_less(@low) or @high.is_less(inner.high))
-}
-
-fn Interval.meets(self, other: Interval) -> Bool {
-  not (@high.is_less(other.low) or other.high.is_less(@low))
 }
 
 fn at(value: F64) -> Interval { Interval.of(Real.from_float(value)) }
@@ -80,7 +76,7 @@ test "a result holds for every number in the arguments" (seed: u64) {
   if x.is_zero() { return }
 
   expect xs.reciprocal().encloses(x.reciprocal())
-  for function in Function.all { expect function.of(xs).meets(function.of(x)) }
+  for function in Function.all { expect meet(function.of(xs), function.of(x)) }
 }
 
 test "values far outside a float's range are kept, and beyond that they're bounded" {

@@ -1,6 +1,6 @@
 import random
 import ./bounds { Extent }
-import ./helpers { exact, plain_value, random_formula }
+import ./helpers { exact, meet, plain_value, random_formula }
 import ./real { Real }
 
 fn bounds_of(text: Str, low: F64, high: F64, terms: Size = 2) -> Bounds? {
@@ -140,10 +140,6 @@ fn repetitive_formula(edit rng: random.Rng, parts: [Str], depth: Int) -> Text {
   }
 }
 
-fn Interval.meets(self, other: Interval) -> Bool {
-  not (@high.is_less(other.low) or other.high.is_less(@low))
-}
-
 test "respelling a formula changes neither its values and slopes, nor where it has them" (
   seed: u64,
 ) {
@@ -167,8 +163,8 @@ test "respelling a formula changes neither its values and slopes, nor where it h
     if exact.extent is not :whole or (x < 0.0 and text.contains("x^x")) { continue }
     Bounds { series, extent } = found else panic("{text} has a value at {x}")
     is_slope_right =
-      extent is :patchy or eighth % 8 == 0 or series.slope().meets(exact.series.slope())
-    expect (text, x, series.value().meets(exact.value()), is_slope_right) == (text, x, true, true)
+      extent is :patchy or eighth % 8 == 0 or meet(series.slope(), exact.series.slope())
+    expect (text, x, meet(series.value(), exact.value()), is_slope_right) == (text, x, true, true)
   }
 }
 
