@@ -1,53 +1,58 @@
 # Notes
 
-## Open questions
-- Should a guess also count in the formula's value? It does, as README.md says. So `10^15cbrt(1+e^-100-1)` is drawn at 0, and not at 3.3, though it has a value either way.
-
 ## Rules that must always hold
 1. The pen never marks outside my clipping window.
-2. A clipped curve resumes at the right place: inside the window, I get just what I'd get without clipping.
-3. Reordering never changes which color lies on top: each cell ends up with the color of the last stroke that I sent through it.
-4. Every stroke that was accepted is drawn once, even if the buffer filled or I hung up.
+2. A clipped curve resumes at the right place: inside the window, any shape, solid or dashed, is just what I'd get without clipping.
+3. Reordering never changes which color lies on top. Where two of my strokes of different colors cross, on a cell or between cells, the one that I sent later is drawn later, so each cell ends up with the color of the last stroke that I sent through it.
+4. Every stroke that was accepted is drawn once, even if the buffer filled or I hung up. A finished sheet that isn't marked as cut short has every stroke that I sent for it, apart from those that were refused.
 5. No stroke is drawn across another color's wet ink.
 6. Nobody else can draw on my sheet.
 7. A point lands in the cell nearest to the numbers that I wrote, and one that's exactly halfway always goes to the right, or up.
 8. One address can't take all the sheets, memory or connections, and so shut me out.
 9. Once I've opened a sheet, a mistyped command costs me only that line.
-10. Where two of my strokes of different colors cross, on a cell or between cells, the one that I sent later is drawn later.
-11. A finished sheet that isn't marked as cut short has every stroke that I sent for it, apart from those that were refused.
-12. A panic while old sheets are being discarded doesn't stop the server, which would lose every sheet.
-13. Apart from README.md's rule for guesses, my graph has no ink where the curve isn't, however it's spelled. So no false line crosses an asymptote, a jump or a gap.
-14. Inside the window, my graph is just what I'd get without clipping, solid or dashed.
-15. A dashed stroke has only cells that the same solid stroke would have.
-16. A gap isn't ink. It leaves what's under it alone, and doesn't count for crossing, wet ink or drawing time.
-17. More paper outside a graph's range never gets it refused.
+10. A panic while old sheets are being discarded doesn't stop the server, which would lose every sheet.
+11. Apart from README.md's rule for guesses, which count in a formula's value too, my graph has no ink where the curve isn't, however it's spelled. So no false line crosses an asymptote, a jump or a gap.
+12. A dashed stroke has only cells that the same solid stroke would have, and a gap isn't ink. It leaves what's under it alone, and doesn't count for crossing, wet ink or drawing time.
+13. More paper outside a graph's range never gets it refused.
 
 ## Other rules
+These are the ones that neither SPEC.md nor README.md gives.
+
+### The plotter
 - Each sheet has a simulated plotter of its own, so no student waits for another.
-- Wet ink in any of the eight neighboring cells counts as crossed, since two diagonal lines can cross without sharing a cell.
-- Sheets are kept only in memory, so a restart loses them.
-- A pen change takes 1 s, and picking up the first pen counts as one. A stroke takes 10 ms, and 4 ms for each cell. All of its ink is wet from its start until 3 s after its end. Travel with the pen up takes no time.
-- The pen is kept while it has a buffered stroke that can go first, even if that means waiting for ink. Then it's changed for the oldest stroke's pen. So a stroke may wait for as long as another pen's keep coming.
-- Strokes of one color may change places, even if they overlap.
+- Picking up the first pen counts as a pen change. Travel with the pen up takes no time.
+- All of a stroke's ink is wet from its start. Wet ink in any of the eight neighboring cells counts as crossed, since two diagonal lines can cross without sharing a cell.
+- The pen is kept while it has a buffered stroke that can go first, even if that means waiting for ink. Then it's changed for the oldest stroke's pen.
 - The stroke that's being drawn takes no room in the buffer.
 - A stroke that's clipped away entirely, or that lies all in a gap, is accepted and counted as drawn. It needs no pen change, but still takes its time to dry.
+
+### Scales
 - The scale follows the window: after a new `window`, the same coordinates span that one. Strokes that were already accepted keep their place.
-- A scale may run backward, which mirrors lines and arcs. If the axes are scaled differently, a circle comes out as an ellipse. Letters are never mirrored or stretched.
+- A scale may run backward, which mirrors the drawing. If the axes are scaled differently, a circle comes out as an ellipse. A label is moved, but its letters are never mirrored or stretched.
 - A line or a label with a point whose cell is more than 1,000,000,000 cells from the paper's corner, along either axis, is refused as `too_far`. An arc that reaches that far is either refused or drawn correctly, depending on where that part lies.
-- Every point of a solid graph's curve is less than a cell from ink along each axis, apart from detail narrower than a millionth of a column, and an unbroken stretch is a chain of cells that touch. Each column where the formula has a value has its nearest cell, and only that one if the curve is no steeper than a diagonal. Where those rules clash, as at the tip of `abs(x-0.5)+1` with no scale, the column has only that cell.
-- A graph is one stroke, and is never `too_far`. It's `too_detailed` if it has over 10,000 cells after clipping, or can't be traced with a fixed amount of work. A formula with a part that's 0 over a whole stretch only by an identity, as in `1/(abs(x)/x-1)`, isn't everyday, and may be refused too.
-- A power such as `(-2)^x` only has single points, which are inked if they're at a column's center or a range's end, and may be left out elsewhere. So may a logarithm's narrowest tail.
-- A reply may wait for graphs that were sent along with its command.
-- A graph that ends exactly on the edge between two columns may have a cell in both.
+
+### Graphs
 - Names in a formula may run together, so `xsin(x)` and `2pix` are products, and `exp(x)` is wrong at its `p`. A decimal may end with its point, as a coordinate may.
 - A formula ends at the first `from` that's a word by itself. If both the formula and the range are wrong, the reply is `bad_formula`. So is a `graph` with no formula.
-- A dashed line's pattern is counted from its first point, even if that's outside the window.
+- An unbroken stretch of a solid graph is a chain of cells that touch. Where the rules for ink clash, as at the tip of `abs(x-0.5)+1` with no scale, a column has only its nearest cell.
+- A graph that ends exactly on the edge between two columns may have a cell in both.
+- A power such as `(-2)^x` only has single points, which are inked if they're at a column's center or a range's end, and may be left out elsewhere. So may a logarithm's narrowest tail.
+- A formula with a part that's 0 over a whole stretch only by an identity, as in `1/(abs(x)/x-1)`, may be refused as `too_detailed`.
+
+### Dashes
+- A dashed line's pattern is counted from its first point even if that's outside the window.
 - A dashed arc's or graph's pattern is fixed to the paper, so that no window can move it. Where the curve is no steeper than a diagonal, it has ink in columns 0 to 3 of every 6, and elsewhere in rows 0 to 3 of every 6. So a very short one, or a graph's single point, may have no ink at all. A graph's slope that can't be told from a diagonal's at 36 digits counts as one.
 - Where two stretches of one dashed curve run side by side, as the arms of `20abs(x)` do, their dashes may touch and look like one.
-- Each sheet starts with the black pen, the solid style, the whole window and no scale. A connection has one open sheet at a time.
+
+### Connections
+- A connection has one open sheet at a time.
+- A reply may wait for graphs that were sent along with its command.
 - If a client hangs up, strokes that it had sent and that weren't yet answered may be accepted too, in order and with no gaps, until the server notices. So a `finish` that it sent behind a pause may or may not be reached, and if it isn't, the sheet is cut short.
 - A last line with no newline is ignored, since part of it may be missing. That goes for `finish` too.
-- A client that's silent for 10 minutes is disconnected, which cuts its sheet short.
+
+### Room on the server
+- Sheets are kept only in memory, so a restart loses them.
 - A sheet is discarded an hour after it's ended, and never early to make room. The server keeps 2,000, and 1,000 for one address, or fewer if memory is short. The largest take about 10 MB each.
 - `open` is refused as `too_many_sheets` unless there's memory for every open sheet to fill its buffer with the largest graphs, at 13 MB each. So a stroke is never refused for lack of memory.
-- To open a sheet, an address has to leave free half as much memory as its own sheets have, and if it has any, room for someone else's sheet too. So it gets about two thirds at most. Once three quarters of the places for connections are taken, an address that has half of the places, or 2,000, gets `busy`.
+- To open a sheet, an address has to leave free half as much memory as its own sheets have, and if it has any, room for someone else's sheet too. So it gets about two thirds at most.
+- Once three quarters of the places for connections are taken, an address that has half of the places, or 2,000, gets `busy`.

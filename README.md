@@ -155,6 +155,6 @@ Those about connections are proved for one connection, and those about sheets fo
 
 ## The code
 
-A line goes from src/talk.stet through command.stet, which parses it, to view.stet, which makes a stroke with the help of number.stet, arc.stet, font.stet, geometry.stet and dash.stet. state.stet holds the sheets, and plotter.stet is the machine. NOTES.md has the rules and the open questions.
+A line goes from src/talk.stet through command.stet, which parses it, to view.stet, which makes a stroke with the help of number.stet, arc.stet, font.stet, geometry.stet and dash.stet. state.stet holds the sheets, and plotter.stet is the machine. NOTES.md has the rules.
 
 For a graph, formula.stet reads the formula, curve.stet says which cells it has, and graph.stet finds those in the window. They rest on bounds on the formula over a range of x, from program.stet, which is built on bounds.stet, series.stet, interval.stet and real.stet, each on the next. spelling.stet adds other spellings of a formula's parts, whose bounds are closer where huge values cancel.
