@@ -2,13 +2,13 @@ import random
 import ./command
 import ./formula
 import ./geometry { Window }
-import ./helpers { pieces, plain_value, point, random_formula, window_of }
+import ./helpers { in_order, pieces, plain_value, point, random_formula, window_of }
 import ./view { Scale, View }
 
 // Returns the shape's cells, in the order of their columns and then their rows.
-fn View.cells(self, style: Style, line: Str) -> List<(Int, Int)> {
+fn View.cells(self, style: Style, line: Str) -> List<Cell> {
   some(:draw(shape)) = command.parse(line) else panic("that isn't a shape: {line}")
-  @stroke(:black, shape, style).cells.map(cell => (Int(cell.x), Int(cell.y))).sorted()
+  in_order(@stroke(:black, shape, style).cells.keys())
 }
 
 type Near = Int where 0 <= it <= 40
@@ -21,17 +21,18 @@ test "a dashed line keeps four of every six cells, in any direction and any wind
   [x0, y0, x1, y1] = ends
   line = "line {x0} {y0} {x1} {y1}"
   var view = View.new(window_of(41, 41))
-  path = view.cells(:solid, line).sorted_by(((x, y)) => (x - x0).abs() + (y - y0).abs())
+  path = view.cells(:solid, line).sorted_by(cell => (cell.x - x0).abs() + (cell.y - y0).abs())
   inked = path.chunks(6).map(six => copy six.first_items(4)).flat_map(dash => dash)
 
   view.set_window(Window { left, bottom, right: 40, top: 40 })
-  expect view.cells(:dashed, line) == inked.filter(((x, y)) => x >= left and y >= bottom).sorted()
+  expect view.cells(:dashed, line)
+    == in_order(inked.filter(cell => cell.x >= left and cell.y >= bottom))
 }
 
 test "the longest line's dashes are counted from its first point" {
   view = View.new(window_of(8, 1))
-  expect view.cells(:dashed, "line -1e9 0 1e9 0").map(cell => cell.0) == [2, 3, 4, 5]
-  expect view.cells(:dashed, "line 1e9 0 -1e9 0").map(cell => cell.0) == [1, 2, 3, 4, 7]
+  expect view.cells(:dashed, "line -1e9 0 1e9 0").map(cell => cell.x) == [2, 3, 4, 5]
+  expect view.cells(:dashed, "line 1e9 0 -1e9 0").map(cell => cell.x) == [1, 2, 3, 4, 7]
 }
 
 // The square sheet's cells are from 0 to `last` each way.
@@ -56,8 +57,8 @@ fn View.expect_even(self, line: Str, places: [(F64, F64)]) -> Int {
   checked
 }
 
-fn is_clear_of(cell: (Int, Int), places: [(F64, F64)]) -> Bool {
-  (x, y) = cell
+fn is_clear_of(cell: Cell, places: [(F64, F64)]) -> Bool {
+  Cell { x, y } = cell
   min(x, y) > 6
     and max(x, y) < last - 6
     and places.all(place => max((F64(x) - place.0).abs(), (F64(y) - place.1).abs()) > 6.0)
@@ -209,7 +210,7 @@ test "both arms of a narrow V or pole have their gaps in the same rows" {
   view = View.new(window_of(last + 1, last + 1))
   middle = each(60.0, 60.25, 64.0, 64.5)
   line = each("graph 20abs(x-{middle})", "graph 10/(x-{middle})^2-5")
-  expect view.cells(:dashed, line) == view.cells(:solid, line).filter(cell => cell.1 % 6 < 4)
+  expect view.cells(:dashed, line) == view.cells(:solid, line).filter(cell => cell.y % 6 < 4)
 }
 
 test "a spike that's far narrower than a column is dashed by rows" {

@@ -4,7 +4,7 @@ import ./command
 import ./curve { Span }
 import ./dash { Style }
 import ./formula { Formula }
-import ./helpers { exact, pieces, plain_value, point, random_formula, window_of }
+import ./helpers { cells_around, exact, pieces, plain_value, point, random_formula, window_of, xy }
 import ./number { Number }
 import ./view { Scale, View }
 
@@ -86,7 +86,7 @@ const finest = 1e-13  // in columns
 
 // Floats can't follow log(x) all the way down. So where they give out, and the curve is still on
 // its way up or down as it comes from this side, it may go on in that direction.
-fn Model.tail(self, end: Spot, side: F64) -> List<(Int, Int)> {
+fn Model.tail(self, end: Spot, side: F64) -> List<Cell> {
   rise = end.row - @at(end.column + side * 100.0 * finest).row
   if not (rise.abs() > 0.001) { return [] }
   List
@@ -104,11 +104,11 @@ fn Model.spots(self) -> List<Spot> {
   spots
 }
 
-fn Spot.near_cells(self) -> List<(Int, Int)> {
-  var cells = List<(Int, Int)>()
+fn Spot.near_cells(self) -> List<Cell> {
+  var cells = List<Cell>()
   if not (@row.abs() < 1e6) { return cells }
   for x in [@column.floor(), @column.ceil()] {
-    for y in [@row.floor(), @row.ceil()] { cells.push((x.to_int_clamped(), y.to_int_clamped())) }
+    for y in [@row.floor(), @row.ceil()] { cells.push(xy(x.to_int_clamped(), y.to_int_clamped())) }
   }
 
   cells
@@ -116,7 +116,6 @@ fn Spot.near_cells(self) -> List<(Int, Int)> {
 
 fn Model.expect_rules(self, cells: Set<Cell>, text: Str) {
   spots = @spots()
-  ink: Set<(Int, Int)> = Set.of(cells.map(cell => (Int(cell.x), Int(cell.y))))
   last = F64(@sheet.side - 1)
 
   // There's no ink where the curve isn't.
@@ -130,13 +129,13 @@ fn Model.expect_rules(self, cells: Set<Cell>, text: Str) {
     near_curve.extend(@at_x(x, (x - @sheet.x0) / (@sheet.x1 - @sheet.x0) * last).near_cells())
   }
 
-  if ink.difference(near_curve).keys().first() is some(cell) {
+  if cells.difference(near_curve).keys().first() is some(cell) {
     panic("{text} has stray ink at {cell}")
   }
 
   // Every point is near ink, and an unbroken stretch is near one piece of it.
-  var piece_of = Map<(Int, Int), Int>()
-  for number, piece in pieces(ink.keys()) {
+  var piece_of = Map<Cell, Int>()
+  for number, piece in pieces(cells.keys()) {
     for cell in piece { piece_of[cell] = number }
   }
 
@@ -321,19 +320,12 @@ fn Sheet.expect_same_curve(self, text: Str, plain: Str) {
   for (these, those) in [(cells, expected), (expected, cells)] {
     for cell in these {
       is_on_edge = min(cell.y, @side - 1 - cell.y) == 0
-      expect (text, cell, is_on_edge or touches(cell, those)) == (text, cell, true)
+      is_near = cells_around(cell).any(neighbor => those.has(neighbor))
+      expect (text, cell, is_on_edge or is_near) == (text, cell, true)
     }
   }
 
-  expect (text, piece_count(cells)) == (text, piece_count(expected))
-}
-
-fn touches(cell: Cell, cells: Set<Cell>) -> Bool {
-  rows(0, 8).any(i => cells.has(Cell { x: cell.x - 1 + i % 3, y: cell.y - 1 + i / 3 }))
-}
-
-fn piece_count(cells: Set<Cell>) -> Int {
-  pieces(cells.map(cell => (Int(cell.x), Int(cell.y)))).size
+  expect (text, pieces(cells.keys()).size) == (text, pieces(expected.keys()).size)
 }
 
 fn pick(edit rng: random.Rng, choices: [Str]) -> Text { choices[rng.below(choices.size)] }

@@ -12,6 +12,16 @@ pub fn exact(word: Str) -> Number { Number.read(word) else panic("that isn't a n
 // The point whose coordinates are the decimals that these print as.
 pub fn point(x: F64, y: F64) -> Point { Point { x: exact("{x}"), y: exact("{y}") } }
 
+pub fn xy(x: Int, y: Int) -> Cell { Cell { x, y } }
+
+// Sorts the cells by their columns, and then by their rows.
+pub fn in_order(cells: [Cell]) -> List<Cell> { cells.sorted_by(cell => (cell.x, cell.y)) }
+
+// Returns the block of three cells by three that has this one in its middle.
+pub fn cells_around(cell: Cell) -> List<Cell> {
+  List.filled_by(9, i => xy(cell.x - 1 + i % 3, cell.y - 1 + i / 3))
+}
+
 pub fn meet(a: Interval, b: Interval) -> Bool {
   not (a.high.is_less(b.low) or b.high.is_less(a.low))
 }
@@ -32,18 +42,17 @@ pub fn picture(cells: Set<Cell>, window: Window) -> List<Text> {
 }
 
 // Returns the groups of cells that touch by sides or corners.
-pub fn pieces(cells: [(Int, Int)]) -> List<List<(Int, Int)>> {
-  var left = Set.of(cells), found = List<List<(Int, Int)>>()
+pub fn pieces(cells: [Cell]) -> List<List<Cell>> {
+  var left = Set.of(cells), found = List<List<Cell>>()
   for start in cells {
     if not left.swap_remove(start) { continue }
-    var piece: List<(Int, Int)> = [start], next = 0
+    var piece: List<Cell> = [start], next = 0
     while next < piece.size {
-      (x, y) = piece[next]
-      next += 1
-      for i in 0..9 {
-        neighbor = (x - 1 + i % 3, y - 1 + i / 3)
+      for neighbor in cells_around(piece[next]) {
         if left.swap_remove(neighbor) { piece.push(neighbor) }
       }
+
+      next += 1
     }
 
     found.push(piece)

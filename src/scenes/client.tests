@@ -1,5 +1,7 @@
 // What a client does in a scene. Each connection has a name, such as "ann".
 import server/scenarios { close, wait, write_bytes, write_bytes_until }
+import /src/geometry { Cell }
+import /src/helpers { in_order, xy }
 
 // Sends text on the named connection, which stays open, and returns what arrives within a second.
 pub fn send(connection: Str, text: Str) -> Text {
@@ -31,26 +33,26 @@ pub fn expect_ok(connection: Str, commands: Str) {
   expect reply.bytes().utf8_lossy().replace("pause\nok\n", "ok\n") == "ok\n".repeat(count)
 }
 
-// Plots the commands on a new sheet, and returns the marked cells as (column, row), in order.
-pub fn marked_cells(width: Int, height: Int, commands: Str) -> List<(Int, Int)> {
+// Plots the commands on a new sheet, and returns the marked cells, in order.
+pub fn marked_cells(width: Int, height: Int, commands: Str) -> List<Cell> {
   _ = open("ann", width, height)
   cells_of(plot("ann", commands), height)
 }
 
-pub fn cells_of(replies: Str, height: Int) -> List<(Int, Int)> {
+pub fn cells_of(replies: Str, height: Int) -> List<Cell> {
   expect not replies.contains("error")
 
-  var cells = List<(Int, Int)>()
+  var cells = List<Cell>()
   for row, letters in replies.trim().lines().last_items(height).reversed() {
     for column, letter in letters.bytes {
-      if letter != '.' { cells.push((column, row)) }
+      if letter != '.' { cells.push(xy(column, row)) }
     }
   }
 
-  cells.sorted()
+  in_order(cells)
 }
 
-pub fn standard_graph(formula: Str, scale: Str = "-10 -10 10 10") -> List<(Int, Int)> {
+pub fn standard_graph(formula: Str, scale: Str = "-10 -10 10 10") -> List<Cell> {
   marked_cells(201, 201, "scale {scale}\ngraph {formula}\n")
 }
 

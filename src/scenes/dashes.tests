@@ -1,6 +1,6 @@
 // The dashed style.
 import server/scenarios { wait, write_bytes_until }
-import /src/helpers { pieces }
+import /src/helpers { pieces, xy }
 import /src/main { with_server }
 import ./client { cells_of, expect_ok, marked_cells, open, plot, send, standard_graph }
 
@@ -15,7 +15,7 @@ test "a dashed line has four cells of ink and a gap of two, from its first point
       == "ok finished accepted=3 buffered=0 drawn=3 pen_changes=1 wet=0\n"
 
     expect marked_cells(5, 9, "style dashed\nscale 0 0 1 1\nline 0 0 1 1\n")
-      == [(0, 0), (1, 1), (1, 2), (2, 3), (3, 6), (4, 7), (4, 8)]
+      == [xy(0, 0), xy(1, 1), xy(1, 2), xy(2, 3), xy(3, 6), xy(4, 7), xy(4, 8)]
   })
 }
 
@@ -73,7 +73,7 @@ test "a flat curve's dashes are even, though its exponent is only whole once its
     solid = standard_graph("x^(2-x+x)/40")
     dashed = marked_cells(201, 201, "scale -10 -10 10 10\nstyle dashed\ngraph x^(2-x+x)/40\n")
     expect solid == standard_graph("x^2/40")
-    expect dashed == solid.filter(cell => cell.0 % 6 < 4)
+    expect dashed == solid.filter(cell => cell.x % 6 < 4)
   })
 }
 
@@ -113,7 +113,7 @@ test "each sheet starts solid, and only `style` changes that" {
     })
 
     expect reply.bytes().starts_with("error too_detailed ")
-    expect cells_of(plot("ann", ""), 500) == [(0, 0), (1, 0), (2, 0), (3, 0), (6, 0)]
+    expect cells_of(plot("ann", ""), 500) == [xy(0, 0), xy(1, 0), xy(2, 0), xy(3, 0), xy(6, 0)]
     expect marked_cells(7, 1, "line 0 0 6 0\n").size == 7
   })
 }

@@ -1,15 +1,16 @@
 // Solid graphs: everyday ones first, then those that are hard to trace, guesses, and refusals.
 import server/scenarios { write_bytes_until }
-import /src/helpers { pieces }
+import /src/geometry { Cell }
+import /src/helpers { pieces, xy }
 import /src/main { with_server }
 import ./client { cells_of, marked_cells, one_line_drawn, open, plot, send, standard_graph }
 
 with scenarios
 
-fn rows_of(cells: [(Int, Int)]) -> List<Int> { Set.of(cells.map(cell => cell.1)).keys().sorted() }
+fn rows_of(cells: [Cell]) -> List<Int> { Set.of(cells.map(cell => cell.y)).keys().sorted() }
 
 // The cells make one piece for each list, from left to right, and it has that list's cells.
-fn expect_pieces(cells: [(Int, Int)], landmarks: List<List<(Int, Int)>>) {
+fn expect_pieces(cells: [Cell], landmarks: List<List<Cell>>) {
   found = pieces(cells)
   expect found.size == landmarks.size
   for at, piece in found {
@@ -38,11 +39,11 @@ test "a formula is worked out as it is in school" {
       ("6÷2(1+2)−5", 4),
     ]
     for (formula, row) in rows {
-      expect marked_cells(5, 5, "graph {formula}\n") == List.filled_by(5, x => (x, row))
+      expect marked_cells(5, 5, "graph {formula}\n") == List.filled_by(5, x => xy(x, row))
     }
 
-    expect marked_cells(5, 5, "graph 1/2x\n") == [(0, 0), (1, 1), (2, 1), (3, 2), (4, 2)]
-    expect marked_cells(5, 5, "graph 1 from 1 to 3\n") == [(1, 1), (2, 1), (3, 1)]
+    expect marked_cells(5, 5, "graph 1/2x\n") == [xy(0, 0), xy(1, 1), xy(2, 1), xy(3, 2), xy(4, 2)]
+    expect marked_cells(5, 5, "graph 1 from 1 to 3\n") == [xy(1, 1), xy(2, 1), xy(3, 1)]
   })
 }
 
@@ -50,7 +51,7 @@ test "a graph that's halfway between two rows goes up, as a line does" {
   with_server(() => {
     shape = each("graph 0", "line -10 0 10 0")
     expect marked_cells(500, 500, "scale -10 -10 10 10\n{shape}\n")
-      == List.filled_by(500, x => (x, 250))
+      == List.filled_by(500, x => xy(x, 250))
   })
 }
 
@@ -58,7 +59,8 @@ test "a window only clips a graph" {
   with_server(() => {
     wave = "graph 30+25sin(x/3)\n"
     clipped = marked_cells(60, 60, "window 10 20 50 40\n{wave}")
-    expect clipped == marked_cells(60, 60, wave).filter(((x, y)) => 10 <= x <= 50 and 20 <= y <= 40)
+    expect clipped
+      == marked_cells(60, 60, wave).filter(cell => 10 <= cell.x <= 50 and 20 <= cell.y <= 40)
     expect pieces(clipped).size == 5
   })
 }
@@ -83,10 +85,12 @@ test "a graph goes right up to a hole, or to where its values end" {
     expect standard_graph("(x^2-1)/(x-1)") == standard_graph("x+1")
 
     semicircle = standard_graph("sqrt(25.3-x^2)")
-    expect pieces(semicircle).size == 1 and semicircle.has((50, 100)) and semicircle.has((150, 100))
+    expect pieces(semicircle).size == 1
+      and semicircle.has(xy(50, 100))
+      and semicircle.has(xy(150, 100))
 
     logarithm = standard_graph(each("ln(x)", "log(x)"))
-    expect pieces(logarithm).size == 1 and logarithm[0] == (100, 0)
+    expect pieces(logarithm).size == 1 and logarithm[0] == xy(100, 0)
   })
 }
 
@@ -104,26 +108,26 @@ test "a graph with huge values or none is accepted" {
 test "the usual example of a jump is drawn" {
   with_server(() => {
     jump = standard_graph("e^(1/x)/(1+e^(1/x))")
-    expect_pieces(jump, [[(0, 105), (99, 100)], [(101, 110), (200, 105)]])
-    expect jump.filter(cell => cell.0 != 100)
-      == standard_graph("1/(1+e^(-1/x))").filter(cell => cell.0 != 100)
+    expect_pieces(jump, [[xy(0, 105), xy(99, 100)], [xy(101, 110), xy(200, 105)]])
+    expect jump.filter(cell => cell.x != 100)
+      == standard_graph("1/(1+e^(-1/x))").filter(cell => cell.x != 100)
     expect rows_of(standard_graph("e^(1/x)/(1+e^(1/x)) from 0 to 0.01")) == [110]
 
     odd = standard_graph("(e^(1/x)-1)/(e^(1/x)+1)")
-    expect_pieces(odd, [[(0, 100), (99, 90)], [(101, 110), (200, 100)]])
+    expect_pieces(odd, [[xy(0, 100), xy(99, 90)], [xy(101, 110), xy(200, 100)]])
 
     left_half = standard_graph("e^(1/x)/(1+e^(1/x))+0sqrt(-x)")
-    expect left_half == jump.filter(((x, y)) => x <= 100 and y <= 105)
+    expect left_half == jump.filter(cell => cell.x <= 100 and cell.y <= 105)
   })
 }
 
 test "a growth curve is drawn, though it's zoomed far out" {
   with_server(() => {
     logistic = standard_graph("1000e^(0.5x)/(999+e^(0.5x))", "0 0 10000 1000")
-    expect_pieces(logistic, [List.filled_by(201, x => (x, if x == 0 { 0 } else { 200 }))])
+    expect_pieces(logistic, [List.filled_by(201, x => xy(x, if x == 0 { 0 } else { 200 }))])
 
     tanh = standard_graph("(e^x-e^-x)/(e^x+e^-x)", "-1000 -2 1000 2")
-    expect_pieces(tanh, [List.filled_by(201, x => (x, 100 + 50 * (x - 100).sign()))])
+    expect_pieces(tanh, [List.filled_by(201, x => xy(x, 100 + 50 * (x - 100).sign()))])
   })
 }
 
@@ -136,7 +140,7 @@ test "a textbook identity is drawn on the widest sheet" {
       ("1/cos(x)^2-tan(x)^2-1", 250),
     )
     expect marked_cells(500, 500, "scale -10 -10 10 10\ngraph {identity}\n")
-      == List.filled_by(500, x => (x, row))
+      == List.filled_by(500, x => xy(x, row))
   })
 }
 
@@ -152,7 +156,7 @@ test "fourth powers that cancel around six poles leave seven pieces" {
 test "a long formula is drawn on the widest sheet, if its range is small" {
   with_server(() => {
     sum = List.filled_by(50, n => "{n + 1}^-x").join("+")
-    expect marked_cells(500, 500, "graph {sum} from 2 to 3\n") == [(2, 2), (3, 1)]
+    expect marked_cells(500, 500, "graph {sum} from 2 to 3\n") == [xy(2, 2), xy(3, 1)]
     expect marked_cells(500, 500, "graph {sum} from 600 to 601\n") == []
   })
 }

@@ -1,5 +1,7 @@
 // Compares the server with a plain model, whatever two students do.
 import server/scenarios { close, wait, write_bytes }
+import /src/geometry { Cell }
+import /src/helpers { xy }
 import /src/main { with_server }
 import ./client { expect_ok, open, send, suffer }
 
@@ -44,14 +46,14 @@ data PlainSheet {
   bottom: Int = 0,
   strokes: Int = 0,
   got_finish: Bool = false,
-  cells: Map<(Int, Int), Ink> = Map(),
+  cells: Map<Cell, Ink> = Map(),
 }
 
 // Paints the cells from (x0, y0) to (x1, y1), and returns the command that does the same.
 fn PlainSheet.line(edit self, x0: Int, y0: Int, x1: Int, y1: Int) -> Text {
   for x in max(x0, @left)..=x1 {
     for y in max(y0, @bottom)..=y1 {
-      if not @is_dashed or (x - x0 + y - y0) % 6 < 4 { @cells[(x, y)] = @pen }
+      if not @is_dashed or (x - x0 + y - y0) % 6 < 4 { @cells[xy(x, y)] = @pen }
     }
   }
 
@@ -63,7 +65,7 @@ fn PlainSheet.expect_on_server(self) {
   var grid = ""
   for y in reverse 0..model_side {
     for x in 0..model_side {
-      grid.add(match @cells.get((x, y)) {
+      grid.add(match @cells.get(xy(x, y)) {
         none => "."
         some(:black) => "k"
         some(ink) => ink.name[..1]

@@ -1,6 +1,7 @@
 // Where lines, arcs and labels land, with a window and a scale.
 import decimal
 import server/scenarios
+import /src/helpers { xy }
 import /src/main { with_server }
 import ./client { marked_cells, open, plot, send }
 
@@ -54,31 +55,31 @@ test "a label is placed by the scale, and clipped like anything else" {
 test "a point that's halfway between two cells goes to the right, or up" {
   with_server(() => {
     scale = "scale -10 0 10 1\n"
-    expect marked_cells(101, 1, scale + "line 1.5 0 1.5 0\n") == [(58, 0)]
-    expect marked_cells(101, 1, scale + "line 15e-1 0 15e-1 0\n") == [(58, 0)]
-    expect marked_cells(46, 46, "scale 0 0 10 10\nline 7 7 7 7\n") == [(32, 32)]
-    expect marked_cells(60, 1, "window 5 0 50 0\nscale 10 0 0 1\nline 3 0 3 0\n") == [(37, 0)]
+    expect marked_cells(101, 1, scale + "line 1.5 0 1.5 0\n") == [xy(58, 0)]
+    expect marked_cells(101, 1, scale + "line 15e-1 0 15e-1 0\n") == [xy(58, 0)]
+    expect marked_cells(46, 46, "scale 0 0 10 10\nline 7 7 7 7\n") == [xy(32, 32)]
+    expect marked_cells(60, 1, "window 5 0 50 0\nscale 10 0 0 1\nline 3 0 3 0\n") == [xy(37, 0)]
   })
 }
 
 test "a label and an arc of radius 0 are placed as a dot is" {
   with_server(() => {
-    expect marked_cells(101, 1, "scale -10 0 10 1\nlabel 1.5 0 1 .\n") == [(60, 0)]
-    expect marked_cells(101, 1, "scale -10 0 10 1\narc 1.5 0 0 0 360\n") == [(58, 0)]
+    expect marked_cells(101, 1, "scale -10 0 10 1\nlabel 1.5 0 1 .\n") == [xy(60, 0)]
+    expect marked_cells(101, 1, "scale -10 0 10 1\narc 1.5 0 0 0 360\n") == [xy(58, 0)]
   })
 }
 
 test "a point that's just short of a half goes to the left" {
   with_server(() => {
     expect marked_cells(101, 1, "scale -10 0 10 1\nline 1.49999999999999 0 1.49999999999999 0\n")
-      == [(57, 0)]
+      == [xy(57, 0)]
   })
 }
 
 test "a half rounds into the window on the left, and out of it on the right" {
   with_server(() => {
     expect marked_cells(101, 1, "scale -10 0 10 1\nline -10.1 0 -10.1 0\nline 10.1 0 10.1 0\n")
-      == [(0, 0)]
+      == [xy(0, 0)]
   })
 }
 
@@ -87,6 +88,6 @@ test "y = x + 1, from a table in steps of 0.1, is a clean diagonal" {
     points = List.filled_by(201, i => "{decimal.text(i - 100, 1)} {decimal.text(i - 90, 1)}")
     lines = List.filled_by(200, i => "line {points[i]} {points[i + 1]}\n").join("")
     expect marked_cells(101, 101, "scale -10 -10 10 10\n{lines}")
-      == List.filled_by(96, i => (i, i + 5))
+      == List.filled_by(96, i => xy(i, i + 5))
   })
 }
