@@ -1,4 +1,4 @@
-import ./helpers { picture, window_of }
+import ./helpers { is_within_a_cell, picture, window_of }
 
 fn ellipse(x: F64, y: F64, radius_x: F64, radius_y: F64) -> Ellipse {
   Ellipse { center: Point { x, y }, radius: Point { x: radius_x, y: radius_y } }
@@ -70,10 +70,6 @@ fn points_along(shape: Ellipse, start: F64, sweep: F64) -> List<Point> {
   })
 }
 
-fn is_within_a_cell(cell: Cell, point: Point) -> Bool {
-  (F64(cell.x) - point.x).abs() <= 1.001 and (F64(cell.y) - point.y).abs() <= 1.001
-}
-
 test "an arc's cells follow the true curve, and the paper's edge doesn't move them" (
   x: Quarters,
   y: Quarters,
@@ -86,8 +82,8 @@ test "an arc's cells follow the true curve, and the paper's edge doesn't move th
   whole =
     cells_of(shape, F64(start), F64(sweep), Window { left: -99, bottom: -99, right: 99, top: 99 })
   points = points_along(shape, F64(start), F64(sweep))
-  expect whole.all(cell => points.any(point => is_within_a_cell(cell, point)))
-  expect points.all(point => whole.any(cell => is_within_a_cell(cell, point)))
+  expect whole.all(cell => points.any(point => is_within_a_cell(cell, point.x, point.y)))
+  expect points.all(point => whole.any(cell => is_within_a_cell(cell, point.x, point.y)))
 
   paper = window_of(20, 15)
   expect cells_of(shape, F64(start), F64(sweep), paper) == whole.filter(cell => paper.has(cell))

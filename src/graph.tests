@@ -1,28 +1,31 @@
-// These check the ticket's rules for ink against points that are worked out in plain floats.
+// These check README.md's rules for a graph's ink, and its limits.
 import random
-import ./command
 import ./curve { Span }
 import ./dash { Style }
 import ./formula { Formula }
-import ./helpers { cells_around, exact, pieces, plain_value, point, random_formula, window_of, xy }
+import ./helpers {
+  SquareSheet, cells_around, drawn, exact, pieces, plain_value, point, random_formula, window_of,
+  xy,
+}
 import ./number { Number }
 import ./view { Scale, View }
 
-// A sheet of `side` cells each way, whose scale has (x0, y0) at the bottom left.
-data Sheet { side: Int, x0: F64, y0: F64, x1: F64, y1: F64 }
+const standard: SquareSheet = SquareSheet { side: 201, x0: -10.0, y0: -10.0, x1: 10.0, y1: 10.0 }
 
-const standard: Sheet = Sheet { side: 201, x0: -10.0, y0: -10.0, x1: 10.0, y1: 10.0 }
+const sheets: List<SquareSheet> = [
+  SquareSheet { side: 41, x0: -10.0, y0: -10.0, x1: 10.0, y1: 10.0 },
+  SquareSheet { side: 30, x0: -4.0, y0: -4.0, x1: 4.0, y1: 4.0 },
+  SquareSheet { side: 21, x0: 2.5, y0: 5.0, x1: -2.5, y1: -5.0 },
+  SquareSheet { side: 25, x0: -1.37, y0: -0.9, x1: 5.11, y1: 2.3 },
+]
 
-fn View.graph(self, text: Str, style: Style = :solid) -> Set<Cell> {
-  some(:draw(shape)) = command.parse("graph {text}") else panic("that isn't a graph: {text}")
-  copy @stroke(:black, shape, style).cells
+fn column_of(cells: Set<Cell>, x: Int) -> List<Int> {
+  cells.keys().filter(cell => cell.x == x).map(cell => Int(cell.y)).sorted()
 }
 
-fn Sheet.graph(self, text: Str, style: Style = :solid) -> Set<Cell> {
-  var view = View.new(window_of(@side, @side))
-  view.scale = Scale.between(point(@x0, @y0), point(@x1, @y1))
-  view.graph(text, style)
-}
+fn rows(low: Int, high: Int) -> List<Int> { List.filled_by(high - low + 1, n => low + n) }
+
+// A plain model, which finds points of the curve in floats
 
 // A point of the true curve, in columns and rows. Its row is NaN if there's no value.
 data Spot { column: F64, row: F64, signs: Int }
@@ -48,16 +51,16 @@ fn signs_at(formula: Formula, x: F64) -> Int {
   inner *% 3 +% if value.is_nan() { 0 } else if value > 0.0 { 1 } else { 2 }
 }
 
-data Model { sheet: Sheet, formula: Formula, from: F64, to: F64 }
+data Model { sheet: SquareSheet, formula: Formula, from: F64, to: F64 }
 
 fn Model.at(self, column: F64, nudge: F64 = 0.0) -> Spot {
-  Sheet { side, x0, x1, .. } = @sheet
+  SquareSheet { side, x0, x1, .. } = @sheet
   steps = F64(side - 1)
   @at_x((x0 * (steps - column) + x1 * column) / steps, column, nudge)
 }
 
 fn Model.at_x(self, x: F64, column: F64, nudge: F64 = 0.0) -> Spot {
-  Sheet { side, y0, y1, .. } = @sheet
+  SquareSheet { side, y0, y1, .. } = @sheet
   steps = F64(side - 1)
   y = if @from <= x <= @to { plain_value(@formula, x, nudge) } else { F64.nan() }
   Spot { column, row: (y - y0) / (y1 - y0) * steps, signs: signs_at(@formula, x) }
@@ -180,18 +183,13 @@ fn Model.expect_column(self, x: Int, spots: [Spot], cells: Set<Cell>, text: Str)
     == (text, x, expected)
 }
 
-fn Sheet.expect_graph(self, text: Str, from: F64 = -1e9, to: F64 = 1e9) {
+fn SquareSheet.expect_graph(self, text: Str, from: F64 = -1e9, to: F64 = 1e9) {
   model = Model { sheet: self, formula: formula.parse(text, 1), from, to }
   graph = "{text} from {from} to {to}"
   model.expect_rules(@graph(graph), "{graph}, on {self},")
 }
 
-const sheets: [Sheet; 4] = [
-  Sheet { side: 41, x0: -10.0, y0: -10.0, x1: 10.0, y1: 10.0 },
-  Sheet { side: 30, x0: -4.0, y0: -4.0, x1: 4.0, y1: 4.0 },
-  Sheet { side: 21, x0: 2.5, y0: 5.0, x1: -2.5, y1: -5.0 },
-  Sheet { side: 25, x0: -1.37, y0: -0.9, x1: 5.11, y1: 2.3 },
-]
+// The rules for ink
 
 test "everyday formulas are drawn by the rules" {
   text = each(
@@ -229,7 +227,7 @@ test "everyday formulas are drawn by the rules" {
     "sin(x)^2+cos(x)^2",
     "x^x",
   )
-  each(sheets[0], sheets[1], sheets[2], sheets[3]).expect_graph(text)
+  each(sheets).expect_graph(text)
 }
 
 test "any formula is drawn by the rules, or refused" (seed: u64) {
@@ -264,14 +262,8 @@ test "inside any window, a graph is just what it is without one" (seed: u64, ins
   view.set_window(window)
   view.scale =
     Scale.between(point(F64(left - 10), F64(bottom - 10)), point(F64(10 - right), F64(10 - top)))
-  expect view.graph(text, style) == whole.filter(cell => window.has(cell))
+  expect drawn(view, "graph {text}", style) == whole.filter(cell => window.has(cell))
 }
-
-fn column_of(cells: Set<Cell>, x: Int) -> List<Int> {
-  cells.keys().filter(cell => cell.x == x).map(cell => Int(cell.y)).sorted()
-}
-
-fn rows(low: Int, high: Int) -> List<Int> { List.filled_by(high - low + 1, n => low + n) }
 
 test "detail that's far narrower than a column is drawn" {
   expect column_of(standard.graph("5e^(-(10^6(x-0.03))^2)"), 100) == rows(100, 150)
@@ -300,21 +292,10 @@ test "a graph keeps to its range" {
   expect column_of(standard.graph("100x from -0.031 to 0.012"), 100) == rows(69, 112)
 }
 
-test "parts that cancel or overflow a float leave the plain graph" {
-  (text, plain) = each(
-    ("x(x^3-3x^2+3x-1)/(x-1)^3", "x"),
-    ("(1-cos(x))/x^2", "2(sin(x/2)/x)^2"),
-    ("1/x-1/x+0.05", "0.05"),
-    ("tan(x)cos(x)", "sin(x)"),
-    ("ln(e^(1000x))/1000", "x"),
-    ("(x+10^20)-10^20", "x"),
-    ("sqrt(x^2-x^2)", "0"),
-  )
-  expect standard.graph(text) == standard.graph(plain)
-}
+// Parts that cancel
 
 // Two graphs of one curve needn't have the same cells where it's steep, but neither can stray.
-fn Sheet.expect_same_curve(self, text: Str, plain: Str) {
+fn SquareSheet.expect_same_curve(self, text: Str, plain: Str) {
   cells = @graph(text) catch _ { panic("{text} is refused, on {self}") }
   expected = @graph(plain)
   for (these, those) in [(cells, expected), (expected, cells)] {
@@ -326,6 +307,19 @@ fn Sheet.expect_same_curve(self, text: Str, plain: Str) {
   }
 
   expect (text, pieces(cells.keys()).size) == (text, pieces(expected.keys()).size)
+}
+
+test "parts that cancel or overflow a float leave the plain graph" {
+  (text, plain) = each(
+    ("x(x^3-3x^2+3x-1)/(x-1)^3", "x"),
+    ("(1-cos(x))/x^2", "2(sin(x/2)/x)^2"),
+    ("1/x-1/x+0.05", "0.05"),
+    ("tan(x)cos(x)", "sin(x)"),
+    ("ln(e^(1000x))/1000", "x"),
+    ("(x+10^20)-10^20", "x"),
+    ("sqrt(x^2-x^2)", "0"),
+  )
+  expect standard.graph(text) == standard.graph(plain)
 }
 
 fn pick(edit rng: random.Rng, choices: [Str]) -> Text { choices[rng.below(choices.size)] }
@@ -359,7 +353,7 @@ test "an identity's sides are the same curve, however their ratios are spelled" 
       .replace("B", bottom)
       .replace("X", angle)
   )
-  Sheet { ..standard, side: 101 + rng.below(400) }.expect_same_curve(sides[0], sides[1])
+  SquareSheet { ..standard, side: 101 + rng.below(400) }.expect_same_curve(sides[0], sides[1])
 }
 
 test "a ratio of exponentials is the same curve as its spelling with just one" (seed: u64) {
@@ -384,11 +378,13 @@ test "a ratio of exponentials is the same curve as its spelling with just one" (
     .replace("U", u)
     .replace("V", v)
   plain = form.replace("F", "({a}/{c}+({b}-{a * d}/{c})/({c}*{ratio}+{d}))")
-  Sheet { ..standard, side: 101 + rng.below(101) }.expect_same_curve(
+  SquareSheet { ..standard, side: 101 + rng.below(101) }.expect_same_curve(
     text.replace("G", exponent),
     plain.replace("G", exponent),
   )
 }
+
+// Refusals
 
 test "a graph that can't be made out is refused, and not guessed at" {
   text = each(
@@ -405,10 +401,10 @@ test "a graph that can't be made out is refused, and not guessed at" {
 test "a graph may have 10,000 cells after clipping, and no more" {
   var view = View.new(window_of(500, 500))
   view.set_window(window_of(100, 100))
-  expect view.graph("999sin(20x)").size == 10_000
+  expect drawn(view, "graph 999sin(20x)").size == 10_000
 
   view.set_window(window_of(137, 73))
-  expect view.graph("999sin(20x)") fails :too_detailed
+  expect drawn(view, "graph 999sin(20x)") fails :too_detailed
 }
 
 test "tan(x) on the widest sheet takes under a tenth of the work that's allowed" {

@@ -1,16 +1,26 @@
 // Helpers that several modules' tests share.
 import math
 import random
+import ./command
+import ./dash { Style }
 import ./formula { Formula, Function }
 import ./geometry { Cell, Window }
 import ./interval { Interval }
 import ./number { Number }
-import ./view { Point }
+import ./view { Point, Scale, Shape, View }
+
+// Numbers
 
 pub fn exact(word: Str) -> Number { Number.read(word) else panic("that isn't a number: {word}") }
 
 // The point whose coordinates are the decimals that these print as.
 pub fn point(x: F64, y: F64) -> Point { Point { x: exact("{x}"), y: exact("{y}") } }
+
+pub fn meet(a: Interval, b: Interval) -> Bool {
+  not (a.high.is_less(b.low) or b.high.is_less(a.low))
+}
+
+// Cells
 
 pub fn xy(x: Int, y: Int) -> Cell { Cell { x, y } }
 
@@ -22,8 +32,9 @@ pub fn cells_around(cell: Cell) -> List<Cell> {
   List.filled_by(9, i => xy(cell.x - 1 + i % 3, cell.y - 1 + i / 3))
 }
 
-pub fn meet(a: Interval, b: Interval) -> Bool {
-  not (a.high.is_less(b.low) or b.high.is_less(a.low))
+// Whether the cell is within one of the point along each axis, give or take a float's error.
+pub fn is_within_a_cell(cell: Cell, x: F64, y: F64) -> Bool {
+  (F64(cell.x) - x).abs() <= 1.001 and (F64(cell.y) - y).abs() <= 1.001
 }
 
 // Draws the window's cells as rows of text, from the top down.
@@ -61,10 +72,37 @@ pub fn pieces(cells: [Cell]) -> List<List<Cell>> {
   found
 }
 
+// Sheets and shapes
+
 // A window from (0, 0), with this many columns and rows.
 pub fn window_of(width: Int, height: Int) -> Window {
   Window { left: 0, bottom: 0, right: width - 1, top: height - 1 }
 }
+
+pub fn shape_of(line: Str) -> Shape {
+  some(:draw(shape)) = command.parse(line) else panic("that isn't a shape: {line}")
+  shape
+}
+
+// Returns the cells of the stroke that this line of the protocol makes.
+pub fn drawn(view: View, line: Str, style: Style = :solid) -> Set<Cell> {
+  copy view.stroke(:black, shape_of(line), style).cells
+}
+
+// A sheet of `side` cells each way, with the scale `x0 y0 x1 y1`.
+pub data SquareSheet { side: Int, x0: F64, y0: F64, x1: F64, y1: F64 }
+
+pub fn SquareSheet.view(self) -> View {
+  var view = View.new(window_of(@side, @side))
+  view.scale = Scale.between(point(@x0, @y0), point(@x1, @y1))
+  view
+}
+
+pub fn SquareSheet.graph(self, text: Str, style: Style = :solid) -> Set<Cell> {
+  drawn(@view(), "graph {text}", style)
+}
+
+// Formulas
 
 // Works out a formula in floats, straight from its definition. NaN stands for no value, and also
 // for one that's too large, or that needs a huge exponent to be whole. A nudge adds that relative

@@ -1,5 +1,5 @@
 import ./command
-import ./helpers { exact, picture, point, window_of }
+import ./helpers { exact, is_within_a_cell, picture, point, shape_of, window_of }
 
 // A view of 7 by 5 cells, whose window leaves a margin of one cell.
 fn scaled(bottom_left: Point, top_right: Point) -> View {
@@ -12,6 +12,8 @@ fn scaled(bottom_left: Point, top_right: Point) -> View {
 fn View.picture_of(self, shape: Shape) -> List<Text> {
   picture(@stroke(:black, shape).cells, @paper_bounds)
 }
+
+fn View.outline_of(self, line: Str) -> List<Segment> { @outline(shape_of(line)) }
 
 test "the scale's corners are the window's, and the rest is clipped" {
   view = scaled(point(-10.0, -1.0), point(10.0, 1.0))
@@ -146,11 +148,6 @@ fn Mark.placement(self) -> Placement {
   }
 }
 
-fn View.outline_of(self, line: Str) -> List<Segment> {
-  some(:draw(shape)) = command.parse(line) else panic("that isn't a shape: {line}")
-  @outline(shape)
-}
-
 // Every shape that's placed by a point has to put "X Y" in this cell.
 fn View.expect_at(self, written: Str, cell: Cell) {
   dot = [Segment { from: cell, to: cell }]
@@ -269,15 +266,11 @@ test "an arc's cells follow the true curve, in any window and at any scale" (
 
   outline = view.outline_of("arc {center[0]} {center[1]} {radius} {start} {sweep}")
   cells = geometry.clip(outline, view.window)
-  expect cells.all(cell => points.any(spot => is_within_a_cell(cell, spot)))
+  expect cells.all(cell => points.any(((x, y)) => is_within_a_cell(cell, x, y)))
   for (x, y) in points {
     if F64(left + 1) <= x <= F64(left + width - 1)
         and F64(bottom + 1) <= y <= F64(bottom + height - 1) {
-      expect cells.any(cell => is_within_a_cell(cell, (x, y)))
+      expect cells.any(cell => is_within_a_cell(cell, x, y))
     }
   }
-}
-
-fn is_within_a_cell(cell: Cell, spot: (F64, F64)) -> Bool {
-  (F64(cell.x) - spot.0).abs() <= 1.001 and (F64(cell.y) - spot.1).abs() <= 1.001
 }
