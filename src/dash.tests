@@ -1,7 +1,9 @@
 import random
 import ./formula
 import ./geometry { Window }
-import ./helpers { SquareSheet, drawn, in_order, pieces, plain_value, random_formula, window_of }
+import ./helpers {
+  SquareSheet, drawn, in_order, pick, pieces, plain_value, random_formula, window_of,
+}
 import ./view { View }
 
 // Lines
@@ -96,7 +98,7 @@ fn uneven_places(path: [(F64, F64)]) -> List<(F64, F64)> {
 test "an arc's dashes are even, however it's stretched or mirrored" (seed: u64) {
   var rng = random.new(seed)
   stretches = [1.0, -1.0, 0.5, 0.25, -0.2, 2.0]
-  (wide, high) = (stretches[rng.below(6)], stretches[rng.below(6)])
+  (wide, high) = (pick(edit rng, stretches), pick(edit rng, stretches))
   view = sheet_of(0.0, 0.0, F64(last) / wide, F64(last) / high).view()
 
   (x, y) = (F64(rng.below(4 * last)) / 4.0, F64(rng.below(4 * last)) / 4.0)
@@ -181,13 +183,14 @@ test "an everyday graph's dashes are even" {
 test "a part that cancels leaves a graph's gaps where they were" (seed: u64) {
   set_time_limit(120s)
   var rng = random.new(seed)
-  part = ["x", "3x", "x^2", "(x+1)^3"][rng.below(4)]
-  zero = ["({part}-{part})", "(1-{part}+{part}-1)"][rng.below(2)]
+  part = pick(edit rng, ["x", "3x", "x^2", "(x+1)^3"])
+  zero = pick(edit rng, ["({part}-{part})", "(1-{part}+{part}-1)"])
   terms = [zero, "sqrt{zero}", "cbrt{zero}", "abs{zero}", "abs{zero}^0.7", "(-1)^{zero}-1"]
-  line = "graph " + ["x^(2#)/40", "x^(3#)", "(x-9)^(-1#)", "0.3x#", "3x#", "2sin(x#)"][rng.below(6)]
-  (plain, padded) = (line.replace("#", ""), line.replace("#", "+" + terms[rng.below(6)]))
+  line =
+    "graph " + pick(edit rng, ["x^(2#)/40", "x^(3#)", "(x-9)^(-1#)", "0.3x#", "3x#", "2sin(x#)"])
+  (plain, padded) = (line.replace("#", ""), line.replace("#", "+" + pick(edit rng, terms)))
 
-  view = sheets[rng.below(4)].view()
+  view = pick(edit rng, sheets).view()
   solid = drawn(view, padded) catch why {
     expect why is :too_detailed
     return

@@ -4,8 +4,8 @@ import ./curve { Span }
 import ./dash { Style }
 import ./formula { Formula }
 import ./helpers {
-  SquareSheet, cells_around, drawn, exact, pieces, plain_value, point, random_formula, window_of,
-  xy,
+  SquareSheet, cells_around, drawn, exact, pick, pieces, plain_value, point, random_formula,
+  window_of, xy,
 }
 import ./number { Number }
 import ./view { Scale, View }
@@ -241,7 +241,7 @@ test "any formula is drawn by the rules, or refused" (seed: u64) {
     (from, from + F64(1 + rng.below(400)) / 100.0)
   }
 
-  sheets[rng.below(4)].expect_graph(text, low, high) catch why {
+  pick(edit rng, sheets).expect_graph(text, low, high) catch why {
     expect why is BeyondModel(_) | Refusal(:too_detailed)
   }
 }
@@ -322,8 +322,6 @@ test "parts that cancel or overflow a float leave the plain graph" {
   expect standard.graph(text) == standard.graph(plain)
 }
 
-fn pick(edit rng: random.Rng, choices: [Str]) -> Text { choices[rng.below(choices.size)] }
-
 test "an identity's sides are the same curve, however their ratios are spelled" (seed: u64) {
   set_time_limit(240s)
   var rng = random.new(seed)
@@ -331,11 +329,11 @@ test "an identity's sides are the same curve, however their ratios are spelled" 
   // S is the square of a secant and T that of a tangent, or else they're the cosecant's and the
   // cotangent's. A is the ratio's top, and B is its bottom.
   secant = pick(edit rng, ["1/B^2", "(1/B)^2", "B^-2", "1/B/B", "1/(B*B)"])
-  (top, bottom, tangents) = [
+  (top, bottom, tangents) = pick(edit rng, [
     ("sin(X)", "cos(X)", ["tan(X)^2", "tan(X)A/B", "A^2/B^2", "(A/B)^2"]),
     ("cos(X)", "sin(X)", ["1/tan(X)^2", "tan(X)^-2", "A^2/B^2", "(1/tan(X))^2"]),
-  ][rng.below(2)]
-  (left, right) = [
+  ])
+  (left, right) = pick(edit rng, [
     ("S-T", "1"),
     ("S-1-T", "0"),
     ("x/2+T-S", "x/2-1"),
@@ -343,7 +341,7 @@ test "an identity's sides are the same curve, however their ratios are spelled" 
     ("S^2-T^2", "S+T"),
     ("(S-T)/B", "1/B"),
     ("sqrt(4S-4T)", "2"),
-  ][rng.below(7)]
+  ])
   (tangent, angle) = (pick(edit rng, tangents), pick(edit rng, ["x", "x/2", "x-0.3", "1.5x"]))
   sides = [left, right].map(
     side => side
@@ -360,12 +358,12 @@ test "a ratio of exponentials is the same curve as its spelling with just one" (
   set_time_limit(240s)
   var rng = random.new(seed)
   exponent = pick(edit rng, ["1/x", "-2/(x-2.03)", "1/x^2", "tan(x/3)", "500x", "9^6(1.31-x)"])
-  (u, v, ratio) = [
+  (u, v, ratio) = pick(edit rng, [
     ("e^(G)", "1", "e^(G)"),
     ("0.5^(G)", "1", "0.5^(G)"),
     ("e^(G)", "e^-(G)", "e^(2(G))"),
     ("2^(G)", "9^(G)", "(2/9)^(G)"),
-  ][rng.below(4)]
+  ])
 
   // Each form is of a fraction that goes from b/d to a/c as u/v grows.
   (a, b, c, d) = (2 + rng.below(5), -rng.below(5), 1 + rng.below(2), 1 + rng.below(3))

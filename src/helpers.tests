@@ -9,6 +9,8 @@ import ./interval { Interval }
 import ./number { Number }
 import ./view { Point, Scale, Shape, View }
 
+pub fn pick<T: Copy>(edit rng: random.Rng, choices: [T]) -> T { choices[rng.below(choices.size)] }
+
 // Numbers
 
 pub fn exact(word: Str) -> Number { Number.read(word) else panic("that isn't a number: {word}") }
@@ -156,13 +158,12 @@ pub fn plain_value(formula: Formula, x: F64, nudge: F64 = 0.0) -> F64 {
 // Returns the text of a formula, with at most this many levels of operations.
 pub fn random_formula(edit rng: random.Rng, depth: Int) -> Text {
   if depth == 0 or rng.below(8) == 0 {
-    return ["x", "x", "x", "x", "2", "3", "0.7", "1.31"][rng.below(8)]
+    return pick(edit rng, ["x", "x", "x", "x", "2", "3", "0.7", "1.31"])
   }
 
   inner = random_formula(edit rng, depth - 1)
-  if rng.below(5) < 2 {
-    return "{Function.all[rng.below(Function.all.size)].name}({inner})"
-  }
+  if rng.below(5) < 2 { return "{pick(edit rng, Function.all).name}({inner})" }
 
-  "({inner}{["+", "-", "*", "/", "^", "*-", "^-"][rng.below(7)]}{random_formula(edit rng, depth - 1)})"
+  operator = pick(edit rng, ["+", "-", "*", "/", "^", "*-", "^-"])
+  "({inner}{operator}{random_formula(edit rng, depth - 1)})"
 }

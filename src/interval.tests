@@ -1,5 +1,5 @@
 import random
-import ./helpers { exact, meet }
+import ./helpers { exact, meet, pick }
 
 fn Interval.encloses(self, inner: Interval) -> Bool {
   not (inner.low.is_less(@low) or @high.is_less(inner.high))
@@ -41,7 +41,7 @@ test "each function contains its true value, and is within 1e-20 of it" {
 
 test "the functions agree with each other to 30 digits, and with floats" (seed: u64) {
   var rng = random.new(seed)
-  float = (rng.float() - 0.5) * [1e-9, 2.0, 100.0][rng.below(3)]
+  float = (rng.float() - 0.5) * pick(edit rng, [1e-9, 2.0, 100.0])
   x = at(float)
   (sin, cos) = x.sin_cos()
   differences = [
@@ -60,17 +60,17 @@ test "the functions agree with each other to 30 digits, and with floats" (seed: 
 }
 
 // Returns an interval, and a number in it.
-fn pick(edit rng: random.Rng) -> (Interval, Interval) {
-  size = [0.01, 1.0, 3.0, 50.0][rng.below(4)]
-  offset = [0.0, 0.0, 2.0, -7.0][rng.below(4)]
+fn random_interval(edit rng: random.Rng) -> (Interval, Interval) {
+  size = pick(edit rng, [0.01, 1.0, 3.0, 50.0])
+  offset = pick(edit rng, [0.0, 0.0, 2.0, -7.0])
   points = List.filled_by(3, _ => offset + size * F64(rng.below(21) - 10) / 10.0).sorted_by(x => x)
   (at(points[0]).hull(at(points[2])), at(points[1]))
 }
 
 test "a result holds for every number in the arguments" (seed: u64) {
   var rng = random.new(seed)
-  (xs, x) = pick(edit rng)
-  (ys, y) = pick(edit rng)
+  (xs, x) = random_interval(edit rng)
+  (ys, y) = random_interval(edit rng)
   expect xs.minus(ys).encloses(x.minus(y)) and xs.times(ys).encloses(x.times(y))
   expect xs.abs().encloses(x.abs())
   if x.is_zero() { return }

@@ -1,6 +1,6 @@
 import random
 import ./bounds { Extent }
-import ./helpers { exact, meet, plain_value, random_formula }
+import ./helpers { exact, meet, pick, plain_value, random_formula }
 import ./real { Real }
 
 fn bounds_of(text: Str, low: F64, high: F64, terms: Size = 2) -> Bounds? {
@@ -97,7 +97,7 @@ test "any formula's values and slopes are within its bounds" (seed: u64) {
   var rng = random.new(seed)
   text = random_formula(edit rng, 3)
   low = F64(rng.below(33) - 16) / 4.0
-  width = [0.001, 0.25, 1.0, 4.0][rng.below(4)]
+  width = pick(edit rng, [0.001, 0.25, 1.0, 4.0])
   found = bounds_of(text, low, low + width, 1 + rng.below(series.max_terms))
 
   parsed = formula.parse(text, 1)
@@ -127,15 +127,15 @@ fn is_within(value: F64, range: Interval, error: F64) -> Bool {
 
 // Returns a formula that uses a few parts many times, so that they often cancel.
 fn repetitive_formula(edit rng: random.Rng, parts: [Str], depth: Int) -> Text {
-  if depth == 0 { return parts[rng.below(parts.size)] }
+  if depth == 0 { return pick(edit rng, parts) }
 
   inner = repetitive_formula(edit rng, parts, depth - 1)
   match rng.below(10) {
     0 => "({inner})^{rng.below(6) - 2}"
-    1 => "{["sqrt", "abs", "ln"][rng.below(3)]}({inner})"
-    n => {
+    1 => "{pick(edit rng, ["sqrt", "abs", "ln"])}({inner})"
+    else => {
       other = repetitive_formula(edit rng, parts, rng.below(depth))
-      "({inner}{["+", "+", "-", "-", "*", "*-", "/", "/"][n - 2]}{other})"
+      "({inner}{pick(edit rng, ["+", "+", "-", "-", "*", "*-", "/", "/"])}{other})"
     }
   }
 }
@@ -145,11 +145,11 @@ test "respelling a formula changes neither its values and slopes, nor where it h
 ) {
   var rng = random.new(seed)
   kinds = ["x", "(1/x)", "(x-1)", "tan(x)", "cos(x)", "(x-abs(x))", "e^(1/x)", "2^-x", "0^x", "x^x"]
-  (first, second) = (kinds[rng.below(kinds.size)], kinds[rng.below(kinds.size)])
+  (first, second) = (pick(edit rng, kinds), pick(edit rng, kinds))
   text = repetitive_formula(edit rng, [first, first, second, "3"], 4)
   plain = Program.new(formula.parse(text, 1))
 
-  (low, width) = (F64(rng.below(17) - 8) / 4.0, [1.0 / 1024.0, 0.25, 2.0][rng.below(3)])
+  (low, width) = (F64(rng.below(17) - 8) / 4.0, pick(edit rng, [1.0 / 1024.0, 0.25, 2.0]))
   range = Interval { low: Real.from_float(low), high: Real.from_float(low + width) }
   found = plain.respelled().bounds(range, 2 + rng.below(8))
   for eighth in 0..=8 {

@@ -1,5 +1,5 @@
 import random
-import ./helpers { exact }
+import ./helpers { exact, pick }
 
 // The exponents are close enough for sums to overlap, and far enough for them not to.
 data Sample { high: Int, low: u64, exponent: Int } where -200 <= exponent <= 0
@@ -46,7 +46,7 @@ test "so does arithmetic on full mantissas, and on those next to a power of two"
   half = i128(1) << 119
   filled = half + (i128(rng.below(1 << 59)) << 60) + rng.below(1 << 60)
   mantissas = [half, half + 1, 2 * half - 1, filled, -filled]
-  shift = [0, 1, 2, 5, 119, 121, 130][rng.below(7)]
+  shift = pick(edit rng, [0, 1, 2, 5, 119, 121, 130])
   for a in mantissas {
     for b in mantissas {
       expect_exact_arithmetic(rounded(a, -100, :up), rounded(b, -100 - shift, :up))
