@@ -176,9 +176,9 @@ def hang_ups():
 
 
 def most_sheets():
-    """The tests above have used 137 of this address's 1000 sheets."""
+    """This has an address to itself, so that it gets all 1000 of that address's sheets."""
     commands = ["open 500 500"] + ["line 0 0 499 499"] * 16
-    replies = [talk(commands)[0].split()[:2] for _ in range(864)]
+    replies = [talk(commands, "127.0.0.6")[0].split()[:2] for _ in range(1001)]
     assert all(reply[0] == "ok" for reply in replies[:-1])
     assert replies[-1] == ["error", "too_many_sheets"]
     assert talk(["open 1 1"], source="127.0.0.2")[0].startswith("ok "), "another address has room"
