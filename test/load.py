@@ -53,6 +53,14 @@ def student(seed):
     assert plot(commands, 200) == ["".join(row) for row in expected], f"seed {seed}"
 
 
+def bad_starts():
+    """The exit code is 2 for a bad option, and 1 for a port that's in use, as this one is."""
+    listen = ["--listen", f"127.0.0.1:{PORT}"]
+    for options, code in [([*listen, "--speed", "0"], 2), ([*listen, "--speed", "1001"], 2), ([], 2), (listen, 1)]:
+        ended = subprocess.run([os.environ["PROGRAM"], *options], capture_output=True, timeout=60)
+        assert ended.returncode == code, ended
+
+
 def example():
     path = os.path.join(os.path.dirname(__file__), "..", "examples", "graph.txt")
     with open(path, encoding="utf-8") as file:
@@ -122,6 +130,18 @@ def hardest_formulas():
     assert graph("(" * 1018).startswith("error bad_formula at 1025 ")
 
 
+def limit_on_work():
+    """Dozens of poles that cancel are just over it, and so are very many waves."""
+    identity = "graph 1/sin(x)^2-1/tan(x)^2"
+    replies = talk(["open 500 500", "scale -100 -10 100 10", identity, "scale -75 -10 75 10", identity,
+                    "finish", "status", "fetch"])
+    assert replies[2].startswith("error too_detailed ") and replies[3:6] == ["ok"] * 3, replies[:6]
+    assert replies[6].startswith("ok finished accepted=1 "), replies[6]
+    assert replies[-500:][::-1] == [("k" if y == 274 else ".") * 500 for y in range(500)]
+
+    assert graph("sin(500x)^2/(x-11)+cos(500x)^2/(x-12)").startswith("error too_detailed ")
+
+
 def largest_dashed_strokes():
     """The graphs of 10,000 cells are steep, so each of their rows is all ink or all gap."""
     commands = ["style dashed"]
@@ -188,8 +208,9 @@ command = [os.environ["PROGRAM"], "--listen", f"127.0.0.1:{PORT}", "--speed", "1
 server = subprocess.Popen(command, stdout=subprocess.PIPE)
 try:
     assert server.stdout.readline().startswith(b"listening on")
-    for check in [example, whole_class, largest_strokes, longest_numbers, largest_graphs, hardest_formulas,
-                  largest_dashed_strokes, slow_graphs_hold_up_nobody, long_session, hang_ups, most_sheets]:
+    for check in [bad_starts, example, whole_class, largest_strokes, longest_numbers, largest_graphs,
+                  hardest_formulas, limit_on_work, largest_dashed_strokes, slow_graphs_hold_up_nobody,
+                  long_session, hang_ups, most_sheets]:
         began = time.monotonic()
         check()
         print(f"{check.__name__}: {time.monotonic() - began:.1f} s")

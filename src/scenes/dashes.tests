@@ -19,6 +19,14 @@ test "a dashed line has four cells of ink and a gap of two, from its first point
   })
 }
 
+test "a line's dashes start at its first point, and a graph's are fixed to the paper" {
+  with_server(() => {
+    _ = open("ann", 14, 3)
+    expect plot("ann", "style dashed\nline 4 2 13 2\ngraph 1 from 4 to 13\ngraph 0 from 4 to 5\n")
+      == "ok\n".repeat(5) + "ok 14 3\n....kkkk..kkkk\n......kkkk..kk\n..............\n"
+  })
+}
+
 test "a gap leaves what's under it alone" {
   with_server(() => {
     _ = open("ann", 14, 1)

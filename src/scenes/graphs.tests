@@ -1,4 +1,4 @@
-// Solid graphs: everyday ones first, then those that are hard to trace, guesses, and refusals.
+// Solid graphs.
 import server/scenarios { write_bytes_until }
 import /src/geometry { Cell }
 import /src/helpers { pieces, xy }
@@ -17,6 +17,8 @@ fn expect_pieces(cells: [Cell], landmarks: List<List<Cell>>) {
     expect landmarks[at].filter(cell => not piece.has(cell)) == []
   }
 }
+
+// Everyday graphs
 
 test "a graph is one stroke" {
   with_server(() => {
@@ -52,6 +54,14 @@ test "a graph that's halfway between two rows goes up, as a line does" {
     shape = each("graph 0", "line -10 0 10 0")
     expect marked_cells(500, 500, "scale -10 -10 10 10\n{shape}\n")
       == List.filled_by(500, x => xy(x, 250))
+  })
+}
+
+test "a graph's scale follows the window" {
+  with_server(() => {
+    _ = open("ann", 7, 3)
+    commands = "scale -1 -1 1 1\nwindow 0 0 2 2\ngraph x\nwindow 4 0 6 2\npen red\ngraph -x\n"
+    expect plot("ann", commands).ends_with("ok 7 3\n..k.r..\n.k...r.\nk.....r\n")
   })
 }
 
@@ -104,6 +114,8 @@ test "a graph with huge values or none is accepted" {
       == "ok finished accepted=1 buffered=0 drawn=1 pen_changes=0 wet=0\n"
   })
 }
+
+// Graphs that are hard to trace
 
 test "the usual example of a jump is drawn" {
   with_server(() => {
@@ -161,6 +173,8 @@ test "a long formula is drawn on the widest sheet, if its range is small" {
   })
 }
 
+// Guesses
+
 test "a part that can't be told from 0, a whole exponent or a pole counts as one" {
   with_server(() => {
     (text, counted_as) = each(
@@ -176,11 +190,20 @@ test "a part that can't be told from 0, a whole exponent or a pole counts as one
   })
 }
 
+test "a guess counts in the formula's value too" {
+  with_server(() => {
+    (text, row) = each(("10^15cbrt(1+e^-100-1)", 100), ("10^15cbrt(e^-100)", 133))
+    expect standard_graph(text) == List.filled_by(201, x => xy(x, row))
+  })
+}
+
 test "nothing is guessed about a fraction, or a part that 36 digits can tell" {
   with_server(() => {
     expect standard_graph(each("sqrt(1-(1+e^-50))", "sqrt(1-(1+10^-50))")) == []
   })
 }
+
+// Refusals
 
 test "a wrong graph is refused, and costs only its own line" {
   with_server(() => {

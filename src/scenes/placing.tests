@@ -52,6 +52,14 @@ test "a label is placed by the scale, and clipped like anything else" {
   })
 }
 
+test "a backward scale moves a label, but doesn't mirror or stretch it" {
+  with_server(() => {
+    _ = open("ann", 7, 7)
+    expect plot("ann", "scale 12 12 0 0\nlabel 10 12 1 L\n")
+      .ends_with("ok 7 7\n{".k.....\n".repeat(6)}.kkkkk.\n")
+  })
+}
+
 test "a point that's halfway between two cells goes to the right, or up" {
   with_server(() => {
     scale = "scale -10 0 10 1\n"

@@ -1,7 +1,7 @@
 // The plotter at work: wet ink, the order of strokes, and a buffer that's full.
 import server/scenarios { close, wait, write_bytes_until }
 import /src/main { with_server }
-import ./client { dots, open, plot, send }
+import ./client { dots, expect_ok, open, plot, send }
 
 with scenarios
 
@@ -26,6 +26,17 @@ test "a sheet is drawn, polled and fetched" {
   })
 }
 
+test "each pen has its own letter, and picking up the first counts as a change" {
+  with_server(() => {
+    _ = open("ann", 8, 1)
+    pens = ["black", "red", "green", "blue", "orange", "magenta", "cyan", "yellow"]
+    commands = List.filled_by(pens.size, x => "pen {pens[x]}\nline {x} 0 {x} 0\n").join("")
+    expect plot("ann", commands).ends_with("ok 8 1\nkrgbomcy\n")
+    expect send("ann", "status\n")
+      == "ok finished accepted=8 buffered=0 drawn=8 pen_changes=8 wet=0\n"
+  })
+}
+
 test "the plotter waits for wet ink, and a sheet isn't finished until it's dry" {
   with_server(() => {
     id = open("ann", 2, 2)
@@ -41,6 +52,18 @@ test "the plotter waits for wet ink, and a sheet isn't finished until it's dry" 
 
     wait(1s)
     expect send("teacher", "fetch {id}\n") == "ok 2 2\nrk\nkr\n"
+  })
+}
+
+test "a stroke with no ink still has to dry" {
+  with_server(() => {
+    _ = open("ann", 5, 5)
+    expect_ok("ann", "line 9 9 10 10\n")
+    counts = "accepted=1 buffered=0 drawn=1 pen_changes=0 wet=0"
+    wait(1s)
+    expect send("ann", "status\n") == "ok drying {counts}\n"
+    wait(3s)
+    expect send("ann", "status\n") == "ok idle {counts}\n"
   })
 }
 
