@@ -3,31 +3,27 @@
 // Each half of a column is cut in two again and again, until the formula's bounds show what each
 // piece does. A cell is only inked for a point that was worked out, or for a row that an unbroken
 // piece has to cross between two such points. So nothing is ever drawn across a break.
+import ./bounds { Bounds }
+import ./evaluator { Effort, Evaluator, Reading, slope_terms }
 import ./formula { Formula }
 import ./geometry { Cell, Coordinate, reach }
 import ./interval { Interval }
 import ./number { Number }
-import ./program { Program }
 
 // From one number to another, ends included.
 pub data Span { from: Number, to: Number }
 
 pub type Curve {
-  program: Program,  // gives the row, from x
-  guessing_program: Program,
-  respelled_program: Program,
-  origin: Number,  // x at column 0
-  step: Number,    // from one column's x to the next
-  columns: Span?,  // all of them, if it's none
+  evaluator: Evaluator,  // gives the row, from x
+  origin: Number,        // x at column 0
+  step: Number,          // from one column's x to the next
+  columns: Span?,        // all of them, if it's none
 }
 
 // The formula gives the row from x, and x is origin + step * column.
 pub fn Curve.new(formula: Formula, origin: Number, step: Number, xs: Span?) -> Curve {
-  program = Program.new(formula)
   Curve {
-    program,
-    guessing_program: Program.new(formula, guesses_at_x: true),
-    respelled_program: program.respelled(),
+    evaluator: Evaluator.new(formula),
     origin,
     step,
     columns: xs.map(span => {
@@ -107,8 +103,7 @@ fn Heights.row(self, offset: F64, main_row: Int?) -> Int {
 // A height is known if it's clear which half of which row it's in.
 type Value = nothing | known(Heights) | unknown(Heights)
 
-fn value_at(program: Program, x: Interval) -> Value {
-  found = program.bounds(x, 1) else return :nothing
+fn Value.of(found: Bounds) -> Value {
   heights = Heights.of(found.value())
   is_clear = row_below(2.0 * heights.low) == row_below(2.0 * heights.high)
   if found.extent is :whole and is_clear { :known(heights) } else { :unknown(heights) }
@@ -116,11 +111,6 @@ fn value_at(program: Program, x: Interval) -> Value {
 
 // What the formula gives at one x, which is `offset` columns from its column's center.
 data Sample { x: Interval, offset: F64, value: Value, is_certain: Bool }
-
-fn Curve.sample(self, x: Interval, offset: F64) -> Sample {
-  value = value_at(@program, x)
-  Sample { x, offset, value, is_certain: value is not :unknown(_) }
-}
 
 fn Curve.x_at(self, position: Number) -> Interval {
   Interval.from_number(@origin.minus(@step.product(position).times(-1)))
@@ -131,18 +121,19 @@ fn distance(a: Number, b: Number) -> F64 { a.minus(b).to_float()?.abs() else F64
 // A column's center or edge, or a span's end, may well be just where the curve stops.
 fn Curve.sample_exactly(self, position: Number, center: Number) -> Sample {
   x = @x_at(position)
-  sample = @sample(x, distance(position, center))
-  if sample.is_certain {
-    sample
-  } else {
-    Sample { ..sample, value: value_at(@guessing_program, x) }
-  }
+  Reading { bounds, needs_guess } =
+    @evaluator.at_or_guess(x, 1, found => Value.of(found) is :known(_))
+  value = bounds.map(Value.of) else :nothing
+  Sample { x, offset: distance(position, center), value, is_certain: not needs_guess }
 }
 
 // Returns the sample that's 2^-halvings of the way from one to the other.
 fn Curve.sample_between(self, inner: Sample, outer: Sample, halvings: Int) -> Sample {
-  x = inner.x.middle().plus(outer.x.minus(inner.x).middle().scaled(-halvings, :down), :down)
-  @sample(Interval.of(x), inner.offset + (outer.offset - inner.offset).ldexp(-halvings))
+  step = outer.x.minus(inner.x).middle().scaled(-halvings, :down)
+  x = Interval.of(inner.x.middle().plus(step, :down))
+  offset = inner.offset + (outer.offset - inner.offset).ldexp(-halvings)
+  value = @evaluator.at(x).map(Value.of) else :nothing
+  Sample { x, offset, value, is_certain: value is not :unknown(_) }
 }
 
 fn Sample.row(self, main_row: Int?) -> Int? {
@@ -150,14 +141,7 @@ fn Sample.row(self, main_row: Int?) -> Int? {
 }
 
 // A part of half a column, from the end that's nearer the center. Its width is in columns.
-data Part {
-  inner: Sample,
-  outer: Sample,
-  width: F64,
-  halvings_left: Size,
-  main_row: Int?,
-  is_anchored: Bool,  // that the half column has an end that's certain
-}
+data Part { inner: Sample, outer: Sample, width: F64, halvings_left: Size, main_row: Int? }
 
 pub type Fate =
   | settled   // Its marks are all the ink that it needs.
@@ -168,9 +152,9 @@ pub type Piece {
   part: Part,
   is_unbroken: Bool = true,
   pub readonly is_certain: Bool = true,  // that its ink doesn't rest on guesses alone
-  terms: Size,  // how many terms of the formula's series to use on its halves
-  pub readonly rows: Rows,  // all that it could ink, apart from the main row
-  pub readonly marks: [Rows; 2],  // what it inks, unless it's halved
+  effort: Effort,                        // what to use on its halves
+  pub readonly rows: Rows,               // all that it could ink, apart from the main row
+  pub readonly marks: [Rows; 2],         // what it inks, unless it's halved
   pub readonly fate: Fate,
 }
 
@@ -183,19 +167,10 @@ pub fn Piece.width(self) -> F64 { @part.width }
 const narrowest_break = 1.0 / 16777216.0
 const max_halvings = 80
 
-const first_terms = 2
-
-// Other spellings take more work, so they wait until the bounds have turned out to be loose. They
-// aren't used between two guesses: they could settle that stretch, and leave the guesses' false ink
-// in a graph that would have been refused.
-fn Curve.program_for(self, part: Part, terms: Size) -> read Program {
-  if terms > first_terms and part.is_anchored { @respelled_program } else { @program }
-}
-
-fn Curve.piece(self, part: Part, terms: Size) -> Piece {
+fn Curve.piece(self, part: Part, effort: Effort) -> Piece {
   Part { inner, outer, width, halvings_left, main_row, .. } = part
-  found = @program_for(part, terms).bounds(inner.x.hull(outer.x), terms)
-    else return Piece { part, terms, rows: no_rows, marks: [no_rows, no_rows], fate: :settled }
+  found = @evaluator.over(inner.x.hull(outer.x), effort)
+    else return Piece { part, effort, rows: no_rows, marks: [no_rows, no_rows], fate: :settled }
 
   Heights { low, high } = Heights.of(found.value())
   rows = Rows {
@@ -225,7 +200,7 @@ fn Curve.piece(self, part: Part, terms: Size) -> Piece {
     :halved
   }
 
-  Piece { part, is_unbroken, is_certain, terms, rows, marks, fate }
+  Piece { part, is_unbroken, is_certain, effort, rows, marks, fate }
 }
 
 // A piece that only rises or only falls inks the rows whose middles it crosses, which keeps the
@@ -253,16 +228,16 @@ pub fn Curve.halves(self, piece: Piece) -> (Piece, Piece)? {
   }
 
   if piece.fate is not :halved { return none }
-  Piece { part, terms, .. } = piece
+  Piece { part, effort, .. } = piece
   middle = @sample_between(part.inner, part.outer, 1)
   half = Part { ..part, width: part.width / 2.0, halvings_left: part.halvings_left - 1 }
-  var first = @piece(Part { ..half, outer: middle }, terms)
-  var second = @piece(Part { ..half, inner: middle }, terms)
+  var first = @piece(Part { ..half, outer: middle }, effort)
+  var second = @piece(Part { ..half, inner: middle }, effort)
 
   // Closing in on one point makes the halves differ. If they don't, the bounds may be too loose.
   if first.fate is :halved and second.fate is :halved and first.is_unbroken == second.is_unbroken {
-    first.terms = min(terms + 3, @program.max_terms())
-    second.terms = first.terms
+    first.effort = @evaluator.raised(effort)
+    second.effort = first.effort
   }
 
   (first, second)
@@ -294,18 +269,13 @@ pub fn Curve.column(self, x: Coordinate) -> Column? {
     main_row = inner.row(none) else @sample_between(inner, outer, 20).row(none)
     if main_row is some(row) { column.dots.push(row) }
     if outer.offset < 0.5 and outer.row(main_row) is some(row) { column.dots.push(row) }
+
+    // Other spellings aren't used between two guesses. They could settle that stretch, and leave
+    // the guesses' false ink in a graph that would have been refused.
+    effort = Effort { may_respell: inner.is_certain or outer.is_certain }
+    width = outer.offset - inner.offset
     column.pieces.push(
-      @piece(
-        Part {
-          inner,
-          outer,
-          width: outer.offset - inner.offset,
-          halvings_left: max_halvings,
-          main_row,
-          is_anchored: inner.is_certain or outer.is_certain,
-        },
-        first_terms,
-      )
+      @piece(Part { inner, outer, width, halvings_left: max_halvings, main_row }, effort)
     )
   }
 
@@ -318,12 +288,7 @@ pub fn Curve.column(self, x: Coordinate) -> Column? {
 pub fn Curve.flat_rows(self, x: Coordinate) -> Rows {
   position = @within_span(Number.whole(251).over(Number.whole(1009)).plus(x))
   point = Interval.of(@x_at(position).short_middle())
-  var found = @program.bounds(point, 2) else return no_rows
-
-  // Rounding can hide that 2 - x + x is whole, or that the root of x² - x² is level.
-  if found.extent is not :whole or not found.series.slope().width().is_finite() {
-    found = @guessing_program.bounds(point, 2) else return no_rows
-  }
+  found = @evaluator.at_or_guess(point, slope_terms, shows_slope).bounds else return no_rows
 
   // A diagonal is flat in every column, however its slope was rounded.
   rise = found.series.slope().times(Interval.from_number(@step))
@@ -335,15 +300,25 @@ pub fn Curve.flat_rows(self, x: Coordinate) -> Rows {
   }
 }
 
+// Rounding can hide that 2 - x + x is whole, or that the root of x² - x² is level.
+fn shows_slope(found: Bounds) -> Bool {
+  found.extent is :whole and found.series.slope().width().is_finite()
+}
+
 fn Curve.within_span(self, position: Number) -> Number {
   Span { from, to } = @columns else return position
   if position.minus(from).is_negative() { return from }
   if to.minus(position).is_negative() { to } else { position }
 }
 
-// These return the most work that `column` and `halves` take.
-pub fn Curve.column_work(self) -> Int { 8 * @program.work(1) + 2 * @program.work(first_terms) }
+// Returns the most work that `column` takes. Its center and its two edges may each need a second
+// run for a guess, and at a hole each of its two halves needs a point beside the center.
+pub fn Curve.column_work(self) -> Int {
+  points = 3 * 2 + 2
+  points * @evaluator.work_at_point() + 2 * @evaluator.work_over(Effort { may_respell: false })
+}
 
+// Returns the work that `halves` takes, for the piece's middle and its two halves.
 pub fn Curve.halving_work(self, piece: Piece) -> Int {
-  @program.work(1) + 2 * @program_for(piece.part, piece.terms).work(piece.terms)
+  @evaluator.work_at_point() + 2 * @evaluator.work_over(piece.effort)
 }

@@ -160,8 +160,8 @@ fn Program.multiply(edit self, base: Size, count: Int) -> Size {
 }
 
 // Returns none if there's no value in the range, apart from single points of a power such as
-// (-2)^x. More terms take longer, and
-// give closer bounds where parts of the formula cancel. It takes two to bound the slope.
+// (-2)^x. More terms take longer, and give closer bounds where parts of the formula cancel. It
+// takes two to bound the slope.
 pub fn Program.bounds(self, range: Interval, terms: Size) -> Bounds? {
   center = Interval.of(range.short_middle())
   centers = if terms > 1 { @run(center, terms - 1, [], interval.zero) } else { [] }
@@ -224,12 +224,7 @@ fn guess(found: Bounds, value: Real?) -> Bounds {
   found
 }
 
-// A very long formula gets fewer terms, so that its bounds never take more than 3 MB.
-const max_total_terms = 10_000
-
-pub fn Program.max_terms(self) -> Size {
-  (max_total_terms / @steps.size).clamp(2, series.max_terms)
-}
+pub fn Program.size(self) -> Size { @steps.size }
 
 // Returns about how much work `bounds` takes.
 pub fn Program.work(self, terms: Size) -> Int {

@@ -1,5 +1,6 @@
 import random
 import ./bounds { Extent }
+import ./evaluator { max_respelled_steps }
 import ./helpers { exact, meet, pick, plain_value, random_formula }
 import ./real { Real }
 
@@ -151,7 +152,7 @@ test "respelling a formula changes neither its values and slopes, nor where it h
 
   (low, width) = (F64(rng.below(17) - 8) / 4.0, pick(edit rng, [1.0 / 1024.0, 0.25, 2.0]))
   range = Interval { low: Real.from_float(low), high: Real.from_float(low + width) }
-  found = plain.respelled().bounds(range, 2 + rng.below(8))
+  found = plain.respelled(max_respelled_steps).bounds(range, 2 + rng.below(8))
   for eighth in 0..=8 {
     x = low + width * F64(eighth) / 8.0
     exact = plain.bounds(Interval.of(Real.from_float(x)), 2) else {
@@ -172,5 +173,5 @@ test "a formula in which nothing cancels takes no more work when it's respelled"
   text =
     each("1/x+1", "sin(x)+sin(3x)/3+sin(5x)/5", "x^2/(x-1)", "1/(1+x^2)+1/(2+x^2)", "1/(1+e^x)")
   plain = Program.new(formula.parse(text, 1))
-  expect plain.respelled().work(5) == plain.work(5)
+  expect plain.respelled(max_respelled_steps).work(5) == plain.work(5)
 }

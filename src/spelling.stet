@@ -59,22 +59,21 @@ fn Spelling.factors(self, at: Size) -> Factors { @factored.get(at) else Factors.
 
 // Builds the respelled program. It fails if the formula is too long for that, or has no values.
 type Speller {
+  max_steps: Size,
   program: Program = Program { guesses_at_x: false },
   everywhere: List<Bounds> = [],  // the bounds of its steps so far, over every x
 }
 
 type GaveUp {}
 
-// Any more, and there'd be no room for all the terms of their series.
-const max_respelled_steps = max_total_terms / series.max_terms
-
-// Each spelling keeps each step's factors, so these hold that to under 3 MB too.
+// Each spelling keeps each step's factors, so these hold that to under 3 MB.
 const max_exponentials = 6
 const max_factors = 12
 
-// Returns a program for the same formula, whose bounds may be closer but take more work.
-pub fn Program.respelled(self) -> Program {
-  var speller = Speller {}, positions = List<Size>()
+// Returns a program for the same formula, whose bounds may be closer but take more work. It's
+// this one again if a part that varies would take it past `max_steps`.
+pub fn Program.respelled(self, max_steps: Size) -> Program {
+  var speller = Speller { max_steps }, positions = List<Size>()
   var spellings: List<Spelling> = [Spelling {}]
   for step in @steps {
     positions.push(speller.add(step.renumbered(at => positions[at]), edit spellings) catch _ {
@@ -108,7 +107,7 @@ fn Speller.add(edit self, step: Step, edit spellings: List<Spelling>) -> Size {
   }
 
   for other in others { at = @program.add(:both(at, other)) }
-  if @program.steps.size > max_respelled_steps { fail GaveUp {} }
+  if @program.steps.size > @max_steps { fail GaveUp {} }
 
   for i, factored in found {
     if factored?.factors is some(factors) and factors.is_small() {
