@@ -109,8 +109,9 @@ fn Value.of(found: Bounds) -> Value {
   if found.extent is :whole and is_clear { :known(heights) } else { :unknown(heights) }
 }
 
-// What the formula gives at one x, which is `offset` columns from its column's center.
-data Sample { x: Interval, offset: F64, value: Value, is_certain: Bool }
+// What the formula gives at one x, which is `offset` columns from its column's center. It's in
+// doubt if the value is unknown, or was only found by a guess.
+data Sample { x: Interval, offset: F64, value: Value, is_in_doubt: Bool }
 
 fn Curve.x_at(self, position: Number) -> Interval {
   Interval.from_number(@origin.minus(@step.product(position).times(-1)))
@@ -124,7 +125,7 @@ fn Curve.sample_exactly(self, position: Number, center: Number) -> Sample {
   Reading { bounds, needs_guess } =
     @evaluator.at_or_guess(x, 1, found => Value.of(found) is :known(_))
   value = bounds.map(Value.of) else :nothing
-  Sample { x, offset: distance(position, center), value, is_certain: not needs_guess }
+  Sample { x, offset: distance(position, center), value, is_in_doubt: needs_guess }
 }
 
 // Returns the sample that's 2^-halvings of the way from one to the other.
@@ -133,7 +134,7 @@ fn Curve.sample_between(self, inner: Sample, outer: Sample, halvings: Int) -> Sa
   x = Interval.of(inner.x.middle().plus(step, :down))
   offset = inner.offset + (outer.offset - inner.offset).ldexp(-halvings)
   value = @evaluator.at(x).map(Value.of) else :nothing
-  Sample { x, offset, value, is_certain: value is not :unknown(_) }
+  Sample { x, offset, value, is_in_doubt: value is :unknown(_) }
 }
 
 fn Sample.row(self, main_row: Int?) -> Int? {
@@ -143,64 +144,59 @@ fn Sample.row(self, main_row: Int?) -> Int? {
 // A part of half a column, from the end that's nearer the center. Its width is in columns.
 data Part { inner: Sample, outer: Sample, width: F64, halvings_left: Size, main_row: Int? }
 
+fn Part.has_both_ends_in_doubt(self) -> Bool { @inner.is_in_doubt and @outer.is_in_doubt }
+
 pub type Fate =
   | settled   // Its marks are all the ink that it needs.
   | left_out  // It's too narrow to go on with, so whatever its marks miss is left out.
   | halved
 
+// A part, and what the formula's bounds show about it. The defaults are for one with no value.
 pub type Piece {
   part: Part,
+  effort: Effort,  // what to use on its halves
   is_unbroken: Bool = true,
-  pub readonly is_certain: Bool = true,  // that its ink doesn't rest on guesses alone
-  effort: Effort,                        // what to use on its halves
-  pub readonly rows: Rows,               // all that it could ink, apart from the main row
-  pub readonly marks: [Rows; 2],         // what it inks, unless it's halved
-  pub readonly fate: Fate,
+  pub readonly rests_on_guesses: Bool = false,
+  pub readonly rows: Rows = no_rows,  // all that it could ink, apart from the main row
+  pub readonly marks: [Rows; 2] = [no_rows, no_rows],  // what it inks, unless it's halved
+  pub readonly fate: Fate = :settled,
 }
 
 pub spec fn Piece.halvings_left(self) -> Int { @part.halvings_left }
 
 pub fn Piece.width(self) -> F64 { @part.width }
 
-// A piece is halved down to this many columns, which is 6e-8. An unbroken one with a known end is
-// followed much further, so that log(x) goes on down.
-const narrowest_break = 1.0 / 16777216.0
-const max_halvings = 80
-
 fn Curve.piece(self, part: Part, effort: Effort) -> Piece {
-  Part { inner, outer, width, halvings_left, main_row, .. } = part
-  found = @evaluator.over(inner.x.hull(outer.x), effort)
-    else return Piece { part, effort, rows: no_rows, marks: [no_rows, no_rows], fate: :settled }
-
-  Heights { low, high } = Heights.of(found.value())
-  rows = Rows {
-    low: Heights { low, high: low }.row(inner.offset, main_row),
-    high: Heights { low: high, high }.row(inner.offset, main_row),
-  }
-
+  found = @evaluator.over(part.inner.x.hull(part.outer.x), effort)
+    else return Piece { part, effort }
   is_unbroken = found.extent is not :patchy
-  crossed = if is_unbroken and not found.series.slope().has_zero() {
-    part.crossed_rows()
-  } else {
-    none
-  }
-
-  marks = if crossed is some(steady) { [steady, no_rows] } else { part.marks(is_unbroken) }
-  is_whole_story = crossed is not none or marks.any(marked => marked.overlap(rows) == rows)
+  rows = part.possible_rows(Heights.of(found.value()))
+  (marks, are_complete) = part.marks(rows, is_unbroken, found.series.slope())
 
   // A guess is meant for a single point. One at each end may be covering up a whole stretch that
   // has no value.
-  is_certain = found.extent is :whole or inner.is_certain or outer.is_certain
-  is_followed = is_unbroken and marks.any(marked => not marked.is_empty())
-  fate: Fate = if is_whole_story and is_certain {
-    :settled
-  } else if halvings_left == 0 or (width <= narrowest_break and not is_followed) {
-    :left_out
-  } else {
-    :halved
+  rests_on_guesses = found.extent is not :whole and part.has_both_ends_in_doubt()
+  fate = part.fate(are_complete and not rests_on_guesses, is_unbroken, marks)
+  Piece { part, effort, is_unbroken, rests_on_guesses, rows, marks, fate }
+}
+
+// Returns the rows that a point of the part could be given, if its height is within these.
+fn Part.possible_rows(self, heights: Heights) -> Rows {
+  Heights { low, high } = heights
+  Rows {
+    low: Heights { low, high: low }.row(@inner.offset, @main_row),
+    high: Heights { low: high, high }.row(@inner.offset, @main_row),
+  }
+}
+
+// Returns the rows to ink, and whether the part is sure to need no others of those it could have.
+fn Part.marks(self, possible: Rows, is_unbroken: Bool, slope: Interval) -> ([Rows; 2], Bool) {
+  if is_unbroken and not slope.has_zero() and @crossed_rows() is some(crossed) {
+    return ([crossed, no_rows], true)
   }
 
-  Piece { part, is_unbroken, is_certain, effort, rows, marks, fate }
+  ends = @end_rows(is_unbroken)
+  (ends, ends.any(marked => marked.overlap(possible) == possible))
 }
 
 // A piece that only rises or only falls inks the rows whose middles it crosses, which keeps the
@@ -212,13 +208,25 @@ fn Part.crossed_rows(self) -> Rows? {
 }
 
 // Any other piece inks its ends, and if it's unbroken, the rows between them.
-fn Part.marks(self, is_unbroken: Bool) -> [Rows; 2] {
+fn Part.end_rows(self, is_unbroken: Bool) -> [Rows; 2] {
   (inner, outer) = (@inner.row(@main_row), @outer.row(@main_row))
   if inner is some(a) and outer is some(b) and (is_unbroken or (a - b).abs() <= 1) {
     return [Rows.between(a, b), no_rows]
   }
 
   [Rows.only(inner), Rows.only(outer)]
+}
+
+// A piece is halved down to this many columns, which is 6e-8. An unbroken one with a known end is
+// followed much further, so that log(x) goes on down.
+const narrowest_break = 1.0 / 16777216.0
+const max_halvings = 80
+
+fn Part.fate(self, is_settled: Bool, is_unbroken: Bool, marks: [Rows; 2]) -> Fate {
+  if is_settled { return :settled }
+  is_followed = is_unbroken and marks.any(marked => not marked.is_empty())
+  is_too_narrow = @halvings_left == 0 or (@width <= narrowest_break and not is_followed)
+  if is_too_narrow { :left_out } else { :halved }
 }
 
 // Returns none unless the piece is to be halved.
@@ -249,6 +257,10 @@ pub data Column {
   doubtful: Rows = no_rows,  // where its center is, if that can't be worked out
 }
 
+// At a hole, the curve just beside it stands in. This many halvings of half a column are under half
+// a millionth of one, which is narrower than any detail that has to be drawn.
+const halvings_to_hole = 20
+
 // Returns none if the column is outside the span, and then the formula isn't worked out at all.
 pub fn Curve.column(self, x: Coordinate) -> Column? {
   center = Number.whole(x)
@@ -264,19 +276,16 @@ pub fn Curve.column(self, x: Coordinate) -> Column? {
   for side in [-1, 1] {
     edge = Number.whole(2 * x + side).over(Number.whole(2))
     outer = @sample_exactly(@within_span(edge), center)
-
-    // At a hole, the curve just beside it stands in.
-    main_row = inner.row(none) else @sample_between(inner, outer, 20).row(none)
+    main_row = inner.row(none) else @sample_between(inner, outer, halvings_to_hole).row(none)
     if main_row is some(row) { column.dots.push(row) }
     if outer.offset < 0.5 and outer.row(main_row) is some(row) { column.dots.push(row) }
 
+    width = outer.offset - inner.offset
+    part = Part { inner, outer, width, halvings_left: max_halvings, main_row }
+
     // Other spellings aren't used between two guesses. They could settle that stretch, and leave
     // the guesses' false ink in a graph that would have been refused.
-    effort = Effort { may_respell: inner.is_certain or outer.is_certain }
-    width = outer.offset - inner.offset
-    column.pieces.push(
-      @piece(Part { inner, outer, width, halvings_left: max_halvings, main_row }, effort)
-    )
+    column.pieces.push(@piece(part, Effort { may_respell: not part.has_both_ends_in_doubt() }))
   }
 
   column

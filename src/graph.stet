@@ -103,7 +103,7 @@ fn Tracer.follow(edit self, curve: Curve, piece: Piece, x: Coordinate, wanted: R
   }
 
   var rows = wanted.overlap(piece.rows)
-  while not rows.is_empty() and piece.is_certain and @cells.has(Cell { x, y: rows.low }) {
+  while not rows.is_empty() and not piece.rests_on_guesses and @cells.has(Cell { x, y: rows.low }) {
     invariant every cell: Cell {
       if cell.x == x and max(wanted.low, piece.rows.low) <= cell.y < rows.low { @cells.has(cell) }
     }
