@@ -1,4 +1,4 @@
-// Straight lines on the grid of cells, and how they're clipped. Every shape is made of these.
+// Straight lines on the grid of cells, and how they're clipped. Arcs and letters are made of these.
 
 // How far from the paper's corner a point may be. It's a thousand kilometers, and about the most
 // for which a line's arithmetic is exact in an Int.

@@ -7,7 +7,7 @@ fn new_plotter() -> Plotter { Plotter.new(side, side) }
 
 fn line(pen: Color, x0: Int, y0: Int, x1: Int, y1: Int) -> Stroke {
   segment = Segment { from: Cell { x: x0, y: y0 }, to: Cell { x: x1, y: y1 } }
-  Stroke.new(pen, [segment], window_of(side, side))
+  Stroke.new(pen, geometry.clip([segment], window_of(side, side)))
 }
 
 fn row(pen: Color, y: Int) -> Stroke { line(pen, 0, y, side - 1, y) }
@@ -102,13 +102,12 @@ test "a stroke doesn't overtake one of another color that it crosses" {
 
 // Each bit stands for a cell of the paper's corner, in rows of this width.
 fn dots(pen: Color, bits: Int, width: Int) -> Stroke {
-  var segments = List<Segment>()
+  var cells = Set<Cell>()
   for i in 0..6 {
-    cell = Cell { x: i % width, y: i / width }
-    if ((bits >> i) & 1) == 1 { segments.push(Segment { from: cell, to: cell }) }
+    if ((bits >> i) & 1) == 1 { cells.add(Cell { x: i % width, y: i / width }) }
   }
 
-  Stroke.new(pen, segments, window_of(side, side))
+  Stroke.new(pen, cells)
 }
 
 // Looks at every block of two cells by two, with no regard for speed.

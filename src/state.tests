@@ -16,7 +16,7 @@ test "one address can hold only half of the sheets, until its old ones are disca
 test "an ended sheet takes no more strokes" {
   var state = State { speed: 1 }
   now = Clock.monotonic()
-  stroke = Stroke.new(:red, [], paper.bounds(1, 1))
+  stroke = Stroke.new(:red, Set())
   state.open("a", 1, 1, 1, now)
   expect state.draw("a", stroke, now) is :done
 
@@ -30,8 +30,7 @@ test "a client is told to wait for just as long as it has to, at any speed" {
   speed = each(1, 7, 1000)
   var state = State { speed }
   now = Clock.monotonic()
-  cell = Cell { x: 0, y: 0 }
-  dot = Stroke.new(:red, [geometry.Segment { from: cell, to: cell }], paper.bounds(1, 1))
+  dot = Stroke.new(:red, Set.of([Cell { x: 0, y: 0 }]))
   state.open("a", 1, 1, 1, now)
   for _ in 0..17 { expect state.draw("a", dot, now) is :done }
 
@@ -55,8 +54,8 @@ test "a new sheet needs room for the open ones to fill, and its address has to l
   expect state.room_to_open(2) == 26 << 20
 
   // What a stroke takes comes out of the room that was set aside, and the paper doesn't.
-  row = geometry.Segment { from: Cell { x: 0, y: 0 }, to: Cell { x: 499, y: 0 } }
-  expect state.draw("a", Stroke.new(:red, [row], paper.bounds(500, 500)), now) is :done
+  row = Set.of(List.filled_by(500, x => Cell { x, y: 0 }))
+  expect state.draw("a", Stroke.new(:red, row), now) is :done
   stroke_size = 20_100
   paper_size = 516_000
   expect state.room_to_open(2) == (26 << 20) - stroke_size

@@ -1,22 +1,14 @@
 // One shape as the plotter sees it: a pen, and the cells that are left after clipping.
-import ./geometry { Cell, Segment, Window, reach }
+import ./geometry { Cell, reach }
 import ./paper { Color }
 
 pub type Stroke { pub readonly pen: Color, pub readonly cells: Frozen<Set<Cell>> }
 
-pub fn Stroke.new(pen: Color, segments: [Segment], window: Window) -> Stroke {
+pub fn Stroke.new(pen: Color, take cells: Set<Cell>) -> Stroke {
   claim result.pen == pen
-  claim every cell: Cell {
-    result.cells.has(cell)
-      == (window.has(cell) and any segment in segments { geometry.is_on(cell, segment) })
-  }
+  claim every cell: Cell { result.cells.has(cell) == (old cells).has(cell) }
 
-  Stroke { pen, cells: Frozen.of(geometry.clip(segments, window)) }
-}
-
-// Returns the stroke with only some of its cells.
-pub fn Stroke.filter(self, is_kept: fn(Cell) -> Bool) -> Stroke {
-  Stroke { pen: @pen, cells: Frozen.of(@cells.filter(is_kept)) }
+  Stroke { pen, cells: Frozen.of(cells) }
 }
 
 // Returns whether it matters which of the two is drawn last.

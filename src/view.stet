@@ -4,10 +4,10 @@ part scale
 import ./arc { Angle, Ellipse }
 import ./curve { Curve, Span }
 import ./dash { Style }
+import ./figure { Figure }
 import ./font { LetterSize }
 import ./formula { Formula }
 import ./geometry { Cell, Coordinate, Segment, Window }
-import ./graph
 import ./number { Number, rounds_to }
 import ./paper { Color }
 import ./refusal { Refusal }
@@ -40,34 +40,12 @@ pub fn View.stroke(self, pen: Color, shape: Shape, style: Style = :solid) -> Str
     }
   }
 
-  // Inside the window, the stroke is exactly the unclipped outline, less any gaps.
+  // Inside the window, the stroke is exactly the unclipped figure, less any gaps.
   claim if succeeds {
-    every cell: Cell {
+    @place(shape) returns placed and every cell: Cell {
       if @window.has(cell) {
         result.cells.has(cell)
-          == (not @has_gap_at(shape, style, cell)
-            and any segment in @outline(shape) { geometry.is_on(cell, segment) })
-      }
-    }
-  }
-
-  // An arc's outline is cut to the paper, but in the window its stroke is the whole curve.
-  claim if shape is :arc(center, radius, start, sweep) and not radius.is_zero() and succeeds {
-    every cell: Cell {
-      if @window.has(cell) {
-        result.cells.has(cell)
-          == (not @has_gap_at(shape, style, cell)
-            and arc.is_on(cell, @ellipse(center, radius), start, sweep))
-      }
-    }
-  }
-
-  // A graph is only traced in the window, but there its stroke is the whole curve.
-  claim if shape is :graph(formula, xs) and succeeds {
-    every cell: Cell {
-      if @window.has(cell) {
-        result.cells.has(cell)
-          == (not @has_gap_at(shape, style, cell) and @curve(formula, xs).has(cell))
+          == (placed.has(cell) and not (style is :dashed and placed.has_gap_at(cell)))
       }
     }
   }
@@ -75,54 +53,62 @@ pub fn View.stroke(self, pen: Color, shape: Shape, style: Style = :solid) -> Str
   claim if shape is :graph(_, _) { never fails :too_far }
   claim if succeeds { result.pen == pen }
 
-  // Whatever the style, it's refused just when its solid outline is, and for the same reason.
-  claim every why: Refusal { (fails why) == (@outline(shape) fails why) }
-
-  solid = Stroke.new(pen, @outline(shape), @window)
-  if style is :dashed { @dashes(shape, solid) } else { solid }
-}
-
-// Whether the pen is up at this cell of the shape. That's for the last two steps of every six.
-spec fn View.has_gap_at(self, shape: Shape, style: Style, cell: Cell) -> Bool {
-  if style is :solid { return false }
-  match shape {
-    :line(from, _) => any first: Cell {
-      @belongs_in(from, first) and max((cell.x - first.x).abs(), (cell.y - first.y).abs()) % 6 >= 4
-    }
-    :arc(center, radius, _, _) => not radius.is_zero()
-      and @ellipse(center, radius) returns ellipse
-      and (if ellipse.is_steep_at(cell) { cell.y } else { cell.x }).floor_mod(6) >= 4
-    :graph(formula, xs) => @curve(formula, xs) returns curve
-      and (if curve.flat_rows(cell.x).has(cell.y) { cell.x } else { cell.y }).floor_mod(6) >= 4
-    :label(_, _, _) => false
+  // Whatever the style, it's refused just when it can't be placed or clipped, and for that reason.
+  claim every why: Refusal {
+    (fails why)
+      == (@place(shape) fails why
+        or (@place(shape) returns placed and placed.clip(@window, @paper_bounds) fails why))
   }
+
+  figure = @place(shape)
+  solid = figure.clip(@window, @paper_bounds)
+  Stroke.new(pen, if style is :dashed { figure.dashes(solid) } else { solid })
 }
 
-// Leaves the gaps out of the shape's solid stroke.
-fn View.dashes(self, shape: Shape, solid: Stroke) -> Stroke {
-  claim if succeeds { result.pen == solid.pen }
-  claim if succeeds {
+fn View.place(self, shape: Shape) -> Figure {
+  // A line runs between the cells nearest to its ends.
+  claim if shape is :line(from, to) {
+    every segment: Segment {
+      (@belongs_in(from, segment.from) and @belongs_in(to, segment.to))
+        == (succeeds and result is :line(placed) and placed == segment)
+    }
+  }
+
+  // An arc of radius 0 is a dot in the cell nearest to its center.
+  claim if shape is :arc(center, radius, _, _) and radius.dividend() == 0 {
     every cell: Cell {
-      result.cells.has(cell) == (solid.cells.has(cell) and not @has_gap_at(shape, :dashed, cell))
+      @belongs_in(center, cell)
+        == (succeeds and result is :line(dot) and dot == Segment { from: cell, to: cell })
     }
   }
 
-  claim if @outline(shape) succeeds { succeeds }
+  claim if shape is :arc(center, radius, start, sweep) and radius.dividend() != 0 and succeeds {
+    identical(result, :arc(@ellipse(center, radius), start, sweep))
+  }
+
+  // A label starts in the cell nearest to its anchor.
+  claim if shape is :label(anchor, size, text) and succeeds {
+    result is :letters(segments) and any cell: Cell {
+      @belongs_in(anchor, cell) and segments == font.outline(text, cell, size)
+    }
+  }
+
+  claim if shape is :graph(_, _) { never fails :too_far }
+  claim if shape is :graph(formula, xs) and succeeds {
+    identical(result, :graph(@curve(formula, xs)))
+  }
 
   match shape {
-    :line(from, _) => {
-      first = @cell_at(from)
-      solid.filter(cell => dash.inks_line(first, cell))
+    :line(from, to) => :line(Segment { from: @cell_at(from), to: @cell_at(to) })
+    // An ellipse is placed in floats and may fall in a gap, but a line's first cell is exact and
+    // inked.
+    :arc(center, radius, _, _) if radius.is_zero() => {
+      cell = @cell_at(center)
+      :line(Segment { from: cell, to: cell })
     }
-    :arc(center, radius, _, _) if not radius.is_zero() => {
-      ellipse = @ellipse(center, radius)
-      solid.filter(cell => dash.inks_curve(cell, ellipse.is_steep_at(cell)))
-    }
-    :graph(formula, xs) => {
-      flat = graph.flat_cells(@curve(formula, xs), solid.cells)
-      solid.filter(cell => dash.inks_curve(cell, not flat.has(cell)))
-    }
-    :arc(_, _, _, _) | :label(_, _, _) => solid
+    :arc(center, radius, start, sweep) => :arc(@ellipse(center, radius), start, sweep)
+    :label(anchor, size, text) => :letters(font.outline(text, @cell_at(anchor), size))
+    :graph(formula, xs) => :graph(@curve(formula, xs))
   }
 }
 
@@ -150,48 +136,11 @@ pub proof fn dashes_only_lift_the_pen(view: View, pen: Color, shape: Shape) {
   claim not (view.stroke(pen, shape, :solid) fails and view.stroke(pen, shape, :dashed) succeeds)
 }
 
-fn View.outline(self, shape: Shape) -> List<Segment> {
-  // A line runs between the cells nearest to its ends.
-  claim if shape is :line(from, to) {
-    every segment: Segment {
-      (@belongs_in(from, segment.from) and @belongs_in(to, segment.to))
-        == (succeeds and result == [segment])
-    }
-  }
-
-  // An arc of radius 0 is a dot in the cell nearest to its center.
-  claim if shape is :arc(center, radius, _, _) and radius.dividend() == 0 {
-    every cell: Cell {
-      @belongs_in(center, cell) == (succeeds and result == [Segment { from: cell, to: cell }])
-    }
-  }
-
-  // A label starts in the cell nearest to its anchor.
-  claim if shape is :label(anchor, size, text) and succeeds {
-    any cell: Cell {
-      @belongs_in(anchor, cell) and result == font.outline(text, cell, size)
-    }
-  }
-
-  claim if shape is :graph(formula, xs) and succeeds {
-    every cell: Cell {
-      (any segment in result { geometry.is_on(cell, segment) })
-        == (@window.has(cell) and @curve(formula, xs).has(cell))
-    }
-  }
-
-  claim if shape is :graph(_, _) { never fails :too_far }
-
-  match shape {
-    :line(from, to) => [Segment { from: @cell_at(from), to: @cell_at(to) }]
-    :arc(center, radius, _, _) if radius.is_zero() => {
-      cell = @cell_at(center)
-      [Segment { from: cell, to: cell }]
-    }
-    :arc(center, radius, start, sweep) =>
-      arc.outline(@ellipse(center, radius), start, sweep, @paper_bounds)
-    :label(anchor, size, text) => font.outline(text, @cell_at(anchor), size)
-    :graph(formula, xs) =>
-      graph.trace(@curve(formula, xs), @window).map(cell => Segment { from: cell, to: cell })
+// Labels and arcs of radius 0 are always solid.
+pub proof fn labels_and_dots_are_solid(view: View, pen: Color, shape: Shape) {
+  require shape is :label(_, _, _) or (shape is :arc(_, radius, _, _) and radius.dividend() == 0)
+  claim if view.stroke(pen, shape, :solid) returns solid
+      and view.stroke(pen, shape, :dashed) returns dashed {
+    every cell in solid.cells { dashed.cells.has(cell) }
   }
 }

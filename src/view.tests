@@ -1,5 +1,5 @@
 import ./command
-import ./helpers { exact, is_within_a_cell, picture, point, shape_of, window_of }
+import ./helpers { drawn, exact, is_within_a_cell, picture, point, shape_of, window_of }
 
 // A view of 7 by 5 cells, whose window leaves a margin of one cell.
 fn scaled(bottom_left: Point, top_right: Point) -> View {
@@ -13,7 +13,14 @@ fn View.picture_of(self, shape: Shape) -> List<Text> {
   picture(@stroke(:black, shape).cells, @paper_bounds)
 }
 
-fn View.outline_of(self, line: Str) -> List<Segment> { @outline(shape_of(line)) }
+// Returns all the segments of a line, a label or an arc of radius 0, even those off the paper.
+fn View.segments_of(self, line: Str) -> List<Segment> {
+  match @place(shape_of(line)) {
+    :line(segment) => [segment]
+    :letters(segments) => segments
+    :arc(_, _, _) | :graph(_) => panic("that's a curve: {line}")
+  }
+}
 
 test "the scale's corners are the window's, and the rest is clipped" {
   view = scaled(point(-10.0, -1.0), point(10.0, 1.0))
@@ -53,9 +60,9 @@ test "a point that's too far is refused, and not moved" {
 test "the furthest point is the last that rounds to a cell within reach" {
   view = View.new(window_of(7, 5))
   corner = Cell { x: geometry.reach, y: -geometry.reach }
-  expect view.outline_of("line 0 0 1000000000.49999999999 -1000000000.5")[0].to == corner
-  expect view.outline_of("line 0 0 1000000000.5 0") fails :too_far
-  expect view.outline_of("line 0 0 0 -1000000000.50000000001") fails :too_far
+  expect view.segments_of("line 0 0 1000000000.49999999999 -1000000000.5")[0].to == corner
+  expect drawn(view, "line 0 0 1000000000.5 0") fails :too_far
+  expect drawn(view, "line 0 0 0 -1000000000.50000000001") fails :too_far
 }
 
 test "an arc is drawn in its place on a scale whose ends are too close for a float" {
@@ -151,9 +158,9 @@ fn Mark.placement(self) -> Placement {
 // Every shape that's placed by a point has to put "X Y" in this cell.
 fn View.expect_at(self, written: Str, cell: Cell) {
   dot = [Segment { from: cell, to: cell }]
-  expect @outline_of("line {written} {written}") == dot
-  expect @outline_of("arc {written} 0 30 200") == dot
-  expect @outline_of("label {written} 1 L") == font.outline("L", cell, 1)
+  expect @segments_of("line {written} {written}") == dot
+  expect @segments_of("arc {written} 0 30 200") == dot
+  expect @segments_of("label {written} 1 L") == font.outline("L", cell, 1)
 }
 
 test "at any scale, a point lands in the cell nearest to what was written" (
@@ -205,7 +212,7 @@ test "an arc of any radius up to the limit is within a cell of the true curve" (
   heading = each(Heading.all)
   steps = each(-1, 1) * (radius / heading.length)
   view = View.new(window_of(21, 21))
-  cells = geometry.clip(view.outline_of(distant_arc(heading, steps)), view.window)
+  cells = drawn(view, distant_arc(heading, steps))
   expect cells.has(Cell { x: 10, y: 10 }) and cells.size >= 20
 
   exact_radius = i128(steps.abs() * heading.length)
@@ -219,14 +226,14 @@ test "an arc of any radius up to the limit is within a cell of the true curve" (
 
 test "an arc that's too large for floats to place is refused, and not moved" {
   view = View.new(window_of(21, 21))
-  expect view.outline_of("arc 5 -1e17 100000000000000005 89.9999999 0.0000002") fails :too_far
-  expect view.outline_of(distant_arc(:north, 1_000_000_000_001)) fails :too_far
+  expect drawn(view, "arc 5 -1e17 100000000000000005 89.9999999 0.0000002") fails :too_far
+  expect drawn(view, distant_arc(:north, 1_000_000_000_001)) fails :too_far
 
   // The limit is in cells, along either axis.
   wide = scaled(point(0.0, 0.0), point(1e-12, 1.0))
   tall = scaled(point(0.0, 0.0), point(1.0, -1e-12))
-  expect wide.outline_of("arc 0 0 1 90 0") fails :too_far
-  expect tall.outline_of("arc 0 0 1 0 0") fails :too_far
+  expect drawn(wide, "arc 0 0 1 90 0") fails :too_far
+  expect drawn(tall, "arc 0 0 1 0 0") fails :too_far
 }
 
 type Edge = Int where 0 <= it <= 14
@@ -264,8 +271,7 @@ test "an arc's cells follow the true curve, in any window and at any scale" (
     )
   })
 
-  outline = view.outline_of("arc {center[0]} {center[1]} {radius} {start} {sweep}")
-  cells = geometry.clip(outline, view.window)
+  cells = drawn(view, "arc {center[0]} {center[1]} {radius} {start} {sweep}")
   expect cells.all(cell => points.any(((x, y)) => is_within_a_cell(cell, x, y)))
   for (x, y) in points {
     if F64(left + 1) <= x <= F64(left + width - 1)
