@@ -114,7 +114,7 @@ fn parse_graph(line: Str, arguments: [Str]) -> Command? {
 
   [_, a, "to", b] = arguments[formula_words..] else return none
   span = Span { from: try Number.read(a), to: try Number.read(b) }
-  if span.from.minus(span.to).is_negative() { :draw(:graph(parsed, span)) } else { none }
+  if span.from.is_less(span.to) { :draw(:graph(parsed, span)) } else { none }
 }
 
 fn parse_point(x: Str, y: Str) -> Point? { Point { x: try Number.read(x), y: try Number.read(y) } }

@@ -114,7 +114,7 @@ fn Value.of(found: Bounds) -> Value {
 data Sample { x: Interval, offset: F64, value: Value, is_in_doubt: Bool }
 
 fn Curve.x_at(self, position: Number) -> Interval {
-  Interval.from_number(@origin.minus(@step.product(position).times(-1)))
+  Interval.from_number(@origin.plus(@step.times(position)))
 }
 
 fn distance(a: Number, b: Number) -> F64 { a.minus(b).to_float()?.abs() else F64.infinity() }
@@ -295,7 +295,7 @@ pub fn Curve.column(self, x: Coordinate) -> Column? {
 // is enough to judge by: ink that it misjudges is beside a break, or a change from flat to steep.
 // That point is an odd fraction off center, where a hole or a slope that just touches 1 is rare.
 pub fn Curve.flat_rows(self, x: Coordinate) -> Rows {
-  position = @within_span(Number.whole(251).over(Number.whole(1009)).plus(x))
+  position = @within_span(Number.whole(251).over(Number.whole(1009)).plus_whole(x))
   point = Interval.of(@x_at(position).short_middle())
   found = @evaluator.at_or_guess(point, slope_terms, shows_slope).bounds else return no_rows
 
@@ -316,8 +316,8 @@ fn shows_slope(found: Bounds) -> Bool {
 
 fn Curve.within_span(self, position: Number) -> Number {
   Span { from, to } = @columns else return position
-  if position.minus(from).is_negative() { return from }
-  if to.minus(position).is_negative() { to } else { position }
+  if position.is_less(from) { return from }
+  if to.is_less(position) { to } else { position }
 }
 
 // Returns the most work that `column` takes. Its center and its two edges may each need a second

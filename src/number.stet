@@ -1,5 +1,6 @@
-// Exact numbers, for a client's coordinates. A float can't hold 0.1, and the least error can take a
-// point that's halfway between two cells to the wrong one.
+// Exact fractions, for a client's coordinates, the scale's arithmetic and the numbers in a formula.
+// A float can't hold 0.1, and the least error can take a point that's halfway between two cells to
+// the wrong one.
 import big { Integer }
 import decimal
 
@@ -55,13 +56,17 @@ pub fn Number.is_zero(self) -> Bool { @numerator.is_zero() }
 
 pub fn Number.is_negative(self) -> Bool { @numerator.sign() * @denominator.sign() < 0 }
 
-pub fn Number.plus(self, whole: Int) -> Number {
-  claim every n: Int {
-    rounds_to(result.dividend(), result.divisor(), n)
-      == rounds_to(@dividend(), @divisor(), n - whole)
-  }
+pub fn Number.is_less(self, other: Number) -> Bool { @minus(other).is_negative() }
 
-  Number { numerator: @numerator.add(@denominator.mul_int(whole)), denominator: @denominator }
+pub fn Number.negated(self) -> Number {
+  Number { numerator: @numerator.neg(), denominator: @denominator }
+}
+
+pub fn Number.plus(self, other: Number) -> Number {
+  Number {
+    numerator: @numerator.mul(other.denominator).add(other.numerator.mul(@denominator)),
+    denominator: @denominator.mul(other.denominator),
+  }
 }
 
 pub fn Number.minus(self, other: Number) -> Number {
@@ -71,15 +76,34 @@ pub fn Number.minus(self, other: Number) -> Number {
   }
 }
 
-pub fn Number.times(self, whole: Int) -> Number {
-  Number { numerator: @numerator.mul_int(whole), denominator: @denominator }
-}
-
-pub fn Number.product(self, other: Number) -> Number {
+pub fn Number.times(self, other: Number) -> Number {
   Number {
     numerator: @numerator.mul(other.numerator),
     denominator: @denominator.mul(other.denominator),
   }
+}
+
+pub fn Number.over(self, other: Number) -> Number {
+  require not other.is_zero()
+
+  Number {
+    numerator: @numerator.mul(other.denominator),
+    denominator: @denominator.mul(other.numerator),
+  }
+}
+
+// These two are quicker than making a Number of the whole one, which matters for placing points.
+pub fn Number.plus_whole(self, whole: Int) -> Number {
+  claim every n: Int {
+    rounds_to(result.dividend(), result.divisor(), n)
+      == rounds_to(@dividend(), @divisor(), n - whole)
+  }
+
+  Number { numerator: @numerator.add(@denominator.mul_int(whole)), denominator: @denominator }
+}
+
+pub fn Number.times_whole(self, whole: Int) -> Number {
+  Number { numerator: @numerator.mul_int(whole), denominator: @denominator }
 }
 
 pub fn Number.power(self, exponent: Int) -> Number {
@@ -93,15 +117,6 @@ pub fn Number.power(self, exponent: Int) -> Number {
 // Returns how many bits it takes to write.
 pub fn Number.bit_length(self) -> Int {
   @numerator.magnitude.bit_length() + @denominator.magnitude.bit_length()
-}
-
-pub fn Number.over(self, other: Number) -> Number {
-  require not other.is_zero()
-
-  Number {
-    numerator: @numerator.mul(other.denominator),
-    denominator: @denominator.mul(other.numerator),
-  }
 }
 
 // Returns the nearest whole number, with a half rounded up, or none if that doesn't fit an Int.

@@ -29,6 +29,18 @@ test "a half rounds up, whatever the signs" {
   }
 }
 
+type Small = Int where -9 <= it <= 9
+
+test "arithmetic and order agree with floats, whatever the signs" (top: Small, other_top: Small) {
+  (bottom, other_bottom) = (each(4, -4), each(2, -2))
+  a = Number.whole(top).over(Number.whole(bottom))
+  b = Number.whole(other_top).over(Number.whole(other_bottom))
+  (x, y) = (F64(top) / F64(bottom), F64(other_top) / F64(other_bottom))
+  expect a.plus(b).to_float() == x + y and a.minus(b).to_float() == x - y
+  expect a.times(b).to_float() == x * y and a.negated().to_float() == -x
+  expect a.is_less(b) == (x < y)
+}
+
 test "a plain decimal keeps all of its digits, however large or small it is" {
   large = Number.read_plain("1{"0".repeat(400)}") else panic("that's a decimal")
   small = Number.read_plain(".{"0".repeat(399)}4") else panic("that's a decimal")

@@ -44,7 +44,7 @@ fn simplified(formula: Formula) -> Formula {
     :number(_) | :x | :pi | :e => formula
     :negative(inner) => {
       part = simplified(inner)
-      if part is :number(number) { :number(number.times(-1)) } else { :negative(part) }
+      if part is :number(number) { :number(number.negated()) } else { :negative(part) }
     }
     :call(function, inner) => :call(function, simplified(inner))
     :operation(operator, left, right) => {
@@ -65,9 +65,9 @@ const max_exact_bits = 8000
 fn exact_result(operator: Operator, a: Number, b: Number) -> Number? {
   if a.bit_length() + b.bit_length() > max_exact_bits { return none }
   match operator {
-    :plus => a.minus(b.times(-1))
+    :plus => a.plus(b)
     :minus => a.minus(b)
-    :times => a.product(b)
+    :times => a.times(b)
     :over => if b.is_zero() { none } else { a.over(b) }
     :power => {
       count = try whole_value(b)

@@ -16,8 +16,8 @@ fn exactly(value: Real) -> Number {
 // The two results are the nearest on each side, and are the same if that's exact.
 fn expect_rounded(answer: Number, compute: fn(Direction) -> Real) {
   (below, above) = (compute(:down), compute(:up))
-  expect not answer.minus(exactly(below)).is_negative()
-  expect not exactly(above).minus(answer).is_negative()
+  expect not answer.is_less(exactly(below))
+  expect not exactly(above).is_less(answer)
   if answer.minus(exactly(below)).is_zero() {
     expect above == below
   } else {
@@ -28,13 +28,13 @@ fn expect_rounded(answer: Number, compute: fn(Direction) -> Real) {
 }
 
 fn expect_exact_arithmetic(a: Real, b: Real) {
-  expect a.is_less(b) == exactly(a).minus(exactly(b)).is_negative()
+  expect a.is_less(b) == exactly(a).is_less(exactly(b))
   expect_rounded(exactly(a).minus(exactly(b)), direction => a.plus(b.negated(), direction))
   if b.is_zero() { return }
 
   inverse = Number.whole(1).over(exactly(b))
   expect_rounded(inverse, direction => b.reciprocal(direction))
-  expect_rounded(exactly(a).over(inverse), direction => a.times(b, direction))
+  expect_rounded(exactly(a).times(exactly(b)), direction => a.times(b, direction))
 }
 
 test "arithmetic agrees with exact fractions" (a: Sample, b: Sample) {

@@ -67,7 +67,7 @@ fn View.curve(self, formula: Formula, xs: Span?) -> Curve {
   unit = @stretch(Number.whole(1))
   step = Number.whole(1).over(unit.x)
   row: Formula = :operation(:plus, :number(zero.y), :operation(:times, :number(unit.y), formula))
-  Curve.new(row, zero.x.over(unit.x).times(-1), step, xs)
+  Curve.new(row, zero.x.over(unit.x).negated(), step, xs)
 }
 
 // The arithmetic
@@ -78,8 +78,8 @@ fn View.on_paper(self, point: Point) -> Point {
   scale = @scale else return point
   Window { left, bottom, right, top } = @window
   Point {
-    x: along(point.x, scale.origin.x, scale.width, right - left).plus(left),
-    y: along(point.y, scale.origin.y, scale.height, top - bottom).plus(bottom),
+    x: along(point.x, scale.origin.x, scale.width, right - left).plus_whole(left),
+    y: along(point.y, scale.origin.y, scale.height, top - bottom).plus_whole(bottom),
   }
 }
 
@@ -90,7 +90,7 @@ fn along(value: Number, origin: Number, length: Number, steps: Int) -> Number {
     rounds_to(result.dividend(), result.divisor(), n) == scales_to(value, origin, length, steps, n)
   }
 
-  value.minus(origin).over(length).times(steps)
+  value.minus(origin).over(length).times_whole(steps)
 }
 
 // Converts a distance along each of the client's axes to cells.
@@ -99,8 +99,8 @@ fn View.stretch(self, distance: Number) -> Point {
 
   scale = @scale else return Point { x: distance, y: distance }
   Point {
-    x: distance.over(scale.width).times(@window.right - @window.left),
-    y: distance.over(scale.height).times(@window.top - @window.bottom),
+    x: distance.over(scale.width).times_whole(@window.right - @window.left),
+    y: distance.over(scale.height).times_whole(@window.top - @window.bottom),
   }
 }
 
