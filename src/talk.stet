@@ -1,4 +1,9 @@
 // Handles one connection: it reads each line, runs it, and sends the reply.
+//
+// A claim here is a promise to the client, unless it's marked as a step. A step only tells a
+// caller's proof what the call did. promises.stet defines the terms that both use.
+part promises
+
 import codec
 import cores
 import net
@@ -74,34 +79,22 @@ pub fn handle_connection(edit connection: Connection) {
   }
 }
 
-// A line's text is all of its bytes, except that a byte order mark isn't part of the first line.
-spec fn text_of(bytes: [u8], line_number: Int) -> Text {
-  has_mark = line_number == 1 and bytes.starts_with([0xEF, 0xBB, 0xBF])
-  bytes[if has_mark { 3 } else { 0 }..].utf8_lossy()
-}
-
-spec fn was_opened(id: Str) -> Bool {
-  any State.open(_, opened) returned _ { opened == id }
-}
-
-spec fn is_pause_or_error(sent: [u8]) -> Bool {
-  sent == "pause\n".bytes or sent.starts_with("error ")
-}
-
 // Returns false if the connection should be closed.
 fn Session.answer(edit self, edit connection: Connection, line: Str) -> Bool {
-  // Apart from a pause, a command gets just one reply, and a blank line or a comment gets none.
-  claim if succeeds {
-    Connection.send.calls.size - Connection.send(bytes: "pause\n".bytes).calls.size
-      == if command.parse(line) returns none { 0 } else { 1 }
-  }
+  // The command that's run is the one on the line. It gets one true reply, and nothing after `ok`.
+  claim before Session.run(request: request) { command.parse(line) == request }
+  claim if succeeds { replies_sent() == replies_owed(line) }
+  claim before Connection.send(_, sent) { is_true_reply(line, sent) and not ok_was_sent() }
 
-  // It only gives up on a client that has never opened a sheet, and sends an unknown command.
-  claim if succeeds {
-    result == (@latest_id is not none or not command.parse(line) fails :unknown_command)
-  }
+  // My shape is offered to my own sheet until it's accepted, and then it gets its `ok`.
+  claim if command.parse(line) returns some(request) { (old self).has_offered(request) }
+  claim before offer(id, stroke) { (old self).is_own_stroke(line, id, stroke) }
+  claim before offer(_) { not was_accepted() }
+  claim ok_was_sent() or not was_accepted()
 
-  // A line that can't be parsed changes nothing, and answering it only fails if sending does.
+  // A line that can't be parsed changes nothing. Once I've opened a sheet, it only ends the
+  // connection if sending fails.
+  claim if succeeds { result == not @gives_up_on(line) }
   claim if command.parse(line) fails { identical(self, old self) and Session.run never called }
   claim if succeeds {
     command.parse(line) succeeds or shared_state.change never called
@@ -109,41 +102,8 @@ fn Session.answer(edit self, edit connection: Connection, line: Str) -> Bool {
 
   claim if fails { command.parse(line) succeeds or Connection.send failed }
 
-  // The only way to get a sheet is to open it.
-  claim if @sheet is some(sheet) { (old self).sheet?.id == sheet.id or was_opened(sheet.id) }
-
-  // A stroke is the shape on this line, for my own sheet, and isn't passed on again once it's
-  // accepted.
-  claim before offer(id, offered) {
-    offer never returned :done
-      and command.parse(line) returns some(:draw(shape))
-      and (old self).sheet is some(sheet)
-      and id == sheet.id
-      and identical(offered, sheet.view.stroke(sheet.pen, shape, sheet.style))
-  }
-
-  // A shape that makes a stroke is always passed on, unless a shutdown stops a graph's tracing.
-  claim if command.parse(line) returns some(:draw(shape)) and (old self).sheet is some(sheet) {
-    if sheet.view.stroke(sheet.pen, shape, sheet.style) succeeds {
-      offer called or make_stroke returned none
-    }
-  }
-
-  // It gets `ok` only if it was accepted, and then it gets just that, once.
-  claim before Connection.send(_, reply) {
-    if command.parse(line) returns some(:draw(_)) {
-      if offer returned :done { reply == "ok\n".bytes } else { is_pause_or_error(reply) }
-    }
-  }
-
-  claim before Connection.send(_) { Connection.send(bytes: "ok\n".bytes) never called }
-  claim offer never returned :done or Connection.send(bytes: "ok\n".bytes) called
-
-  // Any other command's `ok` is the reply that running it gave.
-  claim before Session.run(request: request) { command.parse(line) == request }
-  claim before Connection.send(_, sent) {
-    is_pause_or_error(sent) or any Session.run returned reply { sent == reply.bytes }
-  }
+  // A step for `handle_connection`.
+  claim @has_own_sheet(old self)
 
   request = command.parse(line) catch why {
     connection.send(match why {
@@ -162,41 +122,22 @@ fn Session.answer(edit self, edit connection: Connection, line: Str) -> Bool {
 
 fn Session.run(edit self, edit connection: Connection, request: Command) -> Text {
   // My pen, style, window and scale are the ones that I last chose, and a refusal changes none.
-  claim if (old self).sheet is some(before) and request is not :finish {
-    @sheet is some(after)
-      and after.id == before.id
-      and after.pen == (if request is :pen(color) { color } else { before.pen })
-      and after.style == (if request is :style(style) { style } else { before.style })
-      and after.view.scale
-        == (if request is :scale(scale) { some(scale) } else { before.view.scale })
-      and after.view.window
-        == (if succeeds and request is :window(window) { window } else { before.view.window })
-  }
+  claim @keeps_choices(old self, request, fails)
 
-  claim if @sheet is some(sheet) { (old self).sheet?.id == sheet.id or was_opened(sheet.id) }
-
-  // It sends nothing but a pause, and a shape's `ok` means that it was accepted.
-  claim Connection.send.calls.size == Connection.send(bytes: "pause\n".bytes).calls.size
-  claim before Connection.send(_, sent) { sent == "pause\n".bytes }
-  claim if succeeds { result.starts_with("ok") }
-  claim (offer returned :done) == (succeeds and request is :draw(_))
-  claim if succeeds and request is :draw(_) { result == "ok\n" }
-  claim if request is :draw(shape) and (old self).sheet is some(sheet) {
-    if sheet.view.stroke(sheet.pen, shape, sheet.style) succeeds {
-      offer called or make_stroke returned none
-    }
-  }
-
-  // Only my own `finish` ends my sheet as a whole one.
+  // Only my own `finish` ends my sheet as a whole one, and its reply waits for the sheet.
   claim before State.end(_, id) { request is :finish and (old self).sheet?.id == id }
-
-  // `finish` waits for the sheet, and `fetch` is about the one that I named, or else my latest.
   claim if succeeds and request is :finish { Session.finish returned _ }
-  claim if succeeds and request is :fetch(id) {
-    last fetch(_, asked) returned reply
-      and reply == result
-      and (id else (old self).latest_id) == asked
-  }
+
+  // `fetch` is about the sheet that I named, or else my latest.
+  claim if succeeds and request is :fetch(id) { (old self).has_fetched(id, result) }
+
+  // Steps for `answer`, which sends the reply.
+  claim before Connection.send(_, sent) { is_pause(sent) }
+  claim @has_own_sheet(old self)
+  claim (old self).has_offered(request)
+  claim was_accepted() == (succeeds and request is :draw(_))
+  claim if succeeds { result.starts_with("ok") }
+  claim if succeeds and request is :draw(_) { result == "ok\n" }
 
   match request {
     :open(width, height) => return @open(width, height, connection.source())
@@ -243,16 +184,17 @@ fn Session.open(edit self, width: Side, height: Side, source: u64) -> Text {
 fn OpenSheet.draw(self, edit connection: Connection, shape: Shape) {
   // A client is paused once for a stroke, and only if it has to wait.
   claim before Connection.send(_) { offer returned :wait(_) and Connection.send never called }
-  claim Connection.send.calls.size == Connection.send(bytes: "pause\n".bytes).calls.size
-  claim succeeds == (offer returned :done)
-  claim if @view.stroke(@pen, shape, @style) succeeds { offer called or make_stroke returned none }
+
+  // Steps for `run`.
+  claim replies_sent() == 0
+  claim succeeds == was_accepted()
+  claim @has_offered(shape)
 
   stroke = make_stroke(@view, @pen, shape, @style) else fail listener.EndReason.draining
   var is_paused = false
   loop {
     invariant is_paused == (Connection.send called)
-    invariant Connection.send.calls.size == Connection.send(bytes: "pause\n".bytes).calls.size
-    invariant offer never returned :done
+    invariant replies_sent() == 0 and not was_accepted()
 
     :wait(time) = offer(@id, stroke) else return
     if not is_paused { connection.send("pause\n") }
@@ -264,6 +206,7 @@ fn OpenSheet.draw(self, edit connection: Connection, shape: Shape) {
 // A graph may take a second, so it's traced on another thread, where it holds up nobody else.
 // Returns none if a shutdown stops that.
 fn make_stroke(view: View, pen: Color, shape: Shape, style: Style) -> Stroke? {
+  // Steps for `draw`.
   claim if succeeds {
     if result is some(made) {
       identical(made, view.stroke(pen, shape, style))
@@ -280,6 +223,7 @@ fn make_stroke(view: View, pen: Color, shape: Shape, style: Style) -> Stroke? {
 
 // A change may be worked out on several drafts, but only the last one is kept.
 fn offer(id: Str, stroke: Stroke) -> Attempt {
+  // The stroke reaches the sheet once and unchanged, and the answer is the sheet's.
   claim before State.draw(_, target, drawn) { target == id and identical(drawn, stroke) }
   claim shared_state.change.calls.size == 1
   claim if succeeds { last State.draw returned attempt and attempt == result }
@@ -312,6 +256,7 @@ fn wait(edit connection: Connection, time: Duration) {
 }
 
 fn status(id: Str) -> Text {
+  // The reply is about the sheet that was asked for, and ends with its mark if it has one.
   claim before State.status(_, asked) { asked == id }
   claim if succeeds {
     last State.status returned report
