@@ -6,10 +6,10 @@
 import ./geometry { Cell, Coordinate, Segment, Window, reach }
 import ./refusal { Refusal }
 
-pub data Point { x: F64, y: F64 }
+pub data FloatPoint { x: F64, y: F64 }
 
 // In the paper's coordinates. A negative radius mirrors that axis.
-pub data Ellipse { center: Point, radius: Point }
+pub data Ellipse { center: FloatPoint, radius: FloatPoint }
 
 // In degrees, counterclockwise from the x axis.
 pub type Angle = F64 where -360.0 <= it <= 360.0

@@ -1,7 +1,7 @@
 import ./helpers { is_within_a_cell, picture, window_of }
 
 fn ellipse(x: F64, y: F64, radius_x: F64, radius_y: F64) -> Ellipse {
-  Ellipse { center: Point { x, y }, radius: Point { x: radius_x, y: radius_y } }
+  Ellipse { center: FloatPoint { x, y }, radius: FloatPoint { x: radius_x, y: radius_y } }
 }
 
 fn cells_of(shape: Ellipse, start: Angle, sweep: Angle, paper: Window) -> Set<Cell> {
@@ -60,10 +60,10 @@ type Quarters = Int where -160 <= it <= 160
 type Degrees = Int where -360 <= it <= 360
 
 // The plain way to draw an arc is to visit many points along it.
-fn points_along(shape: Ellipse, start: F64, sweep: F64) -> List<Point> {
+fn points_along(shape: Ellipse, start: F64, sweep: F64) -> List<FloatPoint> {
   List.filled_by(1001, i => {
     angle = (start + sweep * F64(i) / 1000.0).to_radians()
-    Point {
+    FloatPoint {
       x: shape.center.x + shape.radius.x * angle.cos(),
       y: shape.center.y + shape.radius.y * angle.sin(),
     }
@@ -79,12 +79,12 @@ test "an arc's cells follow the true curve, and the paper's edge doesn't move th
   sweep: Degrees,
 ) {
   shape = ellipse(F64(x) / 4.0, F64(y) / 4.0, F64(radius_x) / 4.0, F64(radius_y) / 4.0)
-  whole =
+  unclipped =
     cells_of(shape, F64(start), F64(sweep), Window { left: -99, bottom: -99, right: 99, top: 99 })
   points = points_along(shape, F64(start), F64(sweep))
-  expect whole.all(cell => points.any(point => is_within_a_cell(cell, point.x, point.y)))
-  expect points.all(point => whole.any(cell => is_within_a_cell(cell, point.x, point.y)))
+  expect unclipped.all(cell => points.any(point => is_within_a_cell(cell, point.x, point.y)))
+  expect points.all(point => unclipped.any(cell => is_within_a_cell(cell, point.x, point.y)))
 
   paper = window_of(20, 15)
-  expect cells_of(shape, F64(start), F64(sweep), paper) == whole.filter(cell => paper.has(cell))
+  expect cells_of(shape, F64(start), F64(sweep), paper) == unclipped.filter(cell => paper.has(cell))
 }

@@ -5,14 +5,14 @@ import ./series { Series }
 
 // Where in the range there's a value. Each case promises less than the one before.
 pub type Extent =
-  | whole    // everywhere, with no break
-  | stretch  // at most in one unbroken stretch
-  | patchy   // There may be poles, jumps and gaps.
+  | throughout  // everywhere, with no break
+  | stretch     // at most in one unbroken stretch
+  | patchy      // There may be poles, jumps and gaps.
 
 // The operations below return none if there's certainly no stretch with a value in the range.
 pub data Bounds { series: Series, extent: Extent }
 
-pub fn Bounds.whole(take series: Series) -> Bounds { Bounds { series, extent: :whole } }
+pub fn Bounds.throughout(take series: Series) -> Bounds { Bounds { series, extent: :throughout } }
 
 pub fn Bounds.value(self) -> Interval { @series.value() }
 
@@ -39,8 +39,8 @@ pub fn Bounds.map(self, operation: fn(Series) -> Series) -> Bounds {
 // The other is for a formula that's equal to this one wherever this one has a value. It may have
 // values elsewhere too, so it never fills in a hole or a gap.
 pub fn Bounds.narrowed_by(self, other: Bounds) -> Bounds {
-  if least(@extent, other.extent) is not :whole { return self }
-  Bounds.whole(@series.overlap(other.series))
+  if least(@extent, other.extent) is not :throughout { return self }
+  Bounds.throughout(@series.overlap(other.series))
 }
 
 pub fn Bounds.plus(self, other: Bounds) -> Bounds {

@@ -6,13 +6,13 @@ import ./font { LetterSize }
 import ./formula
 import ./geometry { Coordinate, Window }
 import ./number { Number }
-import ./paper { Color, Side }
+import ./paper { Color, SideLength }
 import ./refusal { Refusal }
 import ./view { Point, Scale, Shape }
 
 // Where an id is left out, the command is about the connection's own sheet.
 pub type Command =
-  | open(width: Side, height: Side)
+  | open(width: SideLength, height: SideLength)
   | window(Window)
   | scale(Scale)
   | pen(Color)
@@ -51,7 +51,7 @@ pub fn parse(line: Str) -> Command? {
 
 fn parse_open(arguments: [Str]) -> Command? {
   [width, height] = arguments else return none
-  :open(try Side.of(try width.to_int()), try Side.of(try height.to_int()))
+  :open(try SideLength.of(try width.to_int()), try SideLength.of(try height.to_int()))
 }
 
 fn parse_window(arguments: [Str]) -> Command? {

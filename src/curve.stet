@@ -106,7 +106,7 @@ type Value = nothing | known(Heights) | unknown(Heights)
 fn Value.of(found: Bounds) -> Value {
   heights = Heights.of(found.value())
   is_clear = row_below(2.0 * heights.low) == row_below(2.0 * heights.high)
-  if found.extent is :whole and is_clear { :known(heights) } else { :unknown(heights) }
+  if found.extent is :throughout and is_clear { :known(heights) } else { :unknown(heights) }
 }
 
 // What the formula gives at one x, which is `offset` columns from its column's center. It's in
@@ -175,7 +175,7 @@ fn Curve.piece(self, part: Part, effort: Effort) -> Piece {
 
   // A guess is meant for a single point. One at each end may be covering up a whole stretch that
   // has no value.
-  rests_on_guesses = found.extent is not :whole and part.has_both_ends_in_doubt()
+  rests_on_guesses = found.extent is not :throughout and part.has_both_ends_in_doubt()
   fate = part.fate(are_complete and not rests_on_guesses, is_unbroken, marks)
   Piece { part, effort, is_unbroken, rests_on_guesses, rows, marks, fate }
 }
@@ -311,7 +311,7 @@ pub fn Curve.flat_rows(self, x: Coordinate) -> Rows {
 
 // Rounding can hide that 2 - x + x is whole, or that the root of x² - x² is level.
 fn shows_slope(found: Bounds) -> Bool {
-  found.extent is :whole and found.series.slope().width().is_finite()
+  found.extent is :throughout and found.series.slope().width().is_finite()
 }
 
 fn Curve.within_span(self, position: Number) -> Number {

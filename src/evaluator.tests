@@ -11,7 +11,7 @@ test "a guess is only made where the plain program leaves a doubt" {
     ("1/(x-0.3)", true, false),
   )
   x = Interval.from_number(exact("0.3"))
-  reading = evaluator_of(text).at_or_guess(x, 1, found => found.extent is :whole)
+  reading = evaluator_of(text).at_or_guess(x, 1, found => found.extent is :throughout)
   expect (reading.needs_guess, reading.bounds is not none) == (needs_guess, has_value)
 }
 

@@ -53,8 +53,8 @@ type Token =
   | unknown
   | end
 
-// No spelling is the start of another, so names needn't have spaces between them.
-fn spellings() -> List<(Str, Token)> {
+// No word is the start of another, so names needn't have spaces between them.
+fn vocabulary() -> List<(Str, Token)> {
   symbols: List<(Str, Token)> = [
     ("x", :name(:x)),
     ("pi", :name(:pi)),
@@ -81,7 +81,7 @@ const digits = ascii_set("0123456789")
 
 // Returns each token with its position. The last is :end, or else the first that's :unknown.
 fn tokenize(text: Str, first: Int) -> List<(Token, Int)> {
-  known = spellings()
+  known = vocabulary()
   var tokens = List<(Token, Int)>(), rest = text.trim_end()
   loop {
     rest = rest.trim_start()
@@ -96,11 +96,10 @@ fn tokenize(text: Str, first: Int) -> List<(Token, Int)> {
     if Number.read_plain(rest[..number_end]) is some(number) {
       tokens.push((:number(number), at))
       rest = rest[number_end..]
-    } else if known.first_where(((spelling, _)) => rest.starts_with(spelling))
-        is some((spelling, token)) {
+    } else if known.first_where(((word, _)) => rest.starts_with(word)) is some((word, token)) {
       tokens.push((token, at))
-      if spelling == "²" { tokens.push((:number(Number.whole(2)), at)) }
-      rest = rest[spelling.size..]
+      if word == "²" { tokens.push((:number(Number.whole(2)), at)) }
+      rest = rest[word.size..]
     } else {
       tokens.push((if rest.is_empty() { :end } else { :unknown }, at))
       return tokens

@@ -253,7 +253,7 @@ test "inside any window, a graph is just what it is without one" (seed: u64, ins
   var rng = random.new(seed)
   text = random_formula(edit rng, 3)
   style = each(Style.all)
-  whole = sheets[0].graph(text, style) catch _ { return }
+  unclipped = sheets[0].graph(text, style) catch _ { return }
 
   // Each scale has two cells to a unit, with (0, 0) in the middle of the sheet.
   [left, bottom, right, top] = insets
@@ -262,7 +262,7 @@ test "inside any window, a graph is just what it is without one" (seed: u64, ins
   view.set_window(window)
   view.scale =
     Scale.between(point(F64(left - 10), F64(bottom - 10)), point(F64(10 - right), F64(10 - top)))
-  expect drawn(view, "graph {text}", style) == whole.filter(cell => window.has(cell))
+  expect drawn(view, "graph {text}", style) == unclipped.filter(cell => window.has(cell))
 }
 
 test "detail that's far narrower than a column is drawn" {

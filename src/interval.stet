@@ -132,8 +132,8 @@ pub fn Interval.sin_cos(self) -> (Interval, Interval) {
   }
 
   minus_square = t.times(t, :down).negated()
-  sin_t = series(minus_square, 1, 2).times_real(t)
-  cos_t = series(minus_square, 0, 2)
+  sin_t = taylor_sum(minus_square, 1, 2).times_real(t)
+  cos_t = taylor_sum(minus_square, 0, 2)
   sin = sin_t.times(cos_spread).plus(cos_t.times(sin_spread)).overlap(within_one)
   cos = cos_t.times(cos_spread).minus(sin_t.times(sin_spread)).overlap(within_one)
 
@@ -162,7 +162,7 @@ fn exp_at(x: Real) -> Interval {
   // e^x is 2^doublings * e^rest. The slope of e^rest is less than 2.
   doublings = nearest_whole(x.times(doublings_per_unit, :down))
   rest = Interval.of(x).minus(ln_2.times_real(doublings))
-  series(rest.low, 0, 1)
+  taylor_sum(rest.low, 0, 1)
     .plus(Interval { low: real.zero, high: rest.width() }.scaled(1))
     .scaled(doublings.to_int() else panic("it's less than 2^57"))
 }
@@ -194,7 +194,7 @@ const inverse_factorials: List<Real> = List.filled_by(32, n => {
 // Returns the sum of t^k / (first + k * stride)!, for every k. The size of t is at most 0.35 with a
 // stride of 1, and 0.65 with a stride of 2. Then rounding and the terms that are left out come to
 // less than 2^-116.
-fn series(t: Real, first: Size, stride: Size) -> Interval {
+fn taylor_sum(t: Real, first: Size, stride: Size) -> Interval {
   var sum = real.zero
   for k in reverse 0..inverse_factorials.size / stride {
     sum = sum.times(t, :down).plus(inverse_factorials[first + k * stride], :down)

@@ -4,7 +4,7 @@ import ./geometry { Cell, Window }
 
 pub const max_side = 500
 
-pub type Side = Int where 1 <= it <= max_side
+pub type SideLength = Int where 1 <= it <= max_side
 
 // The pens, and the letter that stands for each in a fetched sheet.
 pub table Color | letter: Str {
@@ -18,12 +18,16 @@ pub table Color | letter: Str {
   yellow        | "y"
 }
 
-pub type Paper { pub readonly width: Side, pub readonly height: Side, rows: List<List<Color?>> }
+pub type Paper {
+  pub readonly width: SideLength,
+  pub readonly height: SideLength,
+  rows: List<List<Color?>>,
+}
   claim @rows.size == @height and every row in @rows { row.size == @width }
 
 pub spec fn Paper.color_at(self, cell: Cell) -> Color? { try (try @rows.get(cell.y)).get(cell.x) }
 
-pub fn Paper.new(width: Side, height: Side) -> Paper {
+pub fn Paper.new(width: SideLength, height: SideLength) -> Paper {
   claim result.width == width and result.height == height
   claim every cell: Cell { result.color_at(cell) is none }
 
@@ -31,7 +35,7 @@ pub fn Paper.new(width: Side, height: Side) -> Paper {
   Paper { width, height, rows: List.filled(height, blank_row) }
 }
 
-pub fn bounds(width: Side, height: Side) -> Window {
+pub fn bounds(width: SideLength, height: SideLength) -> Window {
   Window { left: 0, bottom: 0, right: width - 1, top: height - 1 }
 }
 

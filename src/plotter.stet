@@ -1,7 +1,7 @@
 // The simulated machine. It has no clock of its own: `advance` tells it how long it has been
 // switched on, and it catches up. So what it does doesn't depend on how often anyone looks.
 import ./geometry { Cell }
-import ./paper { Color, Paper, Side }
+import ./paper { Color, Paper, SideLength }
 import ./stroke { Stroke, crosses, touches }
 
 pub const buffer_size = 16
@@ -164,7 +164,7 @@ pub data Progress {
 
 pub spec fn Plotter.buffered(self) -> Int { @buffer.size }
 
-pub fn Plotter.new(width: Side, height: Side) -> Plotter {
+pub fn Plotter.new(width: SideLength, height: SideLength) -> Plotter {
   Plotter { paper: Frozen.of(Paper.new(width, height)) }
 }
 
@@ -243,7 +243,8 @@ fn Plotter.soonest_with(self, pen: Color?) -> Size? {
   soonest
 }
 
-// A stroke may overtake older ones, unless that would change which color lies on top.
+// A stroke may overtake older ones, unless it crosses one of another color. On a shared cell that
+// would change which color lies on top, and the order counts where they cross between cells too.
 fn can_go_first(buffer: [Stroke], at: Size) -> Bool {
   not buffer[..at].any(older => older.clashes_with(buffer[at]))
 }

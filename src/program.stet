@@ -98,7 +98,7 @@ fn Program.compile(edit self, formula: Formula) -> Size {
   if formula is :operation(:power, base, :number(exponent))
       and whole_value(exponent) is some(count)
       and 1 <= count <= max_multiplied {
-    return @multiply(@compile(base), count)
+    return @raise(@compile(base), count)
   }
 
   @add(match formula {
@@ -150,12 +150,13 @@ const half: Interval = Interval.whole(2).reciprocal()
 // Up to this, a whole power is multiplied out. That's quicker, and bounds a polynomial closely.
 const max_multiplied = 64
 
-fn Program.multiply(edit self, base: Size, count: Int) -> Size {
+// Returns the position of base^count, which is found by squaring.
+fn Program.raise(edit self, base: Size, count: Int) -> Size {
   require count >= 1
   decreases count
 
   if count == 1 { return base }
-  square = @add(:square(@multiply(base, count / 2)))
+  square = @add(:square(@raise(base, count / 2)))
   if count % 2 == 0 { square } else { @add(:product(square, base)) }
 }
 
@@ -179,7 +180,7 @@ fn Program.run(
   var found = List<Bounds>()
   for at, step in @steps {
     var next = step.run(found, range, terms) else break
-    if step.can_cancel() and next.extent is :whole and centers.get(at) is some(center) {
+    if step.can_cancel() and next.extent is :throughout and centers.get(at) is some(center) {
       next.series.narrow(center.series, offsets)
     }
 
@@ -195,8 +196,8 @@ fn Step.can_cancel(self) -> Bool {
 
 fn Step.run(self, earlier: [Bounds], range: Interval, terms: Size) -> Bounds? {
   match self {
-    :constant(value) => Bounds.whole(Series.constant(value, terms))
-    :x => Bounds.whole(Series.variable(range, terms))
+    :constant(value) => Bounds.throughout(Series.constant(value, terms))
+    :x => Bounds.throughout(Series.variable(range, terms))
     :negative(a) => earlier[a].map(series => series.negated())
     :square(a) => earlier[a].map(series => series.squared())
     :sum(a, b) => earlier[a].plus(earlier[b])

@@ -29,8 +29,8 @@ test "a formula has no value where any part has none" {
 
 test "a range is only called unbroken if it is" {
   (text, extent) = each(
-    ("x^3 + x^101 + cbrt(x) + abs(x)^0.5 + 2^x + tan(x) + 0^(x+2)", Extent.whole),
-    ("(x-2)^-3 + (x-2)^0", :whole),
+    ("x^3 + x^101 + cbrt(x) + abs(x)^0.5 + 2^x + tan(x) + 0^(x+2)", Extent.throughout),
+    ("(x-2)^-3 + (x-2)^0", :throughout),
     ("sqrt(x) + ln(0.5-x)", :stretch),
     ("x^-0.5", :stretch),
     ("sqrt(x^2-0.25)", :patchy),
@@ -55,12 +55,12 @@ test "a negative number has whole powers, whose signs alternate" {
 test "a part with no x that's exactly 0, or a pole, is taken for one" {
   text = each("1/(0.1+0.2-0.3)", "x/sin(pi)", "tan(pi/2)", "ln(sqrt(2)^2-2)", "cos(pi/2)^-x")
   expect bounds_of(text, 1.0, 2.0) is none
-  expect bounds_of("sqrt(sin(pi)) + (-x)^(0.1*30) + (-x)^log(100)", 1.0, 2.0)?.extent == :whole
+  expect bounds_of("sqrt(sin(pi)) + (-x)^(0.1*30) + (-x)^log(100)", 1.0, 2.0)?.extent == :throughout
 }
 
 test "a part that's only close to 0, or to a whole power, isn't" {
   expect bounds_of(each("sqrt(1-(1+10^-400))", "sqrt(-e^-999)"), 1.0, 2.0) is none
-  expect bounds_of("1/(1+10^-400-1) + tan(1.57079632679489661923)", 1.0, 2.0)?.extent == :whole
+  expect bounds_of("1/(1+10^-400-1) + tan(1.57079632679489661923)", 1.0, 2.0)?.extent == :throughout
 
   text = each("(-x)^(2+10^-400)", "1/sin(10^50)", "1/(10^50+pi-10^50)")
   expect bounds_of(text, 1.0, 2.0)?.extent == :patchy
@@ -69,8 +69,8 @@ test "a part that's only close to 0, or to a whole power, isn't" {
 test "the same guess can be made at one x" {
   x = Interval.from_number(exact("0.3"))
   (text, extent) = each(
-    ("sqrt(0.09-x^2)", some(Extent.whole)),
-    ("(-2)^(10x)", some(:whole)),
+    ("sqrt(0.09-x^2)", some(Extent.throughout)),
+    ("(-2)^(10x)", some(:throughout)),
     ("1/cbrt(x-0.3)", none),
     ("tan(5pi x)", none),
   )
@@ -156,12 +156,12 @@ test "respelling a formula changes neither its values and slopes, nor where it h
   for eighth in 0..=8 {
     x = low + width * F64(eighth) / 8.0
     exact = plain.bounds(Interval.of(Real.from_float(x)), 2) else {
-      expect (text, x, found?.extent == :whole) == (text, x, false)
+      expect (text, x, found?.extent == :throughout) == (text, x, false)
       continue
     }
 
     // Single points, as of x^x at -1, needn't be in the bounds of a stretch.
-    if exact.extent is not :whole or (x < 0.0 and text.contains("x^x")) { continue }
+    if exact.extent is not :throughout or (x < 0.0 and text.contains("x^x")) { continue }
     Bounds { series, extent } = found else panic("{text} has a value at {x}")
     is_slope_right =
       extent is :patchy or eighth % 8 == 0 or meet(series.slope(), exact.series.slope())

@@ -113,8 +113,8 @@ fn nearest(position: Number) -> Coordinate {
 }
 
 // A curve is traced in floats.
-fn approximate(point: Point) -> arc.Point {
-  arc.Point {
+fn approximate(point: Point) -> arc.FloatPoint {
+  arc.FloatPoint {
     x: point.x.to_float() else fail Refusal.too_far,
     y: point.y.to_float() else fail Refusal.too_far,
   }
@@ -186,7 +186,7 @@ spec fn is_stretched(cells: Number, distance: Number, length: Number, steps: Int
     == distance.dividend() * length.divisor() * steps * cells.divisor()
 }
 
-spec fn is_approximation(floats: arc.Point, exact: Point) -> Bool {
+spec fn is_approximation(floats: arc.FloatPoint, exact: Point) -> Bool {
   identical(exact.x.to_float(), some(floats.x)) and identical(exact.y.to_float(), some(floats.y))
 }
 

@@ -185,7 +185,7 @@ fn Program.multiply_top(edit self, factors: Factors) -> Size? {
   var product: Size? = none
   for at in factors.powers.keys().sorted() {
     if factors.power_of(at) < 1 { continue }
-    next = @multiply(at, factors.power_of(at))
+    next = @raise(at, factors.power_of(at))
     product = if product is some(so_far) { @add(:product(so_far, next)) } else { next }
   }
 

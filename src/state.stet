@@ -3,7 +3,7 @@
 import shared_state { SharedState, Table, Visitor }
 import tasks
 import ./geometry { Cell }
-import ./paper { Paper, Side }
+import ./paper { Paper, SideLength }
 import ./plotter { Plotter, Progress, top_color }
 import ./refusal { Refusal }
 import ./stroke { Stroke }
@@ -115,7 +115,14 @@ pub fn State.room_to_open(self, source: u64) -> Int {
   if held == 0 { room } else { room + held / 2 + room_for_strokes }
 }
 
-pub fn State.open(edit self, id: Str, width: Side, height: Side, source: u64, now: MonotonicTime) {
+pub fn State.open(
+  edit self,
+  id: Str,
+  width: SideLength,
+  height: SideLength,
+  source: u64,
+  now: MonotonicTime,
+) {
   require not @sheets.has(id)
   claim @differs_only_in(id, old self)
   claim if succeeds { @is_open(id) and @strokes_of(id)?.size == 0 } else { not @sheets.has(id) }

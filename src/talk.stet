@@ -14,7 +14,7 @@ import server/listener { Connection }
 import ./command { Command }
 import ./dash { Style }
 import ./formula { Mistake }
-import ./paper { Color, Side }
+import ./paper { Color, SideLength }
 import ./refusal { Refusal }
 import ./state { Attempt, Shared, State }
 import ./stroke { Stroke }
@@ -161,7 +161,7 @@ fn Session.open_sheet(edit self) -> edit OpenSheet fails Refusal {
 
 fn Session.id_or_latest(self, id: Text?) -> Text { id else @latest_id else fail Refusal.no_sheet }
 
-fn Session.open(edit self, width: Side, height: Side, source: u64) -> Text {
+fn Session.open(edit self, width: SideLength, height: SideLength, source: u64) -> Text {
   if @sheet is not none { fail Refusal.sheet_is_open }
 
   // A stroke can't be refused for lack of memory, so each open sheet has room set aside.
