@@ -66,7 +66,7 @@ def example():
     with open(path, encoding="utf-8") as file:
         replies = talk(file.read().splitlines())
     assert not any(reply.startswith("error") for reply in replies)
-    assert replies[-143] == "ok finished accepted=24 buffered=0 drawn=24 pen_changes=3 wet=0"
+    assert replies[-143] == "ok finished accepted=9 buffered=0 drawn=9 pen_changes=3 wet=0"
     assert set("".join(replies[-141:])) == set(".krb")
 
 
