@@ -1,14 +1,17 @@
 #!/usr/bin/env python3
-# Runs the built server with a class of students and the largest requests that it allows.
+# Runs the built server with the examples, a class of students and the largest requests that it allows.
 import os
 import random
+import re
 import socket
 import subprocess
+import textwrap
 import threading
 import time
 from concurrent.futures import ThreadPoolExecutor
 
 PORT = int(os.environ["PORT"])
+PROJECT = os.path.join(os.path.dirname(__file__), "..")
 PENS = {"black": "k", "red": "r", "green": "g", "blue": "b"}
 
 
@@ -61,9 +64,18 @@ def bad_starts():
         assert ended.returncode == code, ended
 
 
-def example():
-    path = os.path.join(os.path.dirname(__file__), "..", "examples", "graph.txt")
-    with open(path, encoding="utf-8") as file:
+def readme_example():
+    """It runs as shown, apart from the port and the sheet's id."""
+    with open(os.path.join(PROJECT, "README.md"), encoding="utf-8") as file:
+        blocks = re.findall(r"(?m)(?:^    .*\n)+", file.read())
+    _, command, shown = [textwrap.dedent(block) for block in blocks[:3]]
+    printed = subprocess.check_output(command.replace("7475", str(PORT)), shell=True, cwd=PROJECT, text=True, timeout=60)
+    assert re.fullmatch("ok [0-9a-f]{32}", printed.splitlines()[0]), printed
+    assert printed.splitlines()[1:] == shown.splitlines()[1:], printed
+
+
+def larger_example():
+    with open(os.path.join(PROJECT, "examples", "graph.txt"), encoding="utf-8") as file:
         replies = talk(file.read().splitlines())
     assert not any(reply.startswith("error") for reply in replies)
     assert replies[-143] == "ok finished accepted=9 buffered=0 drawn=9 pen_changes=3 wet=0"
@@ -208,9 +220,9 @@ command = [os.environ["PROGRAM"], "--listen", f"127.0.0.1:{PORT}", "--speed", "1
 server = subprocess.Popen(command, stdout=subprocess.PIPE)
 try:
     assert server.stdout.readline().startswith(b"listening on")
-    for check in [bad_starts, example, whole_class, largest_strokes, longest_numbers, largest_graphs,
-                  hardest_formulas, limit_on_work, largest_dashed_strokes, slow_graphs_hold_up_nobody,
-                  long_session, hang_ups, most_sheets]:
+    for check in [bad_starts, readme_example, larger_example, whole_class, largest_strokes, longest_numbers,
+                  largest_graphs, hardest_formulas, limit_on_work, largest_dashed_strokes,
+                  slow_graphs_hold_up_nobody, long_session, hang_ups, most_sheets]:
         began = time.monotonic()
         check()
         print(f"{check.__name__}: {time.monotonic() - began:.1f} s")
